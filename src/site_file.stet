@@ -1,0 +1,229 @@
+// Reads the site file, whose format is in README.md.
+import unicode
+import ./clock { Period }
+import ./site { Area, Crew, Machine, Reach, Site, Task }
+import ./sound { Decibels, ExchangeRate, Level, Limit }
+
+// A mistake in the file. It has no line if something is missing altogether.
+pub data Mistake { line_number: Int?, message: Text }
+
+data Line { number: Int, text: Text }
+
+table Kind | has_body: Bool {
+  site     | false
+  limit    | false
+  exchange | false
+  area     | true
+  machine  | true
+  crew     | true
+}
+
+// `heading` holds what follows the keyword, and `body` the lines up to the next keyword.
+data Section { kind: Kind, heading: Line, body: List<Line> }
+
+pub fn parse(text: Str) -> Site {
+  sections = split_sections(text)
+  title = single_heading(sections, :site)?.text
+  limit = parse_limit(sections)
+
+  area_sections = named_sections(sections, :area)
+  areas = area_sections.map(section => parse_area(section))
+  machines = named_sections(sections, :machine).map(section => parse_machine(section, areas))
+  for at, area in areas {
+    check_countable(area_sections[at].heading, area, machines, limit)
+  }
+
+  crews = named_sections(sections, :crew).map(section => parse_crew(section, areas))
+  if crews.is_empty() { fail missing_line("crew NAME") }
+  Site { title, limit, machines, crews }
+}
+
+fn Line.mistake(self, message: Str) -> Mistake { Mistake { line_number: @number, message } }
+
+fn missing_line(example: Str) -> Mistake {
+  Mistake { line_number: none, message: "the file needs a line such as `{example}`" }
+}
+
+fn split_sections(text: Str) -> List<Section> {
+  var sections = List<Section>()
+  for index, raw in text.trim_prefix("\u{feff}").lines() {
+    line = Line { number: index + 1, text: unicode.words(raw).join(" ") }
+    if line.text.is_empty() or line.text.starts_with("#") { continue }
+    if line.text.char_list().any(c => c.is_unsafe_to_print()) {
+      fail line.mistake("the line has a control character")
+    }
+
+    (keyword, rest) = line.text.cut(' ')
+    if Kind.from_name(keyword) is some(kind) {
+      value = rest else fail line.mistake("nothing follows `{keyword}`")
+      sections.push(Section { kind, heading: Line { number: line.number, text: value }, body: [] })
+    } else if sections.last() is some(open) and open.kind.has_body {
+      sections[sections.size - 1].body.push(line)
+    } else {
+      fail line.mistake("expected `site`, `limit`, `exchange`, `area`, `machine` or `crew`")
+    }
+  }
+
+  sections
+}
+
+fn single_heading(sections: [Section], kind: Kind) -> Line? {
+  headings = sections.filter(section => section.kind == kind).map(section => section.heading)
+  if headings.get(1) is some(second) { fail second.mistake("`{kind.name}` is given twice") }
+  headings.first()
+}
+
+fn named_sections(sections: [Section], kind: Kind) -> List<Section> {
+  found = sections.filter(section => section.kind == kind)
+  var names = Set<Text>()
+  for section in found {
+    name = section.heading.text
+    if names.has(name) {
+      fail section.heading.mistake("{kind.name} `{name}` is listed twice")
+    }
+
+    names.add(name)
+  }
+
+  found
+}
+
+fn parse_level(line: Line, text: Str) -> Level {
+  number = text.trim_suffix("dB").trim_suffix("dBA").trim_suffix("dB(A)").trim()
+  if Decibels.read(number) is some(decibels) and Level.of(decibels) is some(level) { return level }
+  fail line.mistake("`{text}` isn't a level from 0 to 194 dB, with at most two decimal places")
+}
+
+fn parse_period(line: Line, text: Str) -> Period {
+  Period.parse(text)
+    else fail line.mistake("`{text}` isn't two different times, such as `07:00-09:30`")
+}
+
+// Reads "8 h", "450 min" or "7 h 30 min".
+fn parse_length(text: Str) -> clock.Length? {
+  (hour_digits, minute_digits) = match text.words().list() {
+    [h, "h"] => (h, "0")
+    [m, "min"] => ("0", m)
+    [h, "h", m, "min"] => (h, m)
+    else => return none
+  }
+
+  hours = try hour_digits.parse_digits(10)
+  minutes = try minute_digits.parse_digits(10)
+  clock.Length.of(try minutes.checked_add(try hours.checked_mul(60)))
+}
+
+fn parse_limit(sections: [Section]) -> Limit {
+  limit = single_heading(sections, :limit) else fail missing_line("limit 85 dB for 8 h")
+  (level_text, some(length_text)) = limit.text.cut_text(" for ")
+    else fail limit.mistake("expected a level and a time, as in `limit 85 dB for 8 h`")
+  level = parse_level(limit, level_text)
+  minutes = parse_length(length_text)
+    else fail limit.mistake("`{length_text}` isn't from 1 min to 24 h, written as in `7 h 30 min`")
+
+  exchange = single_heading(sections, :exchange) else fail missing_line("exchange 3 dB")
+  exchange_rate = ExchangeRate.of(parse_level(exchange, exchange.text))
+    else fail exchange.mistake("the exchange rate has to be more than 0 dB")
+  Limit { level, minutes, exchange_rate }
+}
+
+fn parse_area(section: Section) -> Area {
+  var area = Area { name: section.heading.text, background: none }
+  if area.name.has(':') {
+    fail section.heading.mistake("an area's name can't have a colon")
+  }
+
+  for line in section.body {
+    level = line.text.strip_prefix("background ")
+      else fail line.mistake("expected a line such as `background 65 dB`")
+    if area.background is not none { fail line.mistake("`background` is given twice") }
+    area.background = parse_level(line, level)
+  }
+
+  area
+}
+
+fn find_area(line: Line, name: Str, areas: [Area]) -> Area {
+  areas.first_where(area => area.name == name) else fail line.mistake("no area is named `{name}`")
+}
+
+fn parse_reach(line: Line, text: Str) -> Reach {
+  match text {
+    "unmeasured" => :unmeasured
+    "not heard" => :not_heard
+    else => :measured(parse_level(line, text))
+  }
+}
+
+fn parse_machine(section: Section, areas: [Area]) -> Machine {
+  name = section.heading.text
+  var runs = List<Period>(), reach_by_area = Map<Text, Reach>()
+  var elsewhere: Reach? = none
+  for line in section.body {
+    if line.text.strip_prefix("runs ") is some(periods) {
+      if periods == "never" { continue }
+      for period in periods.split(',') { runs.push(parse_period(line, period.trim())) }
+    } else if line.text.cut_text(" in ") is (reach, some(area_name)) {
+      area = find_area(line, area_name, areas)
+      if reach_by_area.has(area.name) { fail line.mistake("`in {area.name}` is given twice") }
+      reach_by_area[area.name] = parse_reach(line, reach)
+    } else if line.text.strip_suffix(" elsewhere") is some(reach) {
+      if elsewhere is not none { fail line.mistake("`elsewhere` is given twice") }
+      elsewhere = parse_reach(line, reach)
+    } else {
+      fail line.mistake("expected a line such as `runs 07:00-09:30` or `95 dB in AREA`")
+    }
+  }
+
+  // A forgotten line mustn't pass for a machine that stays off.
+  if not section.body.any(line => line.text.starts_with("runs ")) {
+    fail section.heading.mistake("`{name}` needs a line such as `runs 07:00-09:30` or `runs never`")
+  }
+
+  Machine { name, runs, reach_by_area, elsewhere: elsewhere else :unmeasured }
+}
+
+// No minute in an area can be louder than all its sources at once, so every block will have a rate.
+fn check_countable(heading: Line, area: Area, machines: [Machine], limit: Limit) {
+  var levels = machines.filter_map(machine => machine.reach(area).level())
+  if area.background is some(background) { levels.push(background) }
+  if sound.combine(levels) is some(level) and not limit.can_count(level) {
+    fail heading.mistake(
+      "the sources in `{area.name}` add up to {level.to_fixed(1)} dB, which halves the allowed "
+        + "time more than {sound.max_halvings} times: check them, the limit and the exchange rate"
+    )
+  }
+}
+
+fn parse_task(line: Line, areas: [Area]) -> Task {
+  (period_text, some(place)) = line.text.cut_text(" in ")
+    else fail line.mistake("expected a line such as `07:00-09:30 in AREA: TASK`")
+  period = parse_period(line, period_text)
+  (area_name, task_name) = place.trim_suffix(":").cut(':')
+  area = find_area(line, area_name.trim(), areas)
+  Task { name: (task_name else area_name).trim(), period, area }
+}
+
+fn parse_crew(section: Section, areas: [Area]) -> Crew {
+  name = section.heading.text
+  no_shift = section.heading.mistake("`{name}` needs a first line such as `shift 07:00-15:30`")
+  first = section.body.first() else fail no_shift
+  shift = parse_period(first, first.text.strip_prefix("shift ") else fail no_shift)
+
+  var tasks = List<Task>()
+  for line in section.body[1..] {
+    task = parse_task(line, areas)
+    if not shift.encloses(task.period) {
+      fail line.mistake("{task.period.text()} isn't inside the shift, {shift.text()}")
+    }
+
+    if tasks.first_where(other => other.period.overlaps(task.period)) is some(other) {
+      fail line.mistake("{task.period.text()} overlaps `{other.name}`, {other.period.text()}")
+    }
+
+    tasks.push(task)
+  }
+
+  tasks.sort_by(task => shift.elapsed_at(task.period.start))
+  Crew { name, shift, tasks }
+}

@@ -1,0 +1,101 @@
+const sample = """
+  site Mill Lane
+  limit 85 dB for 8 h
+  exchange 3 dB
+  area Yard
+    background 70 dB
+  machine Saw #2
+    runs 23:00-23:30, 01:00-02:00
+    100.5 dB in Yard
+    not heard elsewhere
+  crew Nights
+    shift 22:00-06:00
+    02:00-06:00 in Pit
+    22:00-02:00 in Yard: Cutting in: kerbs
+
+  # An area may be listed after it's used.
+  area Pit
+  """
+
+test "every kind of line is read" {
+  yard = Area { name: "Yard", background: 70 }
+  pit = Area { name: "Pit", background: none }
+  saw = Machine {
+    name: "Saw #2",
+    runs: [Period { start: 1380, length: 30 }, Period { start: 60, length: 60 }],
+    reach_by_area: Map.of_pairs([("Yard", Reach.measured(100.5))]),
+    elsewhere: :not_heard,
+  }
+
+  tasks: List<Task> = [
+    Task { name: "Cutting in: kerbs", period: Period { start: 1320, length: 240 }, area: yard },
+    Task { name: "Pit", period: Period { start: 120, length: 240 }, area: pit },
+  ]
+  expect parse(sample) == Site {
+    title: "Mill Lane",
+    limit: Limit { level: 85, minutes: 480, exchange_rate: 3 },
+    machines: [saw],
+    crews: [Crew { name: "Nights", shift: Period { start: 1320, length: 480 }, tasks }],
+  }
+}
+
+test "other spellings mean the same" {
+  expect parse("\u{feff}" + sample.replace("\n", "\r\n").replace(" ", " \t")) == parse(sample)
+  expect parse(sample.replace(" dB", each("", "dB", " dBA", " dB(A)"))) == parse(sample)
+  expect parse(sample.replace("8 h", each("480 min", "7 h 60 min"))) == parse(sample)
+}
+
+test "a machine is unmeasured wherever nothing is said, and idle only if that's said" {
+  expect parse(sample.replace("not heard elsewhere", "")).machines[0].elsewhere == :unmeasured
+  expect parse(sample.replace("23:00-23:30, 01:00-02:00", "never")).machines[0].runs.is_empty()
+}
+
+fn expect_mistake(before: Str, after: Str, line_number: Int?, words: Str) {
+  _ = parse(sample.replace(before, after)) catch mistake {
+    expect mistake.line_number == line_number
+    expect mistake.message.contains(words)
+    return
+  }
+
+  panic("the mistake was accepted")
+}
+
+test "a missing line is refused" {
+  expect_mistake("limit 85 dB for 8 h", "", none, "such as `limit")
+  expect_mistake("exchange 3 dB", "", none, "such as `exchange")
+  expect_mistake("runs 23:00-23:30, 01:00-02:00", "", 6, "such as `runs")
+  expect_mistake("shift 22:00-06:00", "", 10, "such as `shift")
+  expect parse("limit 85 for 8 h\nexchange 3") fails Mistake { line_number: none, .. }
+}
+
+test "a number that's out of range is refused" {
+  expect_mistake("100.5", each("194.01", "-1", "NaN", "90.125"), 8, "isn't a level")
+  expect_mistake("8 h", each("0 h", "24 h 1 min", "999999999999999999 h", "8"), 2, "1 min to 24 h")
+  expect_mistake("exchange 3", "exchange 0", 3, "more than 0 dB")
+  expect_mistake("exchange 3", "exchange 0.3", 4, "more than 32 times")
+  expect_mistake("23:00-23:30", "23:00-23:00", 7, "two different times")
+}
+
+test "anything that's given twice is refused" {
+  expect_mistake("area Pit", "area Yard", 16, "area `Yard` is listed twice")
+  expect_mistake("site Mill Lane", "exchange 5", 3, "`exchange` is given twice")
+  expect_mistake("70 dB", "70 dB\nbackground 60", 6, "`background` is given twice")
+  expect_mistake("not heard elsewhere", "not heard in Yard", 9, "`in Yard` is given twice")
+  expect_mistake("dB in Yard", "dB elsewhere", 9, "`elsewhere` is given twice")
+}
+
+test "a crew is in one known area at a time, during its shift" {
+  expect_mistake("in Pit", "in Pot", 12, "no area is named `Pot`")
+  expect_mistake("02:00-06:00", "02:00-06:01", 12, "isn't inside the shift")
+  expect_mistake("02:00-06:00", "01:59-06:00", 13, "overlaps `Pit`, 01:59-06:00")
+}
+
+test "a line that isn't understood is never skipped" {
+  expect_mistake("site Mill", "sight Mill", 1, "expected `site`")
+  expect_mistake("machine Saw", "machin Saw", 6, "expected a line")
+  expect_mistake("crew Nights", "Crew Nights", 10, "expected a line")
+  expect_mistake("crew Nights", "crew", 10, "nothing follows")
+  expect_mistake("in Pit", "at Pit", 12, "expected a line")
+  expect_mistake("area Pit", "area Pit: east", 16, "colon")
+  expect_mistake("Mill", "\u{1b}[2J", 1, "control character")
+}
