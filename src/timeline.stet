@@ -1,0 +1,122 @@
+// Cuts a crew's shift into blocks, in each of which the task and the noise stay the same.
+import ./clock { Minutes, Time }
+import ./site { Area, Crew, Machine }
+import ./sound { Level, Limit, Rate }
+
+// A running machine that reaches a crew, by its position in the site's list. It has no level if
+// it's unmeasured there.
+pub data Source { machine: Size, level: Level? }
+
+// What a crew does and hears in one minute. `task` is a position in the crew's list, or none if
+// nobody said where the crew is.
+pub data Scene { task: Size?, background: Level?, sources: List<Source> }
+
+// `start` and `end` are minutes into the shift.
+pub data Block { start: Minutes, end: Minutes, scene: Scene, rate: Rate }
+
+pub fn Block.minutes(self) -> Int { @end - @start }
+
+pub fn Block.dose(self) -> Int { @minutes() * @rate }
+
+pub fn Scene.is_measured(self) -> Bool {
+  @background is not none and @sources.all(source => source.level is not none)
+}
+
+// Combines the sources that are measured. If some aren't, the true level is at least this.
+pub fn Scene.level(self) -> F64? {
+  var levels = @sources.filter_map(source => source.level)
+  if @background is some(background) { levels.push(background) }
+  sound.combine(levels)
+}
+
+pub fn Scene.rate(self, limit: Limit) -> Rate {
+  if @level() is some(level) { limit.rate(level) } else { 0 }
+}
+
+spec fn has_every_level(machines: [Machine], area: Area, time: Time) -> Bool {
+  every machine in machines {
+    not (machine.is_running(time) and machine.reach(area) is :unmeasured)
+  }
+}
+
+// The officer has said where the crew is, and how loud everything that sounds there is.
+pub spec fn is_measured_at(machines: [Machine], crew: Crew, time: Time) -> Bool {
+  any task in crew.tasks {
+    task.period.has(time)
+      and task.area.background is not none
+      and has_every_level(machines, task.area, time)
+  }
+}
+
+fn sources_at(machines: [Machine], area: Area, time: Time) -> List<Source> {
+  claim result.all(source => source.level is not none) == has_every_level(machines, area, time)
+
+  var sources = List<Source>()
+  for at, machine in machines {
+    invariant sources.all(source => source.level is not none)
+      == has_every_level(machines[..at], area, time)
+
+    if not machine.is_running(time) { continue }
+    reach = machine.reach(area)
+    if reach is not :not_heard { sources.push(Source { machine: at, level: reach.level() }) }
+  }
+
+  sources
+}
+
+pub fn scene_at(machines: [Machine], crew: Crew, minute: Minutes) -> Scene {
+  claim if result.is_measured() { is_measured_at(machines, crew, crew.shift.time_at(minute)) }
+
+  time = crew.shift.time_at(minute)
+  task = crew.tasks.find_where(listed => listed.period.has(time))
+    else return Scene { task: none, background: none, sources: [] }
+  area = crew.tasks[task].area
+  Scene { task, background: area.background, sources: sources_at(machines, area, time) }
+}
+
+// The blocks run from 0 to `length`, and each starts where the one before it ends.
+pub spec fn covers(blocks: [Block], length: Int) -> Bool {
+  if blocks.size == 0 { return length == 0 }
+  blocks[0].start == 0
+    and blocks[blocks.size - 1].end == length
+    and every block in blocks { block.start < block.end <= length }
+    and every i in 1..blocks.size { blocks[i].start == blocks[i - 1].end }
+}
+
+pub fn cut_into_blocks(machines: [Machine], crew: Crew, limit: Limit) -> List<Block> {
+  claim covers(result, crew.shift.length)
+
+  // No minute is left out or counted twice.
+  claim every minute in 0..crew.shift.length {
+    result.count(block => block.start <= minute < block.end) == 1
+  }
+
+  // A block is true of each of its minutes.
+  claim every block in result {
+    block.rate == block.scene.rate(limit)
+      and every minute in block.start..block.end { block.scene == scene_at(machines, crew, minute) }
+  }
+
+  var blocks = List<Block>()
+  for minute in 0..crew.shift.length {
+    invariant covers(blocks, minute)
+    invariant every done: Minutes {
+      blocks.count(block => block.start <= done < block.end) == if done < minute { 1 } else { 0 }
+    }
+
+    invariant every block in blocks {
+      block.rate == block.scene.rate(limit)
+        and every done in block.start..block.end { block.scene == scene_at(machines, crew, done) }
+    }
+
+    scene = scene_at(machines, crew, minute)
+    if blocks.last() is some(last) and last.scene == scene {
+      blocks[blocks.size - 1].end = minute + 1
+    } else {
+      rate = scene.rate(limit)
+      blocks.push(Block { start: minute, end: minute + 1, scene, rate })
+    }
+  }
+
+  blocks
+}
