@@ -1,0 +1,77 @@
+// Finds the machine that's most worth silencing. A machine's part in a dose can't just be taken
+// away, since it depends on what else is running, so each whole day is worked out again.
+import ./exposure
+import ./site { Machine, Site }
+
+// The day with one machine silenced. `doses` has one for each crew.
+pub data Trial { machine: Size, doses: List<Int>, harm: Harm }
+
+// The dose above the allowance and the whole dose, each added over the crews. The first decides,
+// so that a little help for an overexposed crew beats a lot for crews that are already safe.
+pub type Harm = (i128, i128)
+
+// `trials` has one for each machine, with the most helpful first. Ties keep the site's order.
+pub data Advice { doses_today: List<Int>, harm_today: Harm, trials: List<Trial> }
+
+pub fn silence(machines: [Machine], silenced: Size) -> List<Machine> {
+  require silenced < machines.size
+  claim result.size == machines.size and result[silenced].runs.is_empty()
+  claim every at in 0..machines.size { at == silenced or identical(result[at], machines[at]) }
+
+  var rest = copy machines
+  rest[silenced].runs.clear()
+  rest
+}
+
+fn doses_with(site: Site, machines: [Machine]) -> List<Int> {
+  site.crews.map(crew => exposure.assess(machines, crew, site.limit).dose)
+}
+
+fn harm_of(doses: [Int], allowance: Int) -> Harm {
+  (doses.sum(dose => max(i128(dose) - allowance, 0)), doses.sum(dose => i128(dose)))
+}
+
+fn try_without(site: Site, machine: Size) -> Trial {
+  require machine < site.machines.size
+  claim result.machine == machine and result.doses.size == site.crews.size
+  claim every at, crew in site.crews {
+    result.doses[at] == exposure.assess(silence(site.machines, machine), crew, site.limit).dose
+  }
+
+  doses = doses_with(site, silence(site.machines, machine))
+  harm = harm_of(doses, site.limit.allowance())
+  Trial { machine, doses, harm }
+}
+
+pub fn advise(site: Site) -> Advice {
+  // The recommendation comes from a recalculated day, and no other machine would help more.
+  claim if result.recommended() is some(best) {
+    best.machine < site.machines.size
+      and best == try_without(site, best.machine)
+      and best.harm < result.harm_today
+      and every other in 0..site.machines.size { best.harm <= try_without(site, other).harm }
+  }
+
+  // There's always a recommendation if any machine would help.
+  claim if result.recommended() is none {
+    every machine in 0..site.machines.size { result.harm_today <= try_without(site, machine).harm }
+  }
+
+  doses_today = doses_with(site, site.machines)
+  harm_today = harm_of(doses_today, site.limit.allowance())
+  trials = List.filled_by(site.machines.size, machine => try_without(site, machine))
+  Advice { doses_today, harm_today, trials: trials.sorted_by(trial => trial.harm) }
+}
+
+pub fn Advice.helps(self, trial: Trial) -> Bool { trial.harm < @harm_today }
+
+pub fn Advice.recommended(self) -> Trial? {
+  best = try @trials.first()
+  if @helps(best) { best } else { none }
+}
+
+// Returns the trial that lowers one crew's dose most, if any lowers it.
+pub fn Advice.best_for(self, crew: Size) -> Trial? {
+  best = try @trials.min_by(trial => trial.doses[crew])
+  if best.doses[crew] < @doses_today[crew] { best } else { none }
+}
