@@ -1,0 +1,62 @@
+import ./fixtures { site_with }
+import ./model { Plan }
+
+test "a day is summed by task, and a short loud job is set against the quiet ones" {
+  day = Survey(site_with("""
+    machine Saw
+      runs 11:00-11:05, 11:10-11:20
+      100 dB in Shop
+      not heard elsewhere
+    crew A
+      shift 07:00-13:00
+      07:00-11:00 in Yard: Setting out
+      11:00-11:30 in Shop: Cutting
+      12:00-13:00 in Yard
+    """)).days[0]
+  cutting = Share { name: "Cutting", start: 240, end: 270, dose: 480_000_000, is_measured: true }
+  expect day.shares.map(share => share.name).join("; ")
+    == "Setting out; Cutting; Place not given; Yard"
+  expect day.contrast() == Contrast { job: cutting, quiet_minutes: 300 }
+}
+
+test "an even day has no contrast" {
+  site = site_with("""
+    machine Fan
+      runs 00:00-24:00
+      80 dB elsewhere
+    crew A
+      shift 07:00-13:00
+      07:00-07:10 in Yard
+      07:10-13:00 in Shop
+    """)
+  expect Survey(site).days[0].contrast() is none
+}
+
+// Each minute's dose is rounded to a millionth of a minute at the limit.
+fn expect_near(dose: Int, by_minute: [F64]) {
+  exact = model.total(by_minute)
+  expect (F64(dose) / 1e6).is_near(exact, F64(by_minute.size) * 0.5e-6 + exact * 1e-11)
+}
+
+test "a site file gives the model's doses, verdicts and trials" (plan: Plan) {
+  survey = Survey(plan.site())
+  allowed = F64(plan.allowed_minutes)
+  for crew, day in survey.days {
+    doses = plan.doses(crew)
+    expect_near(day.exposure.dose, doses)
+    for share in day.shares { expect_near(share.dose, doses[share.start..share.end]) }
+    expect day.shares.sum(share => share.minutes()) == doses.size
+    expect day.exposure.unmeasured_minutes == plan.unmeasured_minutes(crew)
+    if day.exposure.verdict is :over(minute) {
+      expect model.total(doses[..minute]) <= allowed + 0.001
+      expect model.total(doses[..minute + 1]) >= allowed - 0.001
+    } else {
+      expect model.total(doses) <= allowed + 0.001
+      expect (day.exposure.verdict is :within) == (plan.unmeasured_minutes(crew) == 0)
+    }
+
+    for trial in survey.advice.trials {
+      expect_near(trial.doses[crew], plan.doses(crew, silenced: trial.machine))
+    }
+  }
+}
