@@ -1,0 +1,48 @@
+// These tests run the real main on a simulated machine.
+import server/scenarios { CommandResult, read_file, run_command, write_file }
+
+const example: Str = embed "../examples/mill-lane.txt"
+const example_report: Str = embed "../examples/mill-lane-report.txt"
+
+fn with_tool(scene: fn()) {
+  scenarios.run(main, autostart: false, files: [("site", example)], scene)
+}
+
+test "the report is printed or saved, from a file or standard input" with scenarios {
+  with_tool(() => {
+    expect run_command("site") == CommandResult { stdout: example_report }
+    expect run_command("-", input: example) == CommandResult { stdout: example_report }
+    expect run_command("site -o saved") == CommandResult {}
+    expect read_file("saved") == example_report
+  })
+}
+
+test "a mistake names its line, and leaves the output alone" with scenarios {
+  with_tool(() => {
+    write_file("saved", "yesterday")
+    expect run_command("- -o saved", input: example.replace("101 dB in Yard", "101 dB in Yrad"))
+      == CommandResult { exit_code: 1, stderr: "noisedose: line 16: no area is named `Yrad`\n" }
+    expect read_file("saved") == "yesterday"
+
+    write_file("binary", [255, 254])
+    expect run_command("binary")
+      == CommandResult { exit_code: 1, stderr: "noisedose: the file isn't UTF-8 text\n" }
+  })
+}
+
+test "a missing file is reported, and the site file is never overwritten" with scenarios {
+  with_tool(() => {
+    expect run_command("x")
+      == CommandResult { exit_code: 2, stderr: "noisedose: \"x\": no such file or folder\n" }
+    expect run_command("site -o ./site").exit_code == 2
+    expect read_file("site") == example
+  })
+}
+
+test "a damaged file is refused or reported on, without a panic" (position: u16, new_byte: u8?) {
+  var input = copy example.bytes
+  index = Int(position) % input.size
+  if new_byte is some(byte) { input[index] = byte } else { input.truncate(index) }
+  damaged = site_file.parse(input.utf8_lossy()) catch _ { return }
+  expect report.write(Survey(damaged)).starts_with("Daily noise dose")
+}

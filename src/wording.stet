@@ -1,0 +1,148 @@
+// The phrases that the chart and the report share.
+import ./advice { Trial }
+import ./clock { Minutes }
+import ./sound { Decibels, Limit }
+import ./survey { Day, Survey }
+
+pub fn decibels(level: Decibels) -> Text { "{level.text().without_trailing_zeros()} dB" }
+
+// Rounds to a whole percent, but never so that an overdose reads as 100%, or some dose as none.
+// With unmeasured time, the figure is a lower bound, and so is rounded down.
+pub fn percent(dose: Int, limit: Limit, is_measured: Bool) -> Text {
+  one_percent = limit.allowance() / 100
+  whole = (dose + if is_measured { one_percent / 2 } else { 0 }) / one_percent
+  if whole == 100 and dose > limit.allowance() { return "over 100%" }
+  if not is_measured {
+    return if whole == 0 { "unknown" } else { "at least {whole.with_commas()}%" }
+  }
+
+  if whole == 0 { "<1%" } else { "{whole.with_commas()}%" }
+}
+
+pub fn title(survey: Survey) -> Text {
+  if survey.site.title is some(name) { "Daily noise dose: {name}" } else { "Daily noise dose" }
+}
+
+pub fn limit_sentence(limit: Limit) -> Text {
+  "100% is {decibels(limit.level)} for {clock.duration_text(limit.minutes)}. "
+    + "Every extra {decibels(limit.exchange_rate)} halves the allowed time."
+}
+
+pub fn time_at(day: Day, minute: Minutes) -> Text {
+  clock.time_text(day.crew.shift.time_at(minute))
+}
+
+pub fn verdict(day: Day) -> Str {
+  claim (result == "Within the limit") == (day.exposure.verdict is :within)
+
+  match day.exposure.verdict {
+    :within => "Within the limit"
+    :unknown => "Not fully measured"
+    :over(_) => "Over the limit"
+  }
+}
+
+pub fn dose_sentence(day: Day, limit: Limit) -> Text {
+  exposure = day.exposure
+  var text = "Dose: {percent(exposure.dose, limit, exposure.is_measured())}."
+  if exposure.verdict is :over(minute) {
+    text.add(" The allowance runs out {run_out_time(day, minute)}.")
+  }
+
+  text
+}
+
+// Unmeasured noise before the mark could only have brought it forward.
+pub fn run_out_time(day: Day, minute: Minutes) -> Text {
+  is_exact = day.exposure.blocks.all(block => block.start > minute or block.scene.is_measured())
+  if is_exact { "at {time_at(day, minute)}" } else { "by {time_at(day, minute)} at the latest" }
+}
+
+pub fn contrast_sentence(day: Day) -> Text? {
+  contrast = try day.contrast()
+  "{contrast.job.name} takes {clock.duration_text(contrast.job.minutes())}, and outweighs "
+    + "{clock.duration_text(contrast.quiet_minutes)} of quieter tasks."
+}
+
+// Lists what the officer still has to find out.
+pub fn unmeasured_sentence(survey: Survey, day: Day) -> Text? {
+  if day.exposure.is_measured() { return none }
+  var missing = Set<Text>()
+  for block in day.exposure.blocks {
+    task = block.scene.task else {
+      missing.add("where the crew is {day.period(block.start, block.end).text()}")
+      continue
+    }
+
+    area = day.crew.tasks[task].area
+    if area.background is none { missing.add("the background in {area.name}") }
+    for source in block.scene.sources {
+      if source.level is none {
+        missing.add("{survey.site.machines[source.machine].name} in {area.name}")
+      }
+    }
+  }
+
+  duration = clock.duration_text(day.exposure.unmeasured_minutes)
+  "Unmeasured for {duration}: {missing.keys().join("; ")}."
+}
+
+pub fn machine_name(survey: Survey, trial: Trial) -> Text {
+  survey.site.machines[trial.machine].name
+}
+
+// A crew's dose in a trial stays a lower bound if the crew has unmeasured time today.
+pub fn trial_percent(survey: Survey, trial: Trial, crew: Size) -> Text {
+  percent(trial.doses[crew], survey.site.limit, survey.days[crew].exposure.is_measured())
+}
+
+pub fn crew_advice_sentence(survey: Survey, crew: Size) -> Text? {
+  best = try survey.advice.best_for(crew)
+  "Best to silence for this crew: {machine_name(survey, best)} "
+    + "(dose without it: {trial_percent(survey, best, crew)})."
+}
+
+// All that's said of a crew, apart from its verdict and its dose.
+pub fn crew_notes(survey: Survey, crew: Size) -> List<Text> {
+  day = survey.days[crew]
+  [
+    unmeasured_sentence(survey, day),
+    contrast_sentence(day),
+    crew_advice_sentence(survey, crew),
+  ].filter_map(note => note)
+}
+
+pub fn advice_heading(survey: Survey) -> Text {
+  best =
+    survey.advice.recommended() else return "Silencing a machine wouldn't lower a measured dose"
+  "Silence first: {machine_name(survey, best)}"
+}
+
+// Says what silencing the recommended machine does for each crew that it helps.
+pub fn advice_effects(survey: Survey) -> List<Text> {
+  best = survey.advice.recommended() else return []
+  var effects = List<Text>()
+  for crew, day in survey.days {
+    if best.doses[crew] >= day.exposure.dose { continue }
+    today = percent(day.exposure.dose, survey.site.limit, day.exposure.is_measured())
+    effects.push("{day.crew.name}: {today} → {trial_percent(survey, best, crew)}")
+  }
+
+  effects
+}
+
+pub fn advice_cautions(survey: Survey) -> List<Text> {
+  var cautions = List<Text>()
+  if survey.advice.recommended() is some(best) {
+    still_over = best.doses.count(dose => dose > survey.site.limit.allowance())
+    if still_over > 0 {
+      cautions.push("{still_over.with_noun("crew", "crews")} would still be over the limit.")
+    }
+  }
+
+  if survey.days.any(day => not day.exposure.is_measured()) {
+    cautions.push("Some time is unmeasured, and measuring it could change this advice.")
+  }
+
+  cautions
+}

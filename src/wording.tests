@@ -1,0 +1,40 @@
+import ./fixtures { site_with }
+
+const limit = Limit { level: 85, minutes: 480, exchange_rate: 3 }
+
+test "rounding never hides an overdose, or overstates a lower bound" {
+  expect percent(480_000_000, limit, true) == "100%"
+  expect percent(480_000_001, limit, each(true, false)) == "over 100%"
+  expect percent(239_000_000, limit, true) == "50%"
+  expect percent(239_000_000, limit, false) == "at least 49%"
+  expect percent(1, limit, true) == "<1%"
+  expect percent(1, limit, false) == "unknown"
+}
+
+fn loud_day(tasks: Str) -> Survey {
+  Survey(site_with("""
+    machine Saw
+      runs 08:00-16:00
+      91 dB elsewhere
+    machine Pump
+      runs 14:00-16:00
+      100 dB elsewhere
+    crew A
+      shift 08:00-16:00
+      {tasks}
+    """))
+}
+
+test "the time that an allowance runs out is exact only if all before it is measured" {
+  expect dose_sentence(loud_day("08:00-12:00 in Yard").days[0], limit)
+    == "Dose: at least 200%. The allowance runs out at 10:00."
+  expect dose_sentence(loud_day("09:00-13:00 in Yard").days[0], limit)
+    == "Dose: at least 200%. The allowance runs out by 11:00 at the latest."
+}
+
+test "the officer is told what to measure, and when one machine isn't enough" {
+  survey = loud_day("09:00-16:00 in Pit")
+  expect unmeasured_sentence(survey, survey.days[0])
+    == "Unmeasured for 8 h: where the crew is 08:00-09:00; the background in Pit."
+  expect advice_cautions(survey)[0] == "1 crew would still be over the limit."
+}
