@@ -1,15 +1,17 @@
 import cli
 import io
 import system
+import ./chart
 import ./report
 import ./site { Site }
 import ./site_file
 import ./survey { Survey }
 
-// Works out each crew's daily noise dose from a site file.
+// Draws each crew's daily noise dose as an SVG chart.
 data Options {
   file: cli.FileOrDash,  // the site file, or - for standard input
   out: cli.File?,        // save to this file in place of printing
+  text: Bool,            // write a text report in place of the chart
 }
 
 Options is cli.Cli { file as "SITE", out as "-o --out FILE" }
@@ -32,7 +34,8 @@ fn run(options: Options) -> u8 {
     return cli.report(cli.invalid("noisedose", "--out is the site file"))
   }
 
-  output = report.write(Survey(read_site(options.file)))
+  survey = Survey(read_site(options.file))
+  output = if options.text { report.write(survey) } else { chart.draw(survey) }
   io.save_or_print(options.out?.path(), add => add(output))
   0
 }

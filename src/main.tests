@@ -10,9 +10,9 @@ fn with_tool(scene: fn()) {
 
 test "the report is printed or saved, from a file or standard input" with scenarios {
   with_tool(() => {
-    expect run_command("site") == CommandResult { stdout: example_report }
-    expect run_command("-", input: example) == CommandResult { stdout: example_report }
-    expect run_command("site -o saved") == CommandResult {}
+    expect run_command("site --text") == CommandResult { stdout: example_report }
+    expect run_command("- --text", input: example) == CommandResult { stdout: example_report }
+    expect run_command("site --text -o saved") == CommandResult {}
     expect read_file("saved") == example_report
   })
 }
@@ -44,5 +44,7 @@ test "a damaged file is refused or reported on, without a panic" (position: u16,
   index = Int(position) % input.size
   if new_byte is some(byte) { input[index] = byte } else { input.truncate(index) }
   damaged = site_file.parse(input.utf8_lossy()) catch _ { return }
-  expect report.write(Survey(damaged)).starts_with("Daily noise dose")
+  survey = Survey(damaged)
+  expect report.write(survey).starts_with("Daily noise dose")
+  expect chart.draw(survey).ends_with("</svg>\n")
 }

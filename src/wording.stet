@@ -1,8 +1,10 @@
 // The phrases that the chart and the report share.
 import ./advice { Trial }
 import ./clock { Minutes }
+import ./site { Site }
 import ./sound { Decibels, Limit }
 import ./survey { Day, Survey }
+import ./timeline { Block }
 
 pub fn decibels(level: Decibels) -> Text { "{level.text().without_trailing_zeros()} dB" }
 
@@ -56,6 +58,30 @@ pub fn dose_sentence(day: Day, limit: Limit) -> Text {
 pub fn run_out_time(day: Day, minute: Minutes) -> Text {
   is_exact = day.exposure.blocks.all(block => block.start > minute or block.scene.is_measured())
   if is_exact { "at {time_at(day, minute)}" } else { "by {time_at(day, minute)} at the latest" }
+}
+
+// The lines of a block's tooltip.
+pub fn block_details(site: Site, day: Day, block: Block) -> Text {
+  scene = block.scene
+  times = day.period(block.start, block.end).text()
+  task = day.crew.tasks[scene.task else return "{times} Place not given"]
+  var text = "{times} {task.name}, in {task.area.name}\n"
+  for source in scene.sources {
+    text.add("{site.machines[source.machine].name}: {reading(source.level)}\n")
+  }
+
+  text.add("Background: {reading(scene.background)}\n")
+  if scene.level() is some(level) {
+    text.add(
+      "Together: {if scene.is_measured() { "" } else { "at least " }}{level.to_fixed(1)} dB\n"
+    )
+  }
+
+  text + "Dose: {percent(block.dose(), site.limit, scene.is_measured())}"
+}
+
+fn reading(level: sound.Level?) -> Text {
+  if level is some(measured) { decibels(measured) } else { "unmeasured" }
 }
 
 pub fn contrast_sentence(day: Day) -> Text? {

@@ -1,0 +1,121 @@
+// Lays out the SVG page, with a card for each crew.
+import markup
+import ./clock
+import ./plot { Plot }
+import ./sound { Limit }
+import ./survey { Day, Survey }
+import ./svg { Drawing, Font, Rect }
+import ./wording
+
+const style: Html = embed "style.svg"
+
+const page_width = 1280.0
+const margin = 24.0
+const padding = 20.0
+const gap = 16.0
+const left = margin + padding
+const right = page_width - left
+const side_column = 880.0
+
+pub fn draw(survey: Survey) -> Text {
+  title = wording.title(survey)
+  var parts: List<Html> = [
+    Font.title.text("ink", margin, 46.0, Font.title.fit(title, right - margin)),
+    Font.body.text("muted", margin, 70.0, wording.limit_sentence(survey.site.limit)),
+  ]
+  var bottom = 72.0
+  for crew in 0..survey.days.size {
+    drawing = crew_card(survey, crew, bottom + gap)
+    parts.push(drawing.markup)
+    bottom = drawing.bottom
+  }
+
+  page = Rect { x: 0.0, y: 0.0, width: page_width, height: bottom + margin }
+  (width, height) = (svg.number(page.width), svg.number(page.height))
+  document: Html = """
+    <svg xmlns='http://www.w3.org/2000/svg' width='{width}' height='{height}' viewBox='0 0 {width} {height}'>
+    <title>{title}</title>
+    {style}{svg.rect("page", page)}{parts}</svg>
+
+    """
+  document.xml()
+}
+
+fn card(top: F64, contents_bottom: F64, contents: [Html]) -> Drawing {
+  bottom = contents_bottom + padding
+  outline = Rect { x: margin, y: top, width: page_width - 2.0 * margin, height: bottom - top }
+  Drawing { markup: "<g>\n{svg.rect("card", outline)}{contents}</g>\n", bottom }
+}
+
+fn crew_card(survey: Survey, crew: Size, top: F64) -> Drawing {
+  day = survey.days[crew]
+  limit = survey.site.limit
+  frame = Rect { x: left + 56.0, y: top + 96.0, width: 740.0, height: 220.0 }
+  crew_plot = Plot(survey.site, day, frame)
+  picture = crew_plot.draw()
+  notes = svg.paragraphs(
+    "ink",
+    left,
+    picture.bottom + 12.0,
+    frame.right() - left,
+    wording.crew_notes(survey, crew),
+  )
+  key = crew_plot.area_key(side_column, top + 72.0)
+  tasks = task_table(day, limit, key.bottom + 8.0)
+  card(top, max(notes.bottom, tasks.bottom), [
+    crew_heading(day, limit, top),
+    picture.markup,
+    notes.markup,
+    key.markup,
+    tasks.markup,
+  ])
+}
+
+fn crew_heading(day: Day, limit: Limit, top: F64) -> Html {
+  badge = Rect { x: right - 150.0, y: top + 18.0, width: 150.0, height: 28.0 }
+  Html.join([
+    Font.heading.text(
+      "ink",
+      left,
+      top + 36.0,
+      Font.heading.fit(day.crew.name, badge.x - gap - left),
+    ),
+    Font.body.text("ink", left, top + 58.0, wording.dose_sentence(day, limit)),
+    svg.rect(verdict_class(day), badge),
+    Font.label.text("white", badge.center(), badge.y + 18.0, wording.verdict(day), :middle),
+  ])
+}
+
+fn verdict_class(day: Day) -> Str {
+  claim (result == "within") == (day.exposure.verdict is :within)
+
+  match day.exposure.verdict {
+    :within => "within"
+    :unknown => "unknown"
+    :over(_) => "over"
+  }
+}
+
+fn task_table(day: Day, limit: Limit, top: F64) -> Drawing {
+  doses = day.shares.map(share => wording.percent(share.dose, limit, share.is_measured))
+  var dose_width = 0.0
+  for dose in doses { dose_width = max(dose_width, Font.label.width(dose)) }
+  name_x = side_column + 42.0
+  duration_end = right - dose_width - 12.0
+
+  var markup: Html = "", y = top
+  for at, share in day.shares {
+    duration = clock.duration_text(share.minutes())
+    name = Font.small.fit(share.name, duration_end - Font.small.width(duration) - 8.0 - name_x)
+    baseline = y + 16.0
+    dose_class = if share.is_measured { "ink" } else { "unknown" }
+    markup.add(svg.line("grid", side_column, y, right, y))
+    markup.add(Font.small.text("muted", side_column, baseline, wording.time_at(day, share.start)))
+    markup.add(Font.small.text("ink", name_x, baseline, name))
+    markup.add(Font.small.text("muted", duration_end, baseline, duration, :end))
+    markup.add(Font.label.text(dose_class, right, baseline, doses[at], :end))
+    y += 24.0
+  }
+
+  Drawing { markup, bottom: y }
+}

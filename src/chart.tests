@@ -1,0 +1,67 @@
+// These tests measure the shapes in the finished SVG.
+import ./fixtures { site_with }
+import ./model { Plan }
+
+fn between(text: Str, before: Str, after: Str) -> Str {
+  (text.cut_text(before).1 else panic("the chart has that markup")).cut_text(after).0
+}
+
+fn number_between(text: Str, before: Str, after: Str) -> F64 {
+  between(text, before, after).replace(",", "").to_float() else panic("that's a number")
+}
+
+fn rects(markup: Str, class: Str) -> List<Rect> {
+  markup.lines().filter(line => line.starts_with("<rect class='{class}'")).map(line => Rect {
+    x: number_between(line, " x='", "'"),
+    y: number_between(line, " y='", "'"),
+    width: number_between(line, " width='", "'"),
+    height: number_between(line, " height='", "'"),
+  })
+}
+
+fn crew_cards(survey: Survey) -> List<Text> {
+  page = draw(survey)
+  page.split_text("<g>").list().last_items(survey.days.size).map(markup => "{markup}")
+}
+
+// Checks the shapes' area against the card's own key. Coordinates have three decimal places.
+fn expect_area(markup: Str, shapes: [Rect], percent: F64) {
+  key = rects(markup, "key")[0]
+  expected = key.width * key.height * percent / number_between(markup, ">= ", "% of the allowance")
+  area = model.total(shapes.map(shape => shape.width * shape.height))
+  rounding = model.total(shapes.map(shape => 0.0005 * (shape.width + shape.height)))
+  expect area.is_near(expected, rounding + expected * 0.001 / key.width + 0.1)
+}
+
+test "the drawn blocks cover the shift, and each one's area is the model's dose" (plan: Plan) {
+  for crew, markup in crew_cards(Survey(plan.site())) {
+    doses = plan.doses(crew)
+    pixels_per_minute = 740.0 / F64(doses.size)
+    var start = 0
+    for block in rects(markup, "block") {
+      minutes = (block.width / pixels_per_minute).round().to_int() else panic("a width is finite")
+      expect block.x.is_near(100.0 + F64(start) * pixels_per_minute, 0.001)
+      expect block.width.is_near(F64(minutes) * pixels_per_minute, 0.001)
+      dose = model.total(doses[start..start + minutes])
+      expect_area(markup, [block], 100.0 * dose / F64(plan.allowed_minutes))
+      start += minutes
+    }
+
+    expect start == doses.size
+  }
+}
+
+test "unmeasured time is hatched, and its crew has no sign of being safe" (plan: Plan) {
+  for crew, markup in crew_cards(Survey(plan.site())) {
+    minutes = plan.unmeasured_minutes(crew)
+    hatched = model.total(rects(markup, "unmeasured").map(shape => shape.width))
+    expect (hatched / 740.0 * F64(plan.doses(crew).size)).round() == F64(minutes)
+    if minutes > 0 { expect not markup.lower_ascii().contains("within") }
+  }
+}
+
+test "a name can't add markup" {
+  page =
+    draw(Survey(site_with("crew <b>A & B\nshift 08:00-09:00\n08:00-09:00 in Yard: </title><b>")))
+  expect page.contains("&lt;b&gt;A &amp; B") and not page.contains("<b>")
+}

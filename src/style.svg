@@ -1,0 +1,25 @@
+<style>
+text { font-family: Arial, Helvetica, "Liberation Sans", sans-serif }
+.bold { font-weight: bold }
+.middle { text-anchor: middle }
+.end { text-anchor: end }
+.page { fill: #f2f1ed }
+.card { fill: #fff; stroke: #dcdad3 }
+.ink { fill: #1d2733 }
+.muted { fill: #5b6673 }
+.white { fill: #fff }
+.within { fill: #1f7a4d }
+.unknown { fill: #66529c }
+.over { fill: #b81d24 }
+.grid { stroke: #e4e6e9 }
+.tick { stroke: #8b949e }
+.limit { stroke: #1d2733; stroke-dasharray: 2 3 }
+.block, .key { fill: #35618f }
+.task { fill: #e6ebf1; stroke: #fff }
+.unmeasured { fill: url(#hatch) }
+</style>
+<defs>
+<pattern id="hatch" width="7" height="7" patternUnits="userSpaceOnUse" patternTransform="rotate(45)">
+<rect width="2" height="7" fill="#66529c" opacity="0.35"/>
+</pattern>
+</defs>
