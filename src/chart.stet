@@ -2,6 +2,7 @@
 import markup
 import ./clock
 import ./plot { Plot }
+import ./scale { Scale }
 import ./sound { Limit }
 import ./survey { Day, Survey }
 import ./svg { Drawing, Font, Rect }
@@ -16,16 +17,19 @@ const gap = 16.0
 const left = margin + padding
 const right = page_width - left
 const side_column = 880.0
+const main_width = side_column - left - 2.0 * padding
 
 pub fn draw(survey: Survey) -> Text {
   title = wording.title(survey)
+  page_scale = Scale(survey.days)
   var parts: List<Html> = [
-    Font.title.text("ink", margin, 46.0, Font.title.fit(title, right - margin)),
+    Font.title.text("ink", margin, 46.0, Font.title.fit(title, main_width)),
     Font.body.text("muted", margin, 70.0, wording.limit_sentence(survey.site.limit)),
+    area_key(page_scale, survey.site.limit),
   ]
   var bottom = 72.0
   for crew in 0..survey.days.size {
-    drawing = crew_card(survey, crew, bottom + gap)
+    drawing = crew_card(survey, crew, page_scale, bottom + gap)
     parts.push(drawing.markup)
     bottom = drawing.bottom
   }
@@ -47,39 +51,39 @@ fn card(top: F64, contents_bottom: F64, contents: [Html]) -> Drawing {
   Drawing { markup: "<g>\n{svg.rect("card", outline)}{contents}</g>\n", bottom }
 }
 
-fn crew_card(survey: Survey, crew: Size, top: F64) -> Drawing {
-  day = survey.days[crew]
-  limit = survey.site.limit
-  frame = Rect { x: left + 56.0, y: top + 96.0, width: 740.0, height: 220.0 }
-  crew_plot = Plot(survey.site, day, frame)
-  picture = crew_plot.draw()
-  notes = svg.paragraphs(
-    "ink",
-    left,
-    picture.bottom + 12.0,
-    frame.right() - left,
-    wording.crew_notes(survey, crew),
-  )
-  key = crew_plot.area_key(side_column, top + 72.0)
-  tasks = task_table(day, limit, key.bottom + 8.0)
-  card(top, max(notes.bottom, tasks.bottom), [
-    crew_heading(day, limit, top),
-    picture.markup,
-    notes.markup,
-    key.markup,
-    tasks.markup,
+fn area_key(page_scale: Scale, limit: Limit) -> Html {
+  key = page_scale.area_key(limit, 60.0)
+  middle = 48.0
+  square = Rect { x: side_column, y: middle - key.side / 2.0, width: key.side, height: key.side }
+  percent = key.percent.to_fixed(6).without_trailing_zeros().with_commas()
+  x = square.right() + 10.0
+  Html.join([
+    svg.rect("key", square),
+    Font.label.text("ink", x, middle - 4.0, "This area is {percent}% of a day’s allowance"),
+    Font.small.text(
+      "muted",
+      x,
+      middle + 13.0,
+      "Width is time and area is dose, for every crew alike.",
+    ),
   ])
+}
+
+fn crew_card(survey: Survey, crew: Size, page_scale: Scale, top: F64) -> Drawing {
+  day = survey.days[crew]
+  heading = crew_heading(day, survey.site.limit, top)
+  picture = Plot(survey.site, day, page_scale, left + 56.0, top + 96.0).draw()
+  sentences = wording.crew_notes(survey, crew)
+  notes = svg.paragraphs("ink", left, picture.bottom + 12.0, main_width, sentences)
+  tasks = task_table(day, survey.site.limit, top + 72.0)
+  card(top, max(notes.bottom, tasks.bottom), [heading, picture.markup, notes.markup, tasks.markup])
 }
 
 fn crew_heading(day: Day, limit: Limit, top: F64) -> Html {
   badge = Rect { x: right - 150.0, y: top + 18.0, width: 150.0, height: 28.0 }
+  name = Font.heading.fit(day.crew.name, badge.x - gap - left)
   Html.join([
-    Font.heading.text(
-      "ink",
-      left,
-      top + 36.0,
-      Font.heading.fit(day.crew.name, badge.x - gap - left),
-    ),
+    Font.heading.text("ink", left, top + 36.0, name),
     Font.body.text("ink", left, top + 58.0, wording.dose_sentence(day, limit)),
     svg.rect(verdict_class(day), badge),
     Font.label.text("white", badge.center(), badge.y + 18.0, wording.verdict(day), :middle),

@@ -19,31 +19,36 @@ fn rects(markup: Str, class: Str) -> List<Rect> {
   })
 }
 
-fn crew_cards(survey: Survey) -> List<Text> {
-  page = draw(survey)
-  page.split_text("<g>").list().last_items(survey.days.size).map(markup => "{markup}")
+fn crew_cards(page: Str, plan: Plan) -> List<Text> {
+  page.split_text("<g>").list().last_items(plan.teams.size).map(markup => "{markup}")
 }
 
-// Checks the shapes' area against the card's own key. Coordinates have three decimal places.
-fn expect_area(markup: Str, shapes: [Rect], percent: F64) {
-  key = rects(markup, "key")[0]
-  expected = key.width * key.height * percent / number_between(markup, ">= ", "% of the allowance")
+fn minute_width(plan: Plan) -> F64 {
+  lengths = plan.teams.map(team => team.stays.sum(stay => stay.minutes))
+  740.0 / F64(lengths.max() else panic("a plan has a team"))
+}
+
+// Checks the shapes' area against the page's key. Coordinates have three decimal places.
+fn expect_area(page: Str, shapes: [Rect], percent: F64) {
+  key = rects(page, "key")[0]
+  expected = key.width * key.height * percent / number_between(page, "This area is ", "%")
   area = model.total(shapes.map(shape => shape.width * shape.height))
   rounding = model.total(shapes.map(shape => 0.0005 * (shape.width + shape.height)))
   expect area.is_near(expected, rounding + expected * 0.001 / key.width + 0.1)
 }
 
 test "the drawn blocks cover the shift, and each one's area is the model's dose" (plan: Plan) {
-  for crew, markup in crew_cards(Survey(plan.site())) {
+  page = draw(Survey(plan.site()))
+  for crew, markup in crew_cards(page, plan) {
     doses = plan.doses(crew)
-    pixels_per_minute = 740.0 / F64(doses.size)
+    pixels_per_minute = minute_width(plan)
     var start = 0
     for block in rects(markup, "block") {
       minutes = (block.width / pixels_per_minute).round().to_int() else panic("a width is finite")
       expect block.x.is_near(100.0 + F64(start) * pixels_per_minute, 0.001)
       expect block.width.is_near(F64(minutes) * pixels_per_minute, 0.001)
       dose = model.total(doses[start..start + minutes])
-      expect_area(markup, [block], 100.0 * dose / F64(plan.allowed_minutes))
+      expect_area(page, [block], 100.0 * dose / F64(plan.allowed_minutes))
       start += minutes
     }
 
@@ -52,10 +57,11 @@ test "the drawn blocks cover the shift, and each one's area is the model's dose"
 }
 
 test "unmeasured time is hatched, and its crew has no sign of being safe" (plan: Plan) {
-  for crew, markup in crew_cards(Survey(plan.site())) {
+  page = draw(Survey(plan.site()))
+  for crew, markup in crew_cards(page, plan) {
     minutes = plan.unmeasured_minutes(crew)
     hatched = model.total(rects(markup, "unmeasured").map(shape => shape.width))
-    expect (hatched / 740.0 * F64(plan.doses(crew).size)).round() == F64(minutes)
+    expect (hatched / minute_width(plan)).round() == F64(minutes)
     if minutes > 0 { expect not markup.lower_ascii().contains("within") }
   }
 }

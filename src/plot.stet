@@ -1,5 +1,6 @@
 // Draws one crew's blocks. Width is time and height is dose per minute, so area is dose.
 import markup
+import ./scale { Scale }
 import ./site { Site }
 import ./sound
 import ./survey { Day }
@@ -8,23 +9,19 @@ import ./timeline { Block }
 import ./wording
 
 const strip_height = 22.0
-const max_key_side = 44.0
+const min_height = 110.0
 
-// `top_rate` is the rate of a block as tall as the frame.
-pub type Plot { site: read Site, day: read Day, frame: Rect, top_rate: Int }
+pub type Plot { site: read Site, day: read Day, scale: Scale, frame: Rect }
 
-pub fn Plot.new(site: Site, day: Day, frame: Rect) -> Plot {
-  // The limit's line is always in view, so that a quiet day looks quiet.
-  var top_rate = 2 * sound.rate_at_limit
-  for block in day.exposure.blocks { top_rate = max(top_rate, block.rate) }
-  Plot { site, day, frame, top_rate }
+pub fn Plot.new(site: Site, day: Day, scale: Scale, x: F64, y: F64) -> Plot {
+  var height = min_height
+  for block in day.exposure.blocks { height = max(height, scale.height(block.rate).ceil()) }
+  Plot { site, day, scale, frame: Rect { x, y, width: scale.width(day.crew.shift.length), height } }
 }
 
-fn Plot.x(self, minute: Int) -> F64 {
-  @frame.x + @frame.width * F64(minute) / F64(@day.crew.shift.length)
-}
+fn Plot.x(self, minute: Int) -> F64 { @frame.x + @scale.width(minute) }
 
-fn Plot.y(self, rate: Int) -> F64 { @frame.bottom() - @frame.height * F64(rate) / F64(@top_rate) }
+fn Plot.y(self, rate: Int) -> F64 { @frame.bottom() - @scale.height(rate) }
 
 // The whole height of the frame between two minutes.
 fn Plot.column(self, start: Int, end: Int) -> Rect {
@@ -70,7 +67,7 @@ fn Plot.level_axis(self) -> Html {
   for halvings in 0..=sound.max_halvings {
     rate = sound.rate_at_limit << halvings
     y = @y(rate)
-    if rate > @top_rate or last_y - y < 15.0 { continue }
+    if y < @frame.y or last_y - y < 15.0 { continue }
     level = @site.limit.level + @site.limit.exchange_rate * halvings
     font: Font = if halvings == 0 { :label } else { :small }
     markup.add(svg.line("grid", @frame.x, y, @frame.right(), y))
@@ -103,12 +100,13 @@ fn Plot.task_strip(self) -> Html {
 // Marks both ends of the shift, and the round times that are clear of them.
 fn Plot.time_axis(self) -> Html {
   shift = @day.crew.shift
-  step = [1, 5, 10, 15, 30, 60].first_where(minutes => shift.length <= 13 * minutes) else 120
+  room = 38.0
+  step = [1, 5, 10, 15, 30, 60].first_where(minutes => @scale.width(minutes) >= 1.5 * room) else 120
   var markup: Html = ""
   for minute in 0..=shift.length {
     x = @x(minute)
-    is_clear = @frame.x + 38.0 <= x <= @frame.right() - 38.0
-    if minute == 0 or minute == shift.length or (is_clear and shift.time_at(minute) % step == 0) {
+    is_round = shift.time_at(minute) % step == 0 and x <= @frame.right() - room
+    if minute == 0 or (x >= @frame.x + room and (is_round or minute == shift.length)) {
       markup.add(svg.line("tick", x, @axis_y(), x, @axis_y() + 5.0))
       markup.add(
         Font.small.text("muted", x, @axis_y() + 18.0, wording.time_at(@day, minute), :middle)
@@ -117,26 +115,4 @@ fn Plot.time_axis(self) -> Html {
   }
 
   markup
-}
-
-// Draws a square whose area is a round share of the allowance, at this plot's scale.
-pub fn Plot.area_key(self, x: F64, top: F64) -> Drawing {
-  frame_dose = F64(@top_rate) * F64(@day.crew.shift.length)
-  percent_per_pixel =
-    100.0 * frame_dose / F64(@site.limit.allowance()) / (@frame.width * @frame.height)
-  percent = round_number_below(percent_per_pixel * max_key_side * max_key_side)
-  side = (percent / percent_per_pixel).sqrt()
-  middle = top + max_key_side / 2.0
-  words = "= {percent.to_fixed(6).without_trailing_zeros().with_commas()}% of the allowance"
-  markup = Html.join([
-    svg.rect("key", Rect { x, y: middle - side / 2.0, width: side, height: side }),
-    Font.small.text("muted", x + side + 8.0, middle + 4.0, words),
-  ])
-  Drawing { markup, bottom: top + max_key_side }
-}
-
-// Rounds down to 1, 2 or 5 times a power of ten.
-fn round_number_below(value: F64) -> F64 {
-  power = 10.0.pow(value.log10().floor())
-  power * ([5.0, 2.0].first_where(digit => digit * power <= value) else 1.0)
 }

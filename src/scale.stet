@@ -1,0 +1,39 @@
+// One scale serves every crew, so that equal areas are equal doses all over the page.
+import ./sound { Limit }
+import ./survey { Day }
+
+// The size in pixels of the longest shift, and of the highest rate.
+pub const full_width = 740.0
+const full_height = 360.0
+
+pub type Scale { longest_shift: Int, top_rate: Int }
+
+pub fn Scale.new(days: [Day]) -> Scale {
+  // A quiet site isn't stretched to the full height, so that it looks quiet.
+  var scale = Scale { longest_shift: 1, top_rate: 4 * sound.rate_at_limit }
+  for day in days {
+    scale.longest_shift = max(scale.longest_shift, day.crew.shift.length)
+    for block in day.exposure.blocks { scale.top_rate = max(scale.top_rate, block.rate) }
+  }
+
+  scale
+}
+
+pub fn Scale.width(self, minutes: Int) -> F64 { full_width * F64(minutes) / F64(@longest_shift) }
+
+pub fn Scale.height(self, rate: Int) -> F64 { full_height * F64(rate) / F64(@top_rate) }
+
+// A square whose area is a round percentage of the allowance.
+pub data AreaKey { percent: F64, side: F64 }
+
+pub fn Scale.area_key(self, limit: Limit, max_side: F64) -> AreaKey {
+  one_percent = @width(limit.minutes) * @height(sound.rate_at_limit) / 100.0
+  percent = round_number_below(max_side * max_side / one_percent)
+  AreaKey { percent, side: (percent * one_percent).sqrt() }
+}
+
+// Rounds down to 1, 2 or 5 times a power of ten.
+fn round_number_below(value: F64) -> F64 {
+  power = 10.0.pow(value.log10().floor())
+  power * ([5.0, 2.0].first_where(digit => digit * power <= value) else 1.0)
+}
