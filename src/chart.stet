@@ -85,8 +85,7 @@ fn crew_heading(day: Day, limit: Limit, top: F64) -> Html {
   Html.join([
     Font.heading.text("ink", left, top + 36.0, name),
     Font.body.text("ink", left, top + 58.0, wording.dose_sentence(day, limit)),
-    svg.rect(verdict_class(day), badge),
-    Font.label.text("white", badge.center(), badge.y + 18.0, wording.verdict(day), :middle),
+    svg.label(verdict_class(day), "white", badge, wording.verdict(day)),
   ])
 }
 

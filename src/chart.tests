@@ -66,6 +66,35 @@ test "unmeasured time is hatched, and its crew has no sign of being safe" (plan:
   }
 }
 
+test "the mark stands where the model's dose passes the allowance" (plan: Plan) {
+  page = draw(Survey(plan.site()))
+  allowed = F64(plan.allowed_minutes)
+  for crew, markup in crew_cards(page, plan) {
+    doses = plan.doses(crew)
+    if markup.contains("class='run-out'") {
+      x = number_between(markup, "class='run-out' d='M", " ")
+      minute = ((x - 100.0) / minute_width(plan)).round().to_int() else panic("x is finite")
+      expect model.total(doses[..minute]) <= allowed + 0.001
+      expect model.total(doses[..minute + 1]) >= allowed - 0.001
+    } else {
+      expect model.total(doses) <= allowed + 0.001
+    }
+  }
+}
+
+test "a night shift's flag has the clock time, and its loud job is labeled" {
+  page = draw(Survey(site_with("""
+    machine Saw
+      runs 23:55-00:25
+      100 dB in Yard
+    crew Nights
+      shift 22:00-06:00
+      22:00-23:55 in Yard
+      23:55-00:25 in Yard: Cutting
+    """)))
+  expect page.contains(">Allowance runs out at 00:10<") and page.contains(">Cutting 200%<")
+}
+
 test "a name can't add markup" {
   page =
     draw(Survey(site_with("crew <b>A & B\nshift 08:00-09:00\n08:00-09:00 in Yard: </title><b>")))

@@ -37,14 +37,73 @@ fn Plot.axis_y(self) -> F64 { @frame.bottom() + 3.0 + strip_height }
 
 pub fn Plot.draw(self) -> Drawing {
   limit_y = @y(sound.rate_at_limit)
+  mark = @run_out_mark(@axis_y() + 24.0)
   markup = Html.join([
+    @overdose_tint(),
     @level_axis(),
     @blocks(),
     svg.line("limit", @frame.x, limit_y, @frame.right(), limit_y),
     @task_strip(),
     @time_axis(),
+    mark.markup,
+    @task_labels(),
   ])
-  Drawing { markup, bottom: @axis_y() + 22.0 }
+  Drawing { markup, bottom: mark.bottom }
+}
+
+fn Plot.overdose_tint(self) -> Html {
+  :over(minute) = @day.exposure.verdict else return ""
+  svg.rect("overdose", @column(minute, @day.crew.shift.length))
+}
+
+// Draws a line through the blocks, down to a flag at `flag_top`.
+fn Plot.run_out_mark(self, flag_top: F64) -> Drawing {
+  :over(minute) = @day.exposure.verdict else return Drawing { markup: "", bottom: flag_top }
+  x = @x(minute)
+  words = "Allowance runs out {wording.run_out_time(@day, minute)}"
+  flag = Rect { ..@label_box(words, x), y: flag_top }
+  markup = Html.join([
+    svg.line("run-out", x, @frame.y, x, flag.y),
+    svg.label("over", "white", flag, words),
+  ])
+  Drawing { markup, bottom: flag.bottom() }
+}
+
+// Returns a box for `words`, as nearly centered on `center` as the page allows.
+fn Plot.label_box(self, words: Str, center: F64) -> Rect {
+  width = Font.label.width(words) + 10.0
+  x = (center - width / 2.0).clamp(@frame.x, @frame.x + scale.full_width - width)
+  Rect { x, y: @frame.y, width, height: 19.0 }
+}
+
+// Labels each task that has a twentieth of the day's dose. Larger ones are placed first, and one
+// that finds no room is left to the table.
+fn Plot.task_labels(self) -> Html {
+  var markup: Html = "", taken = @day.exposure.blocks.map(block => @block_rect(block))
+  for share in @day.shares.sorted_by(share => -share.dose) {
+    if share.dose <= @day.exposure.dose / 20 { break }
+    largest = @day.exposure.blocks
+        .filter(block => share.start <= block.start < share.end)
+        .max_by(block => block.dose())
+      else panic("a share is made of blocks")
+    below = @block_rect(largest)
+    percent = wording.percent(share.dose, @site.limit, share.is_measured)
+    words = "{Font.label.fit(share.name, 180.0)} {percent}"
+    centered = @label_box(words, below.center())
+    for offset in [0.0, -0.4, 0.4] {
+      box = Rect {
+        ..@label_box(words, below.center() + offset * centered.width),
+        y: below.y - centered.height - 2.0,
+      }
+
+      if taken.any(other => other.overlaps(box)) { continue }
+      markup.add(svg.label("backing", "ink", box, words))
+      taken.push(box)
+      break
+    }
+  }
+
+  markup
 }
 
 fn Plot.blocks(self) -> Html {

@@ -15,6 +15,9 @@ text { font-family: Arial, Helvetica, "Liberation Sans", sans-serif }
 .tick { stroke: #8b949e }
 .limit { stroke: #1d2733; stroke-dasharray: 2 3 }
 .block, .key { fill: #35618f }
+.overdose { fill: #fdeeec }
+.run-out { stroke: #b81d24; stroke-width: 2; stroke-dasharray: 6 3 }
+.backing { fill: #fff; opacity: 0.85 }
 .task { fill: #e6ebf1; stroke: #fff }
 .unmeasured { fill: url(#hatch) }
 </style>

@@ -11,6 +11,10 @@ pub fn Rect.bottom(self) -> F64 { @y + @height }
 
 pub fn Rect.center(self) -> F64 { @x + @width / 2.0 }
 
+pub fn Rect.overlaps(self, other: Rect) -> Bool {
+  @x < other.right() and other.x < @right() and @y < other.bottom() and other.y < @bottom()
+}
+
 // Something that has been drawn, and where the free space below it starts.
 pub data Drawing { markup: Html, bottom: F64 }
 
@@ -68,6 +72,12 @@ pub fn Font.fit(self, words: Str, room: F64) -> Text {
   }
 
   "{kept.trim_end()}…"
+}
+
+pub fn label(box_class: Str, text_class: Str, box: Rect, words: Str) -> Html {
+  baseline = box.y + box.height / 2.0 + 4.0
+  text = Font.label.text(text_class, box.center(), baseline, words, :middle)
+  Html.join([rect(box_class, box), text])
 }
 
 // Starts each sentence on a new line, and wraps it to `room`.
