@@ -26,8 +26,11 @@ pub fn draw(survey: Survey) -> Text {
     Font.title.text("ink", margin, 46.0, Font.title.fit(title, main_width)),
     Font.body.text("muted", margin, 70.0, wording.limit_sentence(survey.site.limit)),
     area_key(page_scale, survey.site.limit),
+    legend(survey, 94.0),
   ]
-  var bottom = 72.0
+  advice = advice_card(survey, 124.0)
+  parts.push(advice.markup)
+  var bottom = advice.bottom
   for crew in 0..survey.days.size {
     drawing = crew_card(survey, crew, page_scale, bottom + gap)
     parts.push(drawing.markup)
@@ -67,6 +70,75 @@ fn area_key(page_scale: Scale, limit: Limit) -> Html {
       "Width is time and area is dose, for every crew alike.",
     ),
   ])
+}
+
+// Explains the colors that this page uses.
+fn legend(survey: Survey, top: F64) -> Html {
+  var entries: List<(Str, Text)> = [("block", "Dose")]
+  if survey.advice.recommended() is some(best) {
+    name = Font.small.fit(wording.machine_name(survey, best), 300.0)
+    entries.push(("saved", "Dose that silencing {name} would remove"))
+  }
+
+  if survey.days.any(day => day.exposure.verdict is :over(_)) {
+    entries.push(("overdose", "Time after the allowance runs out"))
+  }
+
+  if survey.days.any(day => not day.exposure.is_measured()) {
+    entries.push(("unmeasured", "Unmeasured time, which could hold any dose"))
+  }
+
+  var markup: Html = "", x = margin
+  for (class, meaning) in entries {
+    swatch = Rect { x, y: top, width: 22.0, height: 16.0 }
+    markup.add(Html.join([svg.rect("card", swatch), svg.rect(class, swatch)]))
+    markup.add(Font.small.text("muted", x + 28.0, top + 12.0, meaning))
+    x += Font.small.width(meaning) + 52.0
+  }
+
+  markup
+}
+
+fn advice_card(survey: Survey, top: F64) -> Drawing {
+  words = Font.heading.fit(wording.advice_heading(survey), main_width)
+  heading = Font.heading.text("ink", left, top + 36.0, words)
+  effects = svg.paragraphs("ink", left, top + 44.0, main_width, wording.advice_effects(survey))
+  cautions =
+    svg.paragraphs("muted", left, effects.bottom, main_width, wording.advice_cautions(survey))
+  ranking = ranking_table(survey, top + padding)
+  card(top, max(cautions.bottom, ranking.bottom), [
+    heading,
+    effects.markup,
+    cautions.markup,
+    ranking.markup,
+  ])
+}
+
+// Compares the most helpful machines, by the two figures that rank them.
+fn ranking_table(survey: Survey, top: F64) -> Drawing {
+  advice = survey.advice
+  if advice.recommended() is none { return Drawing { markup: "", bottom: top } }
+  excess_end = right - 76.0
+  var y = top + 20.0
+  var markup = Html.join([
+    Font.small.text("muted", side_column, top + 12.0, "Dose removed, all crews added"),
+    Font.small.text("muted", excess_end, top + 12.0, "above limit", :end),
+    Font.small.text("muted", right, top + 12.0, "in all", :end),
+  ])
+  for rank, trial in advice.trials.first_items(3) {
+    if not advice.helps(trial) { break }
+    font: Font = if rank == 0 { :label } else { :small }
+    excess = wording.saving(advice.harm_today.0 - trial.harm.0, survey.site.limit)
+    total = wording.saving(advice.harm_today.1 - trial.harm.1, survey.site.limit)
+    name = font.fit(wording.machine_name(survey, trial), 200.0)
+    markup.add(svg.line("grid", side_column, y, right, y))
+    markup.add(font.text("ink", side_column, y + 16.0, name))
+    markup.add(font.text("ink", excess_end, y + 16.0, excess, :end))
+    markup.add(font.text("ink", right, y + 16.0, total, :end))
+    y += 24.0
+  }
+
+  Drawing { markup, bottom: y }
 }
 
 fn crew_card(survey: Survey, crew: Size, page_scale: Scale, top: F64) -> Drawing {

@@ -95,6 +95,20 @@ test "a night shift's flag has the clock time, and its loud job is labeled" {
   expect page.contains(">Allowance runs out at 00:10<") and page.contains(">Cutting 200%<")
 }
 
+test "the amber area is what the model saves without the named machine" (plan: Plan) {
+  page = draw(Survey(plan.site()))
+  named = if page.contains("Silence first") {
+    between(page, "Silence first: M", "<").to_int()
+  } else {
+    none
+  }
+
+  for crew, markup in crew_cards(page, plan) {
+    saved = model.total(plan.doses(crew)) - model.total(plan.doses(crew, silenced: named))
+    expect_area(page, rects(markup, "saved"), 100.0 * saved / F64(plan.allowed_minutes))
+  }
+}
+
 test "a name can't add markup" {
   page =
     draw(Survey(site_with("crew <b>A & B\nshift 08:00-09:00\n08:00-09:00 in Yard: </title><b>")))

@@ -108,13 +108,18 @@ fn Plot.task_labels(self) -> Html {
 
 fn Plot.blocks(self) -> Html {
   var markup: Html = ""
-  for block in @day.exposure.blocks {
+  for at, block in @day.exposure.blocks {
     tooltip = wording.block_details(@site, @day, block)
     if not block.scene.is_measured() {
       markup.add(svg.rect("unmeasured", @column(block.start, block.end), tooltip))
     }
 
-    markup.add(svg.rect("block", @block_rect(block), tooltip))
+    shape = @block_rect(block)
+    markup.add(svg.rect("block", shape, tooltip))
+    saved = block.rate - @day.silenced_rates[at]
+    if saved > 0 {
+      markup.add(svg.rect("saved", Rect { ..shape, height: @scale.height(saved) }, tooltip))
+    }
   }
 
   markup

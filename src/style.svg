@@ -15,6 +15,7 @@ text { font-family: Arial, Helvetica, "Liberation Sans", sans-serif }
 .tick { stroke: #8b949e }
 .limit { stroke: #1d2733; stroke-dasharray: 2 3 }
 .block, .key { fill: #35618f }
+.saved { fill: #f2a93b }
 .overdose { fill: #fdeeec }
 .run-out { stroke: #b81d24; stroke-width: 2; stroke-dasharray: 6 3 }
 .backing { fill: #fff; opacity: 0.85 }

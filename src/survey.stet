@@ -2,13 +2,15 @@
 import ./advice { Advice }
 import ./clock { Minutes, Period }
 import ./exposure { Exposure }
-import ./site { Crew, Site }
+import ./site { Crew, Machine, Site }
+import ./sound { Rate }
 import ./timeline { Block }
 
 // One task's part of a day, or that of a gap between tasks.
 pub data Share { name: Text, start: Minutes, end: Minutes, dose: Int, is_measured: Bool }
 
-pub data Day { crew: Crew, exposure: Exposure, shares: List<Share> }
+// `silenced_rates` has each block's rate without the recommended machine.
+pub data Day { crew: Crew, exposure: Exposure, shares: List<Share>, silenced_rates: List<Rate> }
 
 // `days` has one for each crew, in the site's order.
 pub data Survey { site: Site, days: List<Day>, advice: Advice }
@@ -19,13 +21,22 @@ pub fn Survey.new(site: Site) -> Survey {
     result.days[at].exposure == exposure.assess(site.machines, crew, site.limit)
   }
 
-  Survey { site, days: site.crews.map(crew => day_of(site, crew)), advice: advice.advise(site) }
+  advised = advice.advise(site)
+  silenced = if advised.recommended() is some(best) {
+    advice.silence(site.machines, best.machine)
+  } else {
+    site.machines
+  }
+
+  Survey { site, days: site.crews.map(crew => day_of(site, crew, silenced)), advice: advised }
 }
 
-fn day_of(site: Site, crew: Crew) -> Day {
+fn day_of(site: Site, crew: Crew, silenced: [Machine]) -> Day {
   assessed = exposure.assess(site.machines, crew, site.limit)
   shares = assessed.blocks.chunks_by(block => block.scene.task).map(run => share_of(crew, run))
-  Day { crew, exposure: assessed, shares }
+  silenced_rates =
+    assessed.blocks.map(block => timeline.scene_at(silenced, crew, block.start).rate(site.limit))
+  Day { crew, exposure: assessed, shares, silenced_rates }
 }
 
 fn share_of(crew: Crew, blocks: [Block]) -> Share {

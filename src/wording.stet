@@ -21,6 +21,13 @@ pub fn percent(dose: Int, limit: Limit, is_measured: Bool) -> Text {
   if whole == 0 { "<1%" } else { "{whole.with_commas()}%" }
 }
 
+pub fn saving(dose: i128, limit: Limit) -> Text {
+  if dose == 0 { return "none" }
+  one_percent = limit.allowance() / 100
+  whole = Int((dose + one_percent / 2) / one_percent)
+  if whole == 0 { "<1%" } else { "{whole.with_commas()}%" }
+}
+
 pub fn title(survey: Survey) -> Text {
   if survey.site.title is some(name) { "Daily noise dose: {name}" } else { "Daily noise dose" }
 }
