@@ -51,6 +51,8 @@ fn share_of(crew: Crew, blocks: [Block]) -> Share {
 
 pub fn Share.minutes(self) -> Int { @end - @start }
 
+fn Share.mean_rate(self) -> Int { @dose / @minutes() }
+
 // Returns the clock times of a part of the shift.
 pub fn Day.period(self, start: Minutes, end: Minutes) -> Period {
   Period { start: @crew.shift.time_at(start), length: end - start }
@@ -62,13 +64,12 @@ pub data Contrast { job: Share, quiet_minutes: Int }
 // Finds the largest dose from a job that outweighs quiet tasks of at least twice its length.
 // Unmeasured tasks are never called quiet.
 pub fn Day.contrast(self) -> Contrast? {
-  quietest_first =
-    @shares.filter(share => share.is_measured).sorted_by(share => share.dose / share.minutes())
+  quietest_first = @shares.filter(share => share.is_measured).sorted_by(share => share.mean_rate())
   for job in @shares.sorted_by(share => -share.dose) {
     var quiet_dose = 0, quiet_minutes = 0
     for quiet in quietest_first {
       quiet_dose += quiet.dose
-      if quiet_dose >= job.dose { break }
+      if quiet_dose >= job.dose or quiet.mean_rate() >= job.mean_rate() { break }
       quiet_minutes += quiet.minutes()
     }
 

@@ -32,6 +32,21 @@ test "an even day has no contrast" {
   expect Survey(site).days[0].contrast() is none
 }
 
+test "a louder task isn't counted among the quieter ones" {
+  site = site_with("""
+    machine Saw
+      runs 07:00-07:21
+      103 dB in Shop
+      100 dB elsewhere
+    crew A
+      shift 07:00-08:21
+      07:00-07:20 in Pit
+      07:20-07:21 in Shop
+      07:21-08:21 in Yard
+    """)
+  expect Survey(site).days[0].contrast()?.quiet_minutes == 60
+}
+
 // Each minute's dose is rounded to a millionth of a minute at the limit.
 fn expect_near(dose: Int, by_minute: [F64]) {
   exact = model.total(by_minute)
