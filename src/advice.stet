@@ -28,6 +28,10 @@ fn doses_with(site: Site, machines: [Machine]) -> List<Int> {
 }
 
 fn harm_of(doses: [Int], allowance: Int) -> Harm {
+  claim result.0 == doses.sum(dose => if dose > allowance { dose - allowance } else { 0 })
+  claim result.1 == doses.sum()
+  claim result.0 >= 0 and (result.0 == 0) == doses.all(dose => dose <= allowance)
+
   (doses.sum(dose => max(i128(dose) - allowance, 0)), doses.sum(dose => i128(dose)))
 }
 
@@ -37,6 +41,8 @@ fn try_without(site: Site, machine: Size) -> Trial {
   claim every at, crew in site.crews {
     result.doses[at] == exposure.assess(silence(site.machines, machine), crew, site.limit).dose
   }
+
+  claim result.harm == harm_of(result.doses, site.limit.allowance())
 
   doses = doses_with(site, silence(site.machines, machine))
   harm = harm_of(doses, site.limit.allowance())
@@ -57,6 +63,17 @@ pub fn advise(site: Site) -> Advice {
     every machine in 0..site.machines.size { result.harm_today <= try_without(site, machine).harm }
   }
 
+  claim result.harm_today == harm_of(doses_with(site, site.machines), site.limit.allowance())
+
+  // Nobody is left over the allowance if some one machine could have brought everyone under it.
+  claim if result.recommended() is some(best) {
+    every other in 0..site.machines.size {
+      if try_without(site, other).doses.all(dose => dose <= site.limit.allowance()) {
+        best.doses.all(dose => dose <= site.limit.allowance())
+      }
+    }
+  }
+
   doses_today = doses_with(site, site.machines)
   harm_today = harm_of(doses_today, site.limit.allowance())
   trials = List.filled_by(site.machines.size, machine => try_without(site, machine))
@@ -72,6 +89,12 @@ pub fn Advice.recommended(self) -> Trial? {
 
 // Returns the trial that lowers one crew's dose most, if any lowers it.
 pub fn Advice.best_for(self, crew: Size) -> Trial? {
+  claim if result is some(best) {
+    @trials.has(best) and every trial in @trials { best.doses[crew] <= trial.doses[crew] }
+  }
+
+  claim (result is none) == @trials.all(trial => trial.doses[crew] >= @doses_today[crew])
+
   best = try @trials.min_by(trial => trial.doses[crew])
   if best.doses[crew] < @doses_today[crew] { best } else { none }
 }
