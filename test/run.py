@@ -1,0 +1,75 @@
+#!/usr/bin/env python3
+# Runs the built program, and reads its charts with an independent XML parser.
+import os
+import random
+import subprocess
+from xml.etree import ElementTree
+
+SVG = "{http://www.w3.org/2000/svg}"
+
+
+def run(site, *options):
+    with open("site.txt", "w", encoding="utf-8") as file:
+        file.write(site)
+    return subprocess.run([os.environ["PROGRAM"], "site.txt", *options], capture_output=True)
+
+
+def chart(site):
+    result = run(site, "-o", "chart.svg")
+    assert (result.returncode, result.stdout, result.stderr) == (0, b"", b""), result
+    return ElementTree.parse("chart.svg").getroot()
+
+
+def span(start, minutes):
+    return "-".join(f"{time // 60 % 24}:{time % 60:02}" for time in (start, start + minutes))
+
+
+def large_site(machines, crews, areas=20):
+    draw = random.Random(1).randrange
+    lines = ["limit 85 dB for 8 h", "exchange 3 dB"]
+    for area in range(areas):
+        lines += [f"area Area {area}", f"background {draw(55, 75)} dB"]
+    for machine in range(machines):
+        lines += [f"machine Machine {machine}", "not heard elsewhere"]
+        lines += [f"runs {span(draw(1440), draw(5, 120))}" for _ in range(3)]
+        lines += [f"{draw(65, 100)} dB in Area {(machine + step) % areas}" for step in range(3)]
+    for crew in range(crews):
+        start = draw(24) * 60
+        lines += [f"crew Crew {crew}", f"shift {span(start, 720)}"]
+        lines += [f"{span(start + 60 * hour, 60)} in Area {draw(areas)}" for hour in range(12)]
+    return "\n".join(lines)
+
+
+def one_machine(level):
+    return f"""
+        limit 85 dB for 8 h
+        exchange 3 dB
+        area Yard
+          background 0 dB
+        machine Säge <1> & "co"
+          runs 00:00-24:00
+          {level} dB in Yard
+        crew All day
+          shift 00:00-24:00
+          00:00-24:00 in Yard
+    """
+
+
+def texts(root):
+    return [text.text for text in root.iter(SVG + "text")]
+
+
+shown = texts(chart(one_machine(88)))
+assert "Allowance runs out at 04:00" in shown, shown
+assert 'Silence first: Säge <1> & "co"' in shown, shown
+
+# The loudest day that can be counted is 3 allowances, doubled 32 times.
+assert f"{300 * 2**32:,}%" in texts(chart(one_machine(181)))
+refused = run(one_machine(181.01))
+assert (refused.returncode, refused.stdout) == (1, b"") and b"line 4" in refused.stderr, refused
+
+crew_cards = chart(large_site(machines=200, crews=40)).findall(SVG + "g")[1:]
+assert len(crew_cards) == 40
+for card in crew_cards:
+    width = sum(float(block.get("width")) for block in card.findall(SVG + "rect[@class='block']"))
+    assert abs(width - 740) < 0.5, width
