@@ -92,7 +92,7 @@ test "a night shift's flag has the clock time, and its loud job is labeled" {
       22:00-23:55 in Yard
       23:55-00:25 in Yard: Cutting
     """)))
-  expect page.contains(">Allowance runs out at 00:10<") and page.contains(">Cutting 200%<")
+  expect page.contains(">Allowance runs out at 00:10<") and page.contains(">Cutting: 200%<")
 }
 
 test "the amber area is what the model saves without the named machine" (plan: Plan) {

@@ -3,7 +3,7 @@ import markup
 import ./scale { Scale }
 import ./site { Site }
 import ./sound
-import ./survey { Day }
+import ./survey { Day, Share }
 import ./svg { Drawing, Font, Rect }
 import ./timeline { Block }
 import ./wording
@@ -82,28 +82,31 @@ fn Plot.task_labels(self) -> Html {
   var markup: Html = "", taken = @day.exposure.blocks.map(block => @block_rect(block))
   for share in @day.shares.sorted_by(share => -share.dose) {
     if share.dose <= @day.exposure.dose / 20 { break }
-    largest = @day.exposure.blocks
-        .filter(block => share.start <= block.start < share.end)
-        .max_by(block => block.dose())
-      else panic("a share is made of blocks")
-    below = @block_rect(largest)
     percent = wording.percent(share.dose, @site.limit, share.is_measured)
-    words = "{Font.label.fit(share.name, 180.0)} {percent}"
-    centered = @label_box(words, below.center())
-    for offset in [0.0, -0.4, 0.4] {
-      box = Rect {
-        ..@label_box(words, below.center() + offset * centered.width),
-        y: below.y - centered.height - 2.0,
-      }
-
-      if taken.any(other => other.overlaps(box)) { continue }
-      markup.add(svg.label("backing", "ink", box, words))
-      taken.push(box)
-      break
-    }
+    words = "{Font.label.fit(share.name, 180.0)}: {percent}"
+    places = @label_places(share, words)
+    box = places.first_where(place => not taken.any(other => other.overlaps(place))) else continue
+    markup.add(svg.label("backing", "ink", box, words))
+    taken.push(box)
   }
 
   markup
+}
+
+// Lists where a task's label could go, best first: over its largest block, or else its tallest.
+fn Plot.label_places(self, share: Share, words: Str) -> List<Rect> {
+  blocks = @day.exposure.blocks.filter(block => share.start <= block.start < share.end)
+  largest = blocks.max_by(block => block.dose()) else panic("a share is made of blocks")
+  tallest = blocks.max_by(block => block.rate) else panic("a share is made of blocks")
+  var places = List<Rect>()
+  for below in [@block_rect(largest), @block_rect(tallest)] {
+    for offset in [0.0, -0.4, 0.4] {
+      box = @label_box(words, below.center() + offset * Font.label.width(words))
+      places.push(Rect { ..box, y: below.y - box.height - 2.0 })
+    }
+  }
+
+  places
 }
 
 fn Plot.blocks(self) -> Html {

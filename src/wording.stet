@@ -158,7 +158,9 @@ pub fn advice_effects(survey: Survey) -> List<Text> {
   for crew, day in survey.days {
     if best.doses[crew] >= day.exposure.dose { continue }
     today = percent(day.exposure.dose, survey.site.limit, day.exposure.is_measured())
-    effects.push("{day.crew.name}: {today} → {trial_percent(survey, best, crew)}")
+    silenced = trial_percent(survey, best, crew)
+    change = if silenced == today { "lower by less than 1%" } else { "{today} → {silenced}" }
+    effects.push("{day.crew.name}: {change}")
   }
 
   effects

@@ -38,3 +38,15 @@ test "the officer is told what to measure, and when one machine isn't enough" {
     == "Unmeasured for 8 h: where the crew is 08:00-09:00; the background in Pit."
   expect advice_cautions(survey)[0] == "1 crew would still be over the limit."
 }
+
+test "a saving that rounding would hide is put in words" {
+  survey = Survey(site_with("""
+    machine Fan
+      runs 08:00-08:01
+      70 dB in Yard
+    crew A
+      shift 08:00-09:00
+      08:00-09:00 in Yard
+    """))
+  expect advice_effects(survey).join("; ") == "A: lower by less than 1%"
+}
