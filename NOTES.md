@@ -13,3 +13,18 @@
 4. The mark stands at the minute in which the allowance runs out, never later.
 5. The recommended machine is chosen by recalculating the whole day without it, and no other would help more.
 6. A crew with unmeasured time is never shown as safe.
+
+## Other rules
+- A period includes its first minute and not its end. Equal times are refused, and a whole day is `00:00-24:00`.
+- Machines run by the 24-hour clock, with no dates, so a run at 05:00 reaches both an early shift and the end of a night shift.
+- A machine whose runs overlap is heard once. Tasks that overlap, or that leave the shift, are refused.
+- Names are matched exactly, apart from spacing, and an area's can't have a colon.
+- A level is from 0 to 194 dB, with at most two decimal places.
+- An area is refused if all its sources together would halve the allowed time more than 32 times (181 dB, with 85 dB and 3 dB), since its dose couldn't be counted.
+- Each minute's dose is rounded to a millionth of a minute at the limit.
+- Percentages are whole, so tasks may not add up to the day. A lower bound is rounded down, and is "unknown" below 1%. A dose that's barely too much is "over 100%".
+- If time up to the mark is unmeasured, the allowance runs out "by" that time "at the latest".
+- Advice counts only measured noise, and says so when some is missing. A machine is recommended even if every crew is within the limit, but not if silencing it would lower no dose.
+- A job is said to outweigh quieter tasks only if those are fully measured, and together last at least twice as long.
+- All crews are drawn to one scale, each from the start of its own shift. No block is enlarged to be seen.
+- `--out` can't be the site file, and a run that fails leaves it as it was.

@@ -3,6 +3,7 @@ import server/scenarios { CommandResult, read_file, run_command, write_file }
 
 const example: Str = embed "../examples/mill-lane.txt"
 const example_report: Str = embed "../examples/mill-lane-report.txt"
+const example_chart: Str = embed "../examples/mill-lane.svg"
 
 fn with_tool(scene: fn()) {
   scenarios.run(main, autostart: false, files: [("site", example)], scene)
@@ -14,6 +15,12 @@ test "the report is printed or saved, from a file or standard input" with scenar
     expect run_command("- --text", input: example) == CommandResult { stdout: example_report }
     expect run_command("site --text -o saved") == CommandResult {}
     expect read_file("saved") == example_report
+  })
+}
+
+test "the example's chart is the one in the README" with scenarios {
+  with_tool(() => {
+    expect run_command("site") == CommandResult { stdout: example_chart }
   })
 }
 
