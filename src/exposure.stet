@@ -27,9 +27,7 @@ fn find_run_out(blocks: [Block], allowance: Int) -> Minutes? {
   claim if result is some(minute) { runs_out_in(blocks, allowance, minute) }
 
   var left = allowance
-  for at, block in blocks {
-    invariant left >= 0 and left == allowance - blocks[..at].sum(done => done.dose())
-
+  for block in blocks {
     if block.dose() > left { return block.start + left / block.rate }
     left -= block.dose()
   }

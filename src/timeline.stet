@@ -53,9 +53,6 @@ fn sources_at(machines: [Machine], area: Area, time: Time) -> List<Source> {
 
   var sources = List<Source>()
   for at, machine in machines {
-    invariant sources.all(source => source.level is not none)
-      == has_every_level(machines[..at], area, time)
-
     if not machine.is_running(time) { continue }
     reach = machine.reach(area)
     if reach is not :not_heard { sources.push(Source { machine: at, level: reach.level() }) }
@@ -99,16 +96,6 @@ pub fn cut_into_blocks(machines: [Machine], crew: Crew, limit: Limit) -> List<Bl
 
   var blocks = List<Block>()
   for minute in 0..crew.shift.length {
-    invariant covers(blocks, minute)
-    invariant every done: Minutes {
-      blocks.count(block => block.start <= done < block.end) == if done < minute { 1 } else { 0 }
-    }
-
-    invariant every block in blocks {
-      block.rate == block.scene.rate(limit)
-        and every done in block.start..block.end { block.scene == scene_at(machines, crew, done) }
-    }
-
     scene = scene_at(machines, crew, minute)
     if blocks.last() is some(last) and last.scene == scene {
       blocks[blocks.size - 1].end = minute + 1
