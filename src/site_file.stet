@@ -44,9 +44,17 @@ fn missing_line(example: Str) -> Mistake {
   Mistake { line_number: none, message: "the file needs a line such as `{example}`" }
 }
 
+// Splits wherever an editor may show a new line. If one of these passed for a space, a comment
+// could swallow the machine below it.
+fn split_lines(text: Str) -> List<Text> {
+  var plain = text.trim_prefix("\u{feff}").replace("\r\n", "\n")
+  for line_end in ["\r", "\u{85}", "\u{2028}", "\u{2029}"] { plain = plain.replace(line_end, "\n") }
+  plain.lines().map(line => "{line}")
+}
+
 fn split_sections(text: Str) -> List<Section> {
   var sections = List<Section>()
-  for index, raw in text.trim_prefix("\u{feff}").lines() {
+  for index, raw in split_lines(text) {
     line = Line { number: index + 1, text: unicode.words(raw).join(" ") }
     if line.text.is_empty() or line.text.starts_with("#") { continue }
     if line.text.char_list().any(c => c.is_unsafe_to_print()) {

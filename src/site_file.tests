@@ -45,6 +45,13 @@ test "other spellings mean the same" {
   expect parse(sample.replace("8 h", each("480 min", "7 h 60 min"))) == parse(sample)
 }
 
+test "a comment or a name can't swallow the next line, whatever ends it" {
+  line_end = each("\r", "\u{85}", "\u{2028}", "\u{2029}")
+  expect parse(sample.replace("machine Saw", "# Hired{line_end}machine Saw")) == parse(sample)
+  expect parse(sample.replace("\n", line_end)) == parse(sample)
+  expect_mistake("machine Saw #2\n", "\r\nmachine Saw #2{line_end}run\n", 8, "expected a line")
+}
+
 test "a machine is unmeasured wherever nothing is said, and idle only if that's said" {
   expect parse(sample.replace("not heard elsewhere", "")).machines[0].elsewhere == :unmeasured
   expect parse(sample.replace("23:00-23:30, 01:00-02:00", "never")).machines[0].runs.is_empty()
