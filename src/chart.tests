@@ -24,7 +24,7 @@ fn crew_cards(page: Str, plan: Plan) -> List<Text> {
 }
 
 fn minute_width(plan: Plan) -> F64 {
-  lengths = plan.teams.map(team => team.stays.sum(stay => stay.minutes))
+  lengths = plan.teams.map(team => team.length())
   740.0 / F64(lengths.max() else panic("a plan has a team"))
 }
 

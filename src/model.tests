@@ -3,103 +3,187 @@
 import ./site { Site }
 import ./site_file
 
-pub type Loudness = Int where 60 <= it <= 110
-pub type Exchange = Int where 3 <= it <= 6
-pub type Place = Int where 0 <= it <= 1
+pub type Hundredths = Int where 0 <= it <= 99
+pub type WholeLoudness = Int where 60 <= it <= 110
+pub type WholeExchange = Int where 2 <= it <= 6
+pub data Loudness { whole: WholeLoudness, hundredths: Hundredths }
+pub data Exchange { whole: WholeExchange, hundredths: Hundredths }
+
+pub type Place = Int where 0 <= it <= 2
 pub type Start = Int where 0 <= it < 1440
-pub type Span = Int where 1 <= it < 1440
+pub type Span = Int where 1 <= it <= 1440
 pub type Short = Int where 1 <= it <= 240
 
+// A tool with no runs is idle. Where `hearing` or `elsewhere` is none, the file has no such line.
 pub type Hearing = level(Loudness) | unknown | silent
-pub type Runs = List<(Start, Span)> where 1 <= it.size <= 3
-pub data Tool { runs: Runs, hearing: [Hearing; 2] }
+pub type Runs = List<(Start, Span)> where it.size <= 3
+pub data Tool { runs: Runs, hearing: [Hearing?; 3], elsewhere: Hearing? }
 pub type Tools = List<Tool> where it.size <= 5
 
-// A stay with no place is a gap in the crew's list.
-pub data Stay { minutes: Short, place: Place? }
+// A stay with no place is a gap in the crew's list. The others are listed in order of `line`.
+pub data Stay { minutes: Short, place: Place?, is_named: Bool, line: u8 }
 pub type Stays = List<Stay> where 1 <= it.size <= 5
-pub data Team { start: Start, stays: Stays }
-pub type Teams = List<Team> where 1 <= it.size <= 2
+
+// In a shift of 24 hours, the last stay goes on until midnight.
+pub type Shift = starting(Start) | all_day
+pub data Team { shift: Shift, stays: Stays }
+pub type Teams = List<Team> where 1 <= it.size <= 4
 
 pub data Plan {
   limit: Loudness,
   allowed_minutes: Span,
   exchange: Exchange,
-  backgrounds: [Loudness?; 2],
+  backgrounds: [Loudness?; 3],
   tools: Tools,
   teams: Teams,
+  lists_crews_first: Bool,
+}
+
+// A stay, in minutes from the start of the shift.
+pub data Part { name: Text, start: Int, end: Int, stay: Stay }
+
+pub fn Team.start(self) -> Int {
+  if @shift is :starting(start) { start } else { 0 }
+}
+
+pub fn Team.length(self) -> Int {
+  if @shift is :all_day { 1440 } else { @stays.sum(stay => stay.minutes) }
+}
+
+pub fn Team.parts(self) -> List<Part> {
+  var parts = List<Part>(), start = 0
+  for at, stay in @stays {
+    end = if at == @stays.size - 1 { @length() } else { start + stay.minutes }
+    name = match stay.place {
+      none => "Place not given"
+      some(place) => if stay.is_named { "T{at}" } else { "A{place}" }
+    }
+
+    parts.push(Part { name, start, end, stay })
+    start = end
+  }
+
+  parts
+}
+
+pub fn Loudness.units(self) -> Int { 100 * @whole + @hundredths }
+
+pub fn Exchange.units(self) -> Int { 100 * @whole + @hundredths }
+
+// Writes hundredths of a decibel.
+pub fn decibel_text(units: Int) -> Text {
+  if units % 100 == 0 { return "{units / 100} dB" }
+  if units % 10 == 0 { return "{units / 100}.{units / 10 % 10} dB" }
+  "{units / 100}.{(units % 100).zero_pad(2)} dB"
 }
 
 fn clock_text(minute: Int) -> Text { "{minute / 60 % 24}:{(minute % 60).zero_pad(2)}" }
 
 fn span_text(start: Int, minutes: Int) -> Text {
-  "{clock_text(start)}-{clock_text(start + minutes)}"
+  if minutes == 1440 { "0:00-24:00" } else { "{clock_text(start)}-{clock_text(start + minutes)}" }
+}
+
+fn Hearing.words(self) -> Text {
+  match self {
+    :level(level) => decibel_text(level.units())
+    :unknown => "unmeasured"
+    :silent => "not heard"
+  }
+}
+
+fn Tool.lines(self) -> Text {
+  var text = if @runs.is_empty() { "runs never\n" } else { "" }
+  for (start, minutes) in @runs { text.add("runs {span_text(start, minutes)}\n") }
+  if @elsewhere is some(said) { text.add("{said.words()} elsewhere\n") }
+  for place, hearing in @hearing {
+    if hearing is some(said) { text.add("{said.words()} in A{place}\n") }
+  }
+
+  text
+}
+
+fn Team.lines(self) -> Text {
+  var text = "shift {span_text(@start(), @length())}\n"
+  for part in @parts().sorted_by(part => part.stay.line) {
+    place = part.stay.place else continue
+    name = if part.stay.is_named { ": {part.name}" } else { "" }
+    text.add("{span_text(@start() + part.start, part.end - part.start)} in A{place}{name}\n")
+  }
+
+  text
 }
 
 pub fn Plan.site(self) -> Site {
-  var text = "limit {@limit} dB for {@allowed_minutes} min\nexchange {@exchange} dB\n"
+  var areas = "", machines = "", crews = ""
   for place, background in @backgrounds {
-    text.add("area A{place}\n")
-    if background is some(level) { text.add("background {level} dB\n") }
+    areas.add("area A{place}\n")
+    if background is some(level) { areas.add("background {decibel_text(level.units())}\n") }
   }
 
-  for at, tool in @tools {
-    text.add("machine M{at}\n")
-    for (start, minutes) in tool.runs { text.add("runs {span_text(start, minutes)}\n") }
-    for place, hearing in tool.hearing {
-      if hearing is :level(level) { text.add("{level} dB in A{place}\n") }
-      if hearing is :silent { text.add("not heard in A{place}\n") }
-    }
-  }
-
-  for at, team in @teams {
-    text.add("crew C{at}\nshift {span_text(team.start, team.stays.sum(stay => stay.minutes))}\n")
-    var now: Int = team.start
-    for stay in team.stays {
-      if stay.place is some(place) { text.add("{span_text(now, stay.minutes)} in A{place}\n") }
-      now += stay.minutes
-    }
+  for at, tool in @tools { machines.add("machine M{at}\n{tool.lines()}") }
+  for at, team in @teams { crews.add("crew C{at}\n{team.lines()}") }
+  limit = "limit {decibel_text(@limit.units())} for {@allowed_minutes} min\n"
+    + "exchange {decibel_text(@exchange.units())}\n"
+  text = if @lists_crews_first {
+    crews + machines + areas + limit
+  } else {
+    limit + areas + machines + crews
   }
 
   site_file.parse(text) catch mistake { panic("a plan has a mistake: {mistake.message}") }
 }
 
-data Sample { energy: F64, is_measured: Bool }
+// One minute: the measured levels in hundredths of a decibel, and words for what isn't measured.
+pub data Sample { levels: List<Int>, missing: List<Text> }
 
 fn Plan.sample(self, place: Place?, now: Int, silenced: Int?) -> Sample {
-  here = place else return Sample { energy: 0.0, is_measured: false }
-  var energy = 0.0, is_measured = @backgrounds[here] is not none
-  if @backgrounds[here] is some(level) { energy += 10.0.pow(F64(level) / 10.0) }
+  here = place else return Sample { levels: [], missing: ["where the crew is"] }
+  var sample = Sample { levels: [], missing: [] }
+  match @backgrounds[here] {
+    some(level) => sample.levels.push(level.units())
+    none => sample.missing.push("the background in A{here}")
+  }
+
   for at, tool in @tools {
     is_on = tool.runs.any(((start, minutes)) => (now - start).floor_mod(1440) < minutes)
     if not is_on or silenced == at { continue }
-    if tool.hearing[here] is :level(level) { energy += 10.0.pow(F64(level) / 10.0) }
-    if tool.hearing[here] is :unknown { is_measured = false }
+    match tool.hearing[here] else tool.elsewhere else :unknown {
+      :level(level) => sample.levels.push(level.units())
+      :unknown => sample.missing.push("M{at} in A{here}")
+      :silent => {}
+    }
   }
 
-  Sample { energy, is_measured }
+  sample
 }
 
-fn Plan.samples(self, crew: Int, silenced: Int?) -> List<Sample> {
+pub fn Plan.samples(self, crew: Int, silenced: Int? = none) -> List<Sample> {
   team = @teams[crew]
   var samples = List<Sample>()
-  for stay in team.stays {
-    for _ in 0..stay.minutes {
-      samples.push(@sample(stay.place, team.start + samples.size, silenced))
+  for part in team.parts() {
+    for minute in part.start..part.end {
+      samples.push(@sample(part.stay.place, team.start() + minute, silenced))
     }
   }
 
   samples
 }
 
-// Returns each minute's dose, as minutes at the limit.
+pub fn Sample.level(self) -> F64 {
+  10.0 * total(@levels.map(units => 10.0.pow(F64(units) / 1000.0))).log10()
+}
+
+// Returns the dose of one minute, as minutes at the limit.
+pub fn Plan.dose_at(self, level: F64) -> F64 {
+  2.0.pow((100.0 * level - F64(@limit.units())) / F64(@exchange.units()))
+}
+
 pub fn Plan.doses(self, crew: Int, silenced: Int? = none) -> List<F64> {
-  @samples(crew, silenced)
-    .map(sample => 2.0.pow((10.0 * sample.energy.log10() - F64(@limit)) / F64(@exchange)))
+  @samples(crew, silenced).map(sample => @dose_at(sample.level()))
 }
 
 pub fn Plan.unmeasured_minutes(self, crew: Int) -> Int {
-  @samples(crew, none).count(sample => not sample.is_measured)
+  @samples(crew).count(sample => not sample.missing.is_empty())
 }
 
 pub fn total(numbers: [F64]) -> F64 {
