@@ -1,0 +1,217 @@
+// What the chart and the report should say about a plan, worked out a minute at a time from the
+// rules in NOTES.md. It counts in whole numbers, so that texts can be compared exactly.
+import ./model { Plan, Sample, Team }
+import ./sound { Decibels, Level, Limit }
+
+// A row of a crew's table. Gaps that touch make one row.
+pub data Row { name: Text, start: Int, end: Int, dose: Int, is_measured: Bool }
+
+pub data CrewDay { team: Team, samples: List<Sample>, rates: List<Int> }
+
+// Every crew's dose, with one machine silenced or with none.
+pub data Outcome { silenced: Int?, doses: List<Int>, excess: Int, total: Int }
+
+// `ranked` has an outcome for each machine, with the best first.
+pub data Findings { plan: Plan, days: List<CrewDay>, today: Outcome, ranked: List<Outcome> }
+
+fn level_of(units: Int) -> Level { Decibels.units(units) }
+
+// Two ways of working out a float may round it to different millionths. So this takes the program's
+// rounding of the model's levels, once it has checked that against the model's own formula.
+fn rounded_rate(plan: Plan, sample: Sample) -> Int {
+  level = sound.combine(sample.levels.map(units => level_of(units))) else return 0
+  rate = Limit {
+    level: level_of(plan.limit.units()),
+    minutes: plan.allowed_minutes,
+    exchange_rate: level_of(plan.exchange.units()),
+  }.rate(level)
+
+  exact = 1e6 * plan.dose_at(sample.level())
+  expect F64(rate).is_near(exact, 0.5 + exact * 1e-11)
+  rate
+}
+
+fn rates_of(plan: Plan, samples: [Sample]) -> List<Int> {
+  samples
+    .chunks_by(sample => sample)
+    .flat_map(same => List.filled(same.size, rounded_rate(plan, same[0])))
+}
+
+fn outcome_of(plan: Plan, silenced: Int?) -> Outcome {
+  doses =
+    List.filled_by(plan.teams.size, crew => rates_of(plan, plan.samples(crew, silenced)).sum())
+  excess = doses.sum(dose => max(dose - plan.allowed_minutes * 1_000_000, 0))
+  Outcome { silenced, doses, excess, total: doses.sum() }
+}
+
+pub fn Findings.new(plan: Plan) -> Findings {
+  days = List.filled_by(plan.teams.size, crew => {
+    samples = plan.samples(crew)
+    CrewDay { team: plan.teams[crew], rates: rates_of(plan, samples), samples }
+  })
+
+  var ranked = List.filled_by(plan.tools.size, machine => outcome_of(plan, machine))
+  ranked.sort_by(outcome => (outcome.excess, outcome.total, outcome.silenced else 0))
+  Findings { plan, days, today: outcome_of(plan, none), ranked }
+}
+
+pub fn duration(minutes: Int) -> Text {
+  match (minutes / 60, minutes % 60) {
+    (0, rest) => "{rest} min"
+    (hours, 0) => "{hours} h"
+    (hours, rest) => "{hours} h {rest} min"
+  }
+}
+
+pub fn CrewDay.time(self, minute: Int) -> Text {
+  now = @team.start() + minute
+  "{(now / 60 % 24).zero_pad(2)}:{(now % 60).zero_pad(2)}"
+}
+
+pub fn CrewDay.span(self, start: Int, end: Int) -> Text {
+  "{@time(start)}-{@time(end).replace("00:00", "24:00")}"
+}
+
+pub fn CrewDay.is_measured(self, start: Int = 0, end: Int? = none) -> Bool {
+  @samples[start..(end else @samples.size)].all(sample => sample.missing.is_empty())
+}
+
+pub fn CrewDay.rows(self) -> List<Row> {
+  parts = @team.parts()
+  runs = parts.chunks_by(part => if part.stay.place is none { -1 } else { part.start })
+  runs.map(run => {
+    (start, end) = (run[0].start, run[run.size - 1].end)
+    dose = @rates[start..end].sum()
+    Row { name: run[0].name, start, end, dose, is_measured: @is_measured(start, end) }
+  })
+}
+
+pub fn Outcome.name(self) -> Text { "M{@silenced else panic("a machine is silenced")}" }
+
+pub fn Findings.allowance(self) -> Int { @plan.allowed_minutes * 1_000_000 }
+
+// The machines whose silence would lower a dose, with the best first.
+pub fn Findings.helpful(self) -> List<Outcome> {
+  @ranked.filter(outcome => outcome.total < @today.total)
+}
+
+pub fn Findings.rounded_percent(self, dose: Int) -> Text {
+  whole = (200 * i128(dose) + @allowance()) / (2 * @allowance())
+  if whole == 0 { "<1%" } else { "{Int(whole).with_commas()}%" }
+}
+
+pub fn Findings.percent(self, dose: Int, is_measured: Bool) -> Text {
+  floor = Int(100 * i128(dose) / @allowance())
+  words = if is_measured {
+    @rounded_percent(dose)
+  } else if floor == 0 {
+    "unknown"
+  } else {
+    "at least {floor.with_commas()}%"
+  }
+
+  if dose > @allowance() and words.trim_prefix("at least ") == "100%" { "over 100%" } else { words }
+}
+
+pub fn Findings.limit_sentence(self) -> Text {
+  "100% is {model.decibel_text(@plan.limit.units())} for {duration(@plan.allowed_minutes)}. "
+    + "Every extra {model.decibel_text(@plan.exchange.units())} halves the allowed time."
+}
+
+pub fn Findings.run_out(self, day: CrewDay) -> Int? {
+  var dose = 0
+  for minute, rate in day.rates {
+    dose += rate
+    if dose > @allowance() { return minute }
+  }
+
+  none
+}
+
+pub fn Findings.run_out_words(self, day: CrewDay) -> Text? {
+  minute = try @run_out(day)
+  time = day.time(minute)
+  if day.is_measured(0, minute + 1) { "at {time}" } else { "by {time} at the latest" }
+}
+
+pub fn Findings.verdict(self, day: CrewDay) -> Text {
+  if day.rates.sum() > @allowance() { return "Over the limit" }
+  if day.is_measured() { "Within the limit" } else { "Not fully measured" }
+}
+
+pub fn Findings.dose_sentence(self, day: CrewDay) -> Text {
+  dose = "Dose: {@percent(day.rates.sum(), day.is_measured())}."
+  if @run_out_words(day) is some(words) { "{dose} The allowance runs out {words}." } else { dose }
+}
+
+fn CrewDay.unmeasured_note(self) -> Text? {
+  var missing = List<Text>()
+  for row in @rows() {
+    for sample in @samples[row.start..row.end] {
+      for words in sample.missing {
+        is_gap = words == "where the crew is"
+        missing.push_unique(if is_gap { "{words} {@span(row.start, row.end)}" } else { words })
+      }
+    }
+  }
+
+  minutes = @samples.count(sample => not sample.missing.is_empty())
+  if minutes == 0 { none } else { "Unmeasured for {duration(minutes)}: {missing.join("; ")}." }
+}
+
+pub fn Row.minutes(self) -> Int { @end - @start }
+
+fn CrewDay.contrast_note(self) -> Text? {
+  rows = @rows()
+  for job in rows.sorted_by(row => -row.dose) {
+    var quieter = rows
+      .filter(row => row.is_measured and row.dose / row.minutes() < job.dose / job.minutes())
+      .sorted_by(row => row.dose / row.minutes())
+    while not quieter.is_empty() and quieter.sum(row => row.dose) >= job.dose { _ = quieter.pop() }
+    minutes = quieter.sum(row => row.minutes())
+    if minutes >= 2 * job.minutes() {
+      return "{job.name} takes {duration(job.minutes())}, and outweighs {duration(minutes)} of quieter tasks."
+    }
+  }
+
+  none
+}
+
+fn Findings.own_best_note(self, crew: Int) -> Text? {
+  lowest = try @ranked.map(outcome => outcome.doses[crew]).min()
+  if lowest == @today.doses[crew] { return none }
+  best = try @ranked.first_where(outcome => outcome.doses[crew] == lowest)
+  percent = @percent(lowest, @days[crew].is_measured())
+  "Best to silence for this crew: {best.name()} (dose without it: {percent})."
+}
+
+pub fn Findings.notes(self, crew: Int) -> List<Text> {
+  day = @days[crew]
+  [day.unmeasured_note(), day.contrast_note(), @own_best_note(crew)].filter_map(note => note)
+}
+
+// The heading of the advice, and the lines below it.
+pub fn Findings.advice(self) -> List<Text> {
+  var lines: List<Text> = ["Silencing a machine wouldn't lower a measured dose"]
+  if @helpful().first() is some(best) {
+    lines = ["Silence first: {best.name()}"]
+    for crew, day in @days {
+      if best.doses[crew] == @today.doses[crew] { continue }
+      before = @percent(@today.doses[crew], day.is_measured())
+      after = @percent(best.doses[crew], day.is_measured())
+      change = if before == after { "lower by less than 1%" } else { "{before} → {after}" }
+      lines.push("C{crew}: {change}")
+    }
+
+    over = best.doses.count(dose => dose > @allowance())
+    if over > 0 {
+      lines.push("{over} {if over == 1 { "crew" } else { "crews" }} would still be over the limit.")
+    }
+  }
+
+  if @days.any(day => not day.is_measured()) {
+    lines.push("Some time is unmeasured, and measuring it could change this advice.")
+  }
+
+  lines
+}
