@@ -1,4 +1,5 @@
 // These tests measure the shapes in the finished SVG.
+import ./findings { Findings }
 import ./fixtures { site_with }
 import ./model { Plan }
 
@@ -17,6 +18,40 @@ fn rects(markup: Str, class: Str) -> List<Rect> {
     width: number_between(line, " width='", "'"),
     height: number_between(line, " height='", "'"),
   })
+}
+
+data Words { class: Text, x: F64, y: F64, text: Text }
+
+fn texts(markup: Str) -> List<Words> {
+  markup.lines().filter(line => line.starts_with("<text ")).map(line => Words {
+    class: between(line, "class='", "'"),
+    x: number_between(line, " x='", "'"),
+    y: number_between(line, " y='", "'"),
+    text: between(line, ">", "<").replace("&lt;", "<").replace("&#39;", "'"),
+  })
+}
+
+// Returns where each line of this class starts.
+fn line_starts(markup: Str, class: Str) -> List<(F64, F64)> {
+  markup.lines().filter(line => line.starts_with("<path class='{class}'")).map(line => {
+    point = between(line, " d='", "L")
+    (number_between(point, "M", " "), number_between(point, " ", "L"))
+  })
+}
+
+// Reads a card's heading and sentences, from the top.
+fn prose(card: Str) -> Text {
+  texts(card)
+    .filter(words => words.x == 44.0)
+    .sorted_by(words => words.y)
+    .map(words => words.text)
+    .join(" ")
+}
+
+// Reads the table at the side of a card, by rows from the top and cells from the left.
+fn side_table(card: Str) -> List<Text> {
+  cells = texts(card).filter(words => words.x >= 880.0).sorted_by(words => (words.y, words.x))
+  cells.chunks_by(cell => cell.y).map(row => row.map(cell => cell.text).join(" | "))
 }
 
 fn crew_cards(page: Str, plan: Plan) -> List<Text> {
@@ -113,4 +148,120 @@ test "a name can't add markup" {
   page =
     draw(Survey(site_with("crew <b>A & B\nshift 08:00-09:00\n08:00-09:00 in Yard: </title><b>")))
   expect page.contains("&lt;b&gt;A &amp; B") and not page.contains("<b>")
+}
+
+test "the advice and the ranking table are the model's" (plan: Plan) {
+  found = Findings(plan)
+  card = between(draw(Survey(plan.site())), "<g>", "</g>")
+  expect prose(card) == found.advice().join(" ")
+
+  var rows = List<Text>()
+  for outcome in found.helpful().first_items(3) {
+    saved = found.today.excess - outcome.excess
+    above_limit = if saved == 0 { "none" } else { found.rounded_percent(saved) }
+    in_all = found.rounded_percent(found.today.total - outcome.total)
+    rows.push("{outcome.name()} | {above_limit} | {in_all}")
+  }
+
+  if not rows.is_empty() {
+    rows.insert(0, "Dose removed, all crews added | above limit | in all")
+  }
+
+  expect side_table(card) == rows
+}
+
+test "a crew's verdict, sentences and table are the model's" (plan: Plan) {
+  found = Findings(plan)
+  page = draw(Survey(plan.site()))
+  expect page.contains(">{found.limit_sentence()}<")
+  for crew, card in crew_cards(page, plan) {
+    day = found.days[crew]
+    expect prose(card) == "C{crew} {found.dose_sentence(day)} {found.notes(crew).join(" ")}".trim()
+
+    var rows: List<Text> = [found.verdict(day)]
+    for row in day.rows() {
+      duration = findings.duration(row.minutes())
+      percent = found.percent(row.dose, row.is_measured)
+      rows.push("{day.time(row.start)} | {row.name} | {duration} | {percent}")
+    }
+
+    expect side_table(card) == rows
+    badges = [
+      ("within", "Within the limit"),
+      ("unknown", "Not fully measured"),
+      ("over", "Over the limit"),
+    ]
+    for (color, verdict) in badges {
+      expect rects(card, color).any(badge => badge.x >= 880.0) == (verdict == found.verdict(day))
+    }
+  }
+}
+
+// Returns the height that the page's key gives a block with this dose in each minute.
+fn height_by_key(page: Str, plan: Plan, dose: F64) -> F64 {
+  key = rects(page, "key")[0]
+  one_percent = key.width * key.height / number_between(page, "This area is ", "%")
+  one_percent * 100.0 * dose / F64(plan.allowed_minutes) / minute_width(plan)
+}
+
+// Allows for three decimal places, in the coordinates and in the side of the key.
+fn expect_height(page: Str, plan: Plan, height: F64, dose: F64) {
+  expected = height_by_key(page, plan, dose)
+  expect height.is_near(expected, 0.002 + expected * 0.001 / rects(page, "key")[0].width)
+}
+
+test "each decibel label is as high as a block of that level would be" (plan: Plan) {
+  page = draw(Survey(plan.site()))
+  for card in crew_cards(page, plan) {
+    blocks = rects(card, "block")
+    floor = blocks[0].bottom()
+    expect blocks.all(block => block.bottom().is_near(floor, 0.002))
+
+    labels = texts(card).filter(words => words.x == 92.0)
+    grid = line_starts(card, "grid").filter(((x, _)) => x == 100.0)
+    expect labels.size == grid.size
+    for at, label in labels {
+      level = label.text.trim_suffix(" dB").to_float() else panic("a label is a level")
+      expect_height(page, plan, floor - grid[at].1, plan.dose_at(level))
+      expect label.y.is_near(grid[at].1 + 4.0, 0.001)
+      if at > 0 { expect labels[at - 1].y - label.y >= 12.0 }
+    }
+
+    // The labels start at the limit, and go on to within one doubling of any tall block.
+    expect labels[0].text == model.decibel_text(plan.limit.units())
+    expect line_starts(card, "limit") == [grid[0]]
+    top = floor - grid[grid.size - 1].1
+    expect blocks.all(block => block.height <= max(2.0 * top, 60.0) + 0.01)
+  }
+}
+
+// Returns the minute of the shift that starts at `x`.
+fn minute_at(plan: Plan, x: F64) -> Int {
+  minute = ((x - 100.0) / minute_width(plan)).round()
+  expect x.is_near(100.0 + minute * minute_width(plan), 0.002)
+  minute.to_int() else panic("x is finite")
+}
+
+test "each time label gives the clock time at its tick" (plan: Plan) {
+  found = Findings(plan)
+  for crew, card in crew_cards(draw(Survey(plan.site())), plan) {
+    day = found.days[crew]
+    ticks = line_starts(card, "tick").map(point => point.0)
+    labels = texts(card).filter(words => words.class == "muted middle")
+    expect labels.map(label => label.x) == ticks
+    for at, label in labels {
+      expect label.text == day.time(minute_at(plan, label.x))
+
+      // Labels don't touch, and are at most half the plot apart, unless one minute is wider.
+      if at > 0 {
+        expect 37.99 <= label.x - ticks[at - 1] <= max(370.0, minute_width(plan))
+      }
+    }
+
+    // Both ends are labeled, unless the shift is too narrow for two labels.
+    expect ticks[0] == 100.0
+    if F64(day.team.length()) * minute_width(plan) > 38.01 {
+      expect minute_at(plan, ticks[ticks.size - 1]) == day.team.length()
+    }
+  }
 }
