@@ -20,6 +20,8 @@ fn rects(markup: Str, class: Str) -> List<Rect> {
   })
 }
 
+fn unescaped(text: Str) -> Text { text.replace("&lt;", "<").replace("&#39;", "'") }
+
 data Words { class: Text, x: F64, y: F64, text: Text }
 
 fn texts(markup: Str) -> List<Words> {
@@ -27,7 +29,7 @@ fn texts(markup: Str) -> List<Words> {
     class: between(line, "class='", "'"),
     x: number_between(line, " x='", "'"),
     y: number_between(line, " y='", "'"),
-    text: between(line, ">", "<").replace("&lt;", "<").replace("&#39;", "'"),
+    text: unescaped(between(line, ">", "<")),
   })
 }
 
@@ -37,6 +39,12 @@ fn line_starts(markup: Str, class: Str) -> List<(F64, F64)> {
     point = between(line, " d='", "L")
     (number_between(point, "M", " "), number_between(point, " ", "L"))
   })
+}
+
+fn tooltips(markup: Str, class: Str) -> List<Text> {
+  markup.split_text("<rect class='{class}'")
+    .list()[1..]
+    .map(rest => unescaped(between(rest, "<title>", "</title>")))
 }
 
 // Reads a card's heading and sentences, from the top.
@@ -235,11 +243,13 @@ test "each decibel label is as high as a block of that level would be" (plan: Pl
   }
 }
 
+fn minute_x(plan: Plan, minute: Int) -> F64 { 100.0 + F64(minute) * minute_width(plan) }
+
 // Returns the minute of the shift that starts at `x`.
 fn minute_at(plan: Plan, x: F64) -> Int {
-  minute = ((x - 100.0) / minute_width(plan)).round()
-  expect x.is_near(100.0 + minute * minute_width(plan), 0.002)
-  minute.to_int() else panic("x is finite")
+  minute = ((x - 100.0) / minute_width(plan)).round().to_int() else panic("x is finite")
+  expect x.is_near(minute_x(plan, minute), 0.002)
+  minute
 }
 
 test "each time label gives the clock time at its tick" (plan: Plan) {
@@ -262,6 +272,105 @@ test "each time label gives the clock time at its tick" (plan: Plan) {
     expect ticks[0] == 100.0
     if F64(day.team.length()) * minute_width(plan) > 38.01 {
       expect minute_at(plan, ticks[ticks.size - 1]) == day.team.length()
+    }
+  }
+}
+
+// Returns the minutes of the shift that the shapes stand over.
+fn minutes_under(plan: Plan, shapes: [Rect]) -> List<Int> {
+  shapes.flat_map(shape => {
+    start = minute_at(plan, shape.x)
+    List.filled_by(minute_at(plan, shape.right()) - start, offset => start + offset)
+  })
+}
+
+test "the hatching, the tint and the mark are on the model's minutes" (plan: Plan) {
+  found = Findings(plan)
+  for crew, card in crew_cards(draw(Survey(plan.site())), plan) {
+    day = found.days[crew]
+    minutes = List.filled_by(day.team.length(), minute => Int(minute))
+    expect minutes_under(plan, rects(card, "unmeasured"))
+      == minutes.filter(minute => not day.is_measured(minute, minute + 1))
+
+    late = minutes[(found.run_out(day) else minutes.size)..]
+    expect minutes_under(plan, rects(card, "overdose")) == late
+    expect line_starts(card, "run-out").map(((x, _)) => minute_at(plan, x)) == late.first_items(1)
+    flag = texts(card).first_where(words => words.text.starts_with("Allowance runs out"))
+    expect flag?.text == found.run_out_words(day).map(words => "Allowance runs out {words}")
+  }
+}
+
+test "in each minute, the blue below the amber is the dose without the named machine" (plan: Plan) {
+  silenced = Findings(plan).helpful().first()?.silenced
+  page = draw(Survey(plan.site()))
+  expect page.contains(">Dose that silencing ") == (silenced is not none)
+  if silenced is some(machine) {
+    expect page.contains(">Dose that silencing M{machine} would remove<")
+  }
+
+  for crew, card in crew_cards(page, plan) {
+    doses = plan.doses(crew, silenced)
+    ambers = rects(card, "saved")
+    for block in rects(card, "block") {
+      amber = ambers.first_where(
+        shape => (shape.x, shape.y, shape.width) == (block.x, block.y, block.width)
+      )
+      blue = block.height - (amber?.height else 0.0)
+      var under = minutes_under(plan, [block]).map(minute => doses[minute])
+      under.dedup()
+      for dose in under { expect_height(page, plan, blue, dose) }
+    }
+  }
+}
+
+test "a task's cell spans its minutes, and its label has its dose" (plan: Plan) {
+  found = Findings(plan)
+  for crew, card in crew_cards(draw(Survey(plan.site())), plan) {
+    rows = found.days[crew].rows()
+    cells = rects(card, "task")
+    expect cells.map(cell => (minute_at(plan, cell.x), minute_at(plan, cell.right())))
+      == rows.map(row => (row.start, row.end))
+    expect tooltips(card, "task") == rows.map(row => row.name)
+
+    for label in texts(card).filter(words => words.class == "ink middle bold") {
+      box = rects(card, "backing").first_where(
+        shape => shape.center().is_near(label.x, 0.002) and shape.y < label.y < shape.bottom()
+      ) else panic("a label has a backing")
+      expect rows.any(
+        row => label.text == "{row.name}: {found.percent(row.dose, row.is_measured)}"
+          and minute_x(plan, row.start) <= box.right()
+          and box.x <= minute_x(plan, row.end)
+      )
+    }
+  }
+}
+
+test "a block's tooltip lists the model's sources for each of its minutes" (plan: Plan) {
+  found = Findings(plan)
+  for crew, card in crew_cards(draw(Survey(plan.site())), plan) {
+    day = found.days[crew]
+    blocks = rects(card, "block")
+    for at, tooltip in tooltips(card, "block") {
+      (start, end) = (minute_at(plan, blocks[at].x), minute_at(plan, blocks[at].right()))
+      part =
+        day.team.parts().first_where(listed => start < listed.end) else panic("it's in the shift")
+      place = part.stay.place else {
+        expect tooltip == "{day.span(start, end)} Place not given"
+        continue
+      }
+
+      sample = day.samples[start]
+      expect day.samples[start..end].all(other => other == sample)
+      is_measured = sample.missing.is_empty()
+      lines = tooltip.lines()
+      expect lines[0] == "{day.span(start, end)} {part.name}, in A{place}"
+      expect lines[1..=sample.readings.size].join("; ") == sample.readings.join("; ")
+      expect lines.last() == "Dose: {found.percent(day.rates[start..end].sum(), is_measured)}"
+      expect lines.size == sample.readings.size + if sample.levels.is_empty() { 2 } else { 3 }
+      if not sample.levels.is_empty() {
+        prefix = if is_measured { "Together: " } else { "Together: at least " }
+        expect number_between(tooltip, prefix, " dB").is_near(sample.level(), 0.0500001)
+      }
     }
   }
 }

@@ -133,25 +133,31 @@ pub fn Plan.site(self) -> Site {
   site_file.parse(text) catch mistake { panic("a plan has a mistake: {mistake.message}") }
 }
 
-// One minute: the measured levels in hundredths of a decibel, and words for what isn't measured.
-pub data Sample { levels: List<Int>, missing: List<Text> }
+// One minute. `levels` are the measured ones, in hundredths of a decibel. `readings` names each
+// source with its level, and `missing` names what isn't measured.
+pub data Sample { levels: List<Int> = [], readings: List<Text> = [], missing: List<Text> = [] }
 
 fn Plan.sample(self, place: Place?, now: Int, silenced: Int?) -> Sample {
-  here = place else return Sample { levels: [], missing: ["where the crew is"] }
-  var sample = Sample { levels: [], missing: [] }
-  match @backgrounds[here] {
-    some(level) => sample.levels.push(level.units())
-    none => sample.missing.push("the background in A{here}")
-  }
-
+  here = place else return Sample { missing: ["where the crew is"] }
+  var sample = Sample {}
   for at, tool in @tools {
     is_on = tool.runs.any(((start, minutes)) => (now - start).floor_mod(1440) < minutes)
-    if not is_on or silenced == at { continue }
-    match tool.hearing[here] else tool.elsewhere else :unknown {
-      :level(level) => sample.levels.push(level.units())
-      :unknown => sample.missing.push("M{at} in A{here}")
-      :silent => {}
+    heard = tool.hearing[here] else tool.elsewhere else :unknown
+    if not is_on or silenced == at or heard is :silent { continue }
+    sample.readings.push("M{at}: {heard.words()}")
+    if heard is :level(level) {
+      sample.levels.push(level.units())
+    } else {
+      sample.missing.push("M{at} in A{here}")
     }
+  }
+
+  if @backgrounds[here] is some(level) {
+    sample.readings.push("Background: {decibel_text(level.units())}")
+    sample.levels.push(level.units())
+  } else {
+    sample.readings.push("Background: unmeasured")
+    sample.missing.insert(0, "the background in A{here}")
   }
 
   sample
