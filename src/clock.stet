@@ -11,10 +11,16 @@ pub type Length = Int where 1 <= it <= minutes_per_day
 pub data Period { start: Time, length: Length }
 
 // Returns the time of day that's `elapsed` minutes after the start.
-pub fn Period.time_at(self, elapsed: Minutes) -> Time { (@start + elapsed) % minutes_per_day }
+pub fn Period.time_at(self, elapsed: Minutes) -> Time {
+  claim result == @start + elapsed or result + 1440 == @start + elapsed
+
+  (@start + elapsed) % minutes_per_day
+}
 
 // Returns how long after the start the clock first shows `time`.
 pub fn Period.elapsed_at(self, time: Time) -> Minutes {
+  claim result < 1440 and @time_at(result) == time
+
   if time >= @start { time - @start } else { time + minutes_per_day - @start }
 }
 
@@ -29,6 +35,10 @@ pub fn Period.overlaps(self, other: Period) -> Bool {
     every time: Time { not (@has(time) and other.has(time)) }
   }
 
+  claim if result {
+    any time: Time { @has(time) and other.has(time) }
+  }
+
   @has(other.start) or other.has(@start)
 }
 
@@ -37,6 +47,17 @@ pub fn Period.encloses(self, inner: Period) -> Bool {
     every time: Time {
       if inner.has(time) { @has(time) }
     }
+  }
+
+  // A whole day is left out, since it has every time, and yet a task can't run past its end.
+  claim if not result and @length < 1440 {
+    any time: Time { inner.has(time) and not @has(time) }
+  }
+
+  // If it sticks out, then its own start or the minute after this period is outside.
+  prove if @elapsed_at(inner.start) + inner.length > @length and @length < 1440 {
+    (inner.has(inner.start) and not @has(inner.start))
+      or (inner.has(@time_at(@length)) and not @has(@time_at(@length)))
   }
 
   @elapsed_at(inner.start) + inner.length <= @length

@@ -20,8 +20,27 @@ pub data Machine {
 
 pub data Task { name: Text, period: Period, area: Area }
 
-// The tasks are in order of time, inside the shift, and don't overlap. They may leave gaps.
-pub data Crew { name: Text, shift: Period, tasks: List<Task> }
+// The tasks are inside the shift, and no two share a minute. They may leave gaps.
+pub spec fn fit_in(tasks: [Task], shift: Period) -> Bool {
+  every task in tasks { shift.encloses(task.period) }
+    and every time: Time { tasks.count(task => task.period.has(time)) <= 1 }
+}
+
+pub type Crew {
+  pub readonly name: Text,
+  pub readonly shift: Period,
+  pub readonly tasks: List<Task>,
+}
+  claim fit_in(@tasks, @shift)
+
+// Puts the tasks in order of time.
+pub fn Crew.new(name: Str, shift: Period, tasks: [Task]) -> Crew {
+  proved require fit_in(tasks, shift)
+  claim result.name == name and result.shift == shift and is_permutation(result.tasks, tasks)
+  claim result.tasks.map(task => shift.elapsed_at(task.period.start)).is_sorted()
+
+  Crew { name, shift, tasks: tasks.sorted_by(task => shift.elapsed_at(task.period.start)) }
+}
 
 pub fn Machine.reach(self, area: Area) -> Reach { @reach_by_area.get(area.name) else @elsewhere }
 

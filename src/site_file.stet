@@ -232,6 +232,5 @@ fn parse_crew(section: Section, areas: [Area]) -> Crew {
     tasks.push(task)
   }
 
-  tasks.sort_by(task => shift.elapsed_at(task.period.start))
-  Crew { name, shift, tasks }
+  Crew(name, shift, tasks)
 }

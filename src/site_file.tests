@@ -31,11 +31,14 @@ test "every kind of line is read" {
     Task { name: "Cutting in: kerbs", period: Period { start: 1320, length: 240 }, area: yard },
     Task { name: "Pit", period: Period { start: 120, length: 240 }, area: pit },
   ]
+  nights = parse(sample).crews[0]
+  expect nights.name == "Nights" and nights.shift == Period { start: 1320, length: 480 }
+  expect nights.tasks == tasks
   expect parse(sample) == Site {
     title: "Mill Lane",
     limit: Limit { level: 85, minutes: 480, exchange_rate: 3 },
     machines: [saw],
-    crews: [Crew { name: "Nights", shift: Period { start: 1320, length: 480 }, tasks }],
+    crews: [nights],
   }
 }
 
