@@ -42,10 +42,24 @@ pub fn Crew.new(name: Str, shift: Period, tasks: [Task]) -> Crew {
   Crew { name, shift, tasks: tasks.sorted_by(task => shift.elapsed_at(task.period.start)) }
 }
 
-pub fn Machine.reach(self, area: Area) -> Reach { @reach_by_area.get(area.name) else @elsewhere }
+pub fn Machine.reach(self, area: Area) -> Reach {
+  claim result == if @reach_by_area.has(area.name) { @reach_by_area[area.name] } else { @elsewhere }
 
-pub fn Machine.is_running(self, time: Time) -> Bool { @runs.any(run => run.has(time)) }
+  @reach_by_area.get(area.name) else @elsewhere
+}
+
+pub fn Machine.is_running(self, time: Time) -> Bool {
+  claim result == any run in @runs { run.has(time) }
+
+  @runs.any(run => run.has(time))
+}
 
 pub fn Reach.level(self) -> Level? {
+  claim if result is some(level) {
+    self == :measured(level)
+  } else {
+    self is :unmeasured | :not_heard
+  }
+
   if self is :measured(level) { level } else { none }
 }

@@ -22,14 +22,25 @@ pub fn Scene.is_measured(self) -> Bool {
   @background is not none and @sources.all(source => source.level is not none)
 }
 
-// Combines the sources that are measured. If some aren't, the true level is at least this.
-pub fn Scene.level(self) -> F64? {
+fn Scene.measured_levels(self) -> List<Level> {
+  // Each source's level is there once, and so is the background's, and there's no other.
+  claim every level: Level {
+    result.count_of(level)
+      == @sources.count(source => source.level == level) + if @background == level { 1 } else { 0 }
+  }
+
   var levels = @sources.filter_map(source => source.level)
   if @background is some(background) { levels.push(background) }
-  sound.combine(levels)
+  levels
 }
 
+// Combines the sources that are measured. If some aren't, the true level is at least this.
+pub fn Scene.level(self) -> F64? { sound.combine(@measured_levels()) }
+
 pub fn Scene.rate(self, limit: Limit) -> Rate {
+  claim result
+    == if sound.combine(@measured_levels()) is some(level) { limit.rate(level) } else { 0 }
+
   if @level() is some(level) { limit.rate(level) } else { 0 }
 }
 
@@ -48,7 +59,25 @@ pub spec fn is_measured_at(machines: [Machine], crew: Crew, time: Time) -> Bool 
   }
 }
 
+spec fn is_heard(machine: Machine, area: Area, time: Time) -> Bool {
+  machine.is_running(time) and machine.reach(area) is not :not_heard
+}
+
+// The sources are just the machines that are running and heard in the area, each once and at its
+// own level there.
+pub spec fn are_sources(sources: [Source], machines: [Machine], area: Area, time: Time) -> Bool {
+  every at, machine in machines {
+    sources.count(source => source.machine == at)
+      == if is_heard(machine, area, time) { 1 } else { 0 }
+  }
+    and every source in sources {
+      source.machine < machines.size
+        and source.level == machines[source.machine].reach(area).level()
+    }
+}
+
 fn sources_at(machines: [Machine], area: Area, time: Time) -> List<Source> {
+  claim are_sources(result, machines, area, time)
   claim result.all(source => source.level is not none) == has_every_level(machines, area, time)
 
   var sources = List<Source>()
@@ -62,7 +91,20 @@ fn sources_at(machines: [Machine], area: Area, time: Time) -> List<Source> {
 }
 
 pub fn scene_at(machines: [Machine], crew: Crew, minute: Minutes) -> Scene {
-  claim if result.is_measured() { is_measured_at(machines, crew, crew.shift.time_at(minute)) }
+  claim result.is_measured() == is_measured_at(machines, crew, crew.shift.time_at(minute))
+
+  // During any task, the crew hears that task's area. Between tasks, nothing is known.
+  claim every at, task in crew.tasks {
+    if task.period.has(crew.shift.time_at(minute)) {
+      result.task == at
+        and result.background == task.area.background
+        and are_sources(result.sources, machines, task.area, crew.shift.time_at(minute))
+    }
+  }
+
+  claim if not crew.tasks.any(task => task.period.has(crew.shift.time_at(minute))) {
+    result.task is none and result.background is none and result.sources.is_empty()
+  }
 
   time = crew.shift.time_at(minute)
   task = crew.tasks.find_where(listed => listed.period.has(time))
