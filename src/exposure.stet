@@ -35,6 +35,40 @@ fn find_run_out(blocks: [Block], allowance: Int) -> Minutes? {
   none
 }
 
+// Counts the unmeasured minutes among the first `length` of the shift.
+pub spec fn count_unmeasured(machines: [Machine], crew: Crew, length: Minutes) -> Int {
+  range_list(0, length).count(
+    minute => not timeline.is_measured_at(machines, crew, (crew.shift.start + minute) % 1440)
+  )
+}
+
+proof fn unmeasured_blocks_add_up(
+  blocks: [Block],
+  machines: [Machine],
+  crew: Crew,
+  length: Minutes,
+) {
+  require timeline.covers(blocks, length)
+  require every block in blocks {
+    every minute in block.start..block.end {
+      block.scene.is_measured()
+        == timeline.is_measured_at(machines, crew, crew.shift.time_at(minute))
+    }
+  }
+
+  claim blocks.sum(block => if block.scene.is_measured() { 0 } else { block.minutes() })
+    == count_unmeasured(machines, crew, length)
+
+  if blocks.last() is some(last) {
+    unmeasured_blocks_add_up(blocks[..blocks.size - 1], machines, crew, last.start)
+    prove every end in last.start..=last.end {
+      count_unmeasured(machines, crew, end)
+        == count_unmeasured(machines, crew, last.start)
+          + if last.scene.is_measured() { 0 } else { end - last.start }
+    }
+  }
+}
+
 pub fn assess(machines: [Machine], crew: Crew, limit: Limit) -> Exposure {
   claim result.blocks == timeline.cut_into_blocks(machines, crew, limit)
   claim result.dose == result.blocks.sum(block => (block.end - block.start) * block.rate)
@@ -50,7 +84,16 @@ pub fn assess(machines: [Machine], crew: Crew, limit: Limit) -> Exposure {
     }
   }
 
+  // This is the figure that's shown, and it decides whether a dose is called a lower bound.
+  claim result.unmeasured_minutes == count_unmeasured(machines, crew, crew.shift.length)
+
+  // A crew that's fully measured and no more than 100% is always called safe.
+  claim if result.unmeasured_minutes == 0 and result.dose <= limit.allowance() {
+    result.verdict is :within
+  }
+
   blocks = timeline.cut_into_blocks(machines, crew, limit)
+  proof unmeasured_blocks_add_up(blocks, machines, crew, crew.shift.length)
   dose = blocks.sum(block => block.dose())
   unmeasured_minutes =
     blocks.sum(block => if block.scene.is_measured() { 0 } else { block.minutes() })
