@@ -15,10 +15,55 @@ pub data Day { crew: Crew, exposure: Exposure, shares: List<Share>, silenced_rat
 // `days` has one for each crew, in the site's order.
 pub data Survey { site: Site, days: List<Day>, advice: Advice }
 
+// The shares run from 0 to `length`, and each starts where the one before it ends.
+pub spec fn cover(shares: [Share], length: Int) -> Bool {
+  if shares.size == 0 { return length == 0 }
+  shares[0].start == 0
+    and shares[shares.size - 1].end == length
+    and every share in shares { share.start < share.end <= length }
+    and every i in 1..shares.size { shares[i].start == shares[i - 1].end }
+}
+
+spec fn is_name_of(name: Str, crew: Crew, task: Size?) -> Bool {
+  if task is some(at) {
+    at < crew.tasks.size and name == crew.tasks[at].name
+  } else {
+    name == "Place not given"
+  }
+}
+
+// The share has the dose of the blocks in its time and their task's name, and is measured just if
+// they all are.
+pub spec fn sums_up(share: Share, crew: Crew, blocks: [Block]) -> Bool {
+  share.dose
+      == blocks.sum(block => if share.start <= block.start < share.end { block.dose() } else { 0 })
+    and share.is_measured == every block in blocks {
+      not (share.start <= block.start < share.end) or block.scene.is_measured()
+    }
+    and every block in blocks {
+      if share.start <= block.start < share.end {
+        block.end <= share.end and is_name_of(share.name, crew, block.scene.task)
+      }
+    }
+}
+
 pub fn Survey.new(site: Site) -> Survey {
   claim result.days.size == site.crews.size and result.advice == advice.advise(site)
   claim every at, crew in site.crews {
-    result.days[at].exposure == exposure.assess(site.machines, crew, site.limit)
+    result.days[at].crew == crew
+      and result.days[at].exposure == exposure.assess(site.machines, crew, site.limit)
+  }
+
+  claim identical(result.site, site)
+
+  // The tasks' shares cover the shift, and add up to the day's dose.
+  claim every day in result.days {
+    cover(day.shares, day.crew.shift.length)
+      and day.shares.sum(share => share.dose) == day.exposure.dose
+  }
+
+  claim every day in result.days {
+    every share in day.shares { sums_up(share, day.crew, day.exposure.blocks) }
   }
 
   advised = advice.advise(site)
@@ -32,20 +77,52 @@ pub fn Survey.new(site: Site) -> Survey {
 }
 
 fn day_of(site: Site, crew: Crew, silenced: [Machine]) -> Day {
+  claim result.crew == crew and result.exposure == exposure.assess(site.machines, crew, site.limit)
+  claim cover(result.shares, crew.shift.length)
+  claim result.shares.sum(share => share.dose) == result.exposure.dose
+  claim every share in result.shares { sums_up(share, crew, result.exposure.blocks) }
+
   assessed = exposure.assess(site.machines, crew, site.limit)
-  shares = assessed.blocks.chunks_by(block => block.scene.task).map(run => share_of(crew, run))
+  shares = shares_of(crew, assessed.blocks)
   silenced_rates =
     assessed.blocks.map(block => timeline.scene_at(silenced, crew, block.start).rate(site.limit))
   Day { crew, exposure: assessed, shares, silenced_rates }
 }
 
-fn share_of(crew: Crew, blocks: [Block]) -> Share {
+fn shares_of(crew: Crew, blocks: [Block]) -> List<Share> {
+  proved require timeline.covers(blocks, crew.shift.length)
+  claim cover(result, crew.shift.length)
+  claim result.sum(share => share.dose) == blocks.sum(block => block.dose())
+  claim every share in result { sums_up(share, crew, blocks) }
+
+  var shares = List<Share>()
+  for at, block in blocks {
+    invariant cover(shares, if at == 0 { 0 } else { blocks[at - 1].end })
+    invariant shares.sum(share => share.dose) == blocks[..at].sum(done => done.dose())
+    invariant every share in shares { sums_up(share, crew, blocks[..at]) }
+    invariant every done in blocks[..at] { done.end <= blocks[at - 1].end }
+    invariant at == 0 or is_name_of(shares[shares.size - 1].name, crew, blocks[at - 1].scene.task)
+
+    if at > 0 and blocks[at - 1].scene.task == block.scene.task {
+      edit share = shares[shares.size - 1]
+      share.end = block.end
+      share.dose += block.dose()
+      share.is_measured = share.is_measured and block.scene.is_measured()
+    } else {
+      shares.push(share_of(crew, block))
+    }
+  }
+
+  shares
+}
+
+fn share_of(crew: Crew, block: Block) -> Share {
   Share {
-    name: if blocks[0].scene.task is some(at) { crew.tasks[at].name } else { "Place not given" },
-    start: blocks[0].start,
-    end: blocks[blocks.size - 1].end,
-    dose: blocks.sum(block => block.dose()),
-    is_measured: blocks.all(block => block.scene.is_measured()),
+    name: if block.scene.task is some(at) { crew.tasks[at].name } else { "Place not given" },
+    start: block.start,
+    end: block.end,
+    dose: block.dose(),
+    is_measured: block.scene.is_measured(),
   }
 }
 
