@@ -24,6 +24,11 @@ pub fn silence(machines: [Machine], silenced: Size) -> List<Machine> {
 }
 
 fn doses_with(site: Site, machines: [Machine]) -> List<Int> {
+  claim result.size == site.crews.size
+  claim every at, crew in site.crews {
+    result[at] == exposure.assess(machines, crew, site.limit).dose
+  }
+
   site.crews.map(crew => exposure.assess(machines, crew, site.limit).dose)
 }
 
@@ -49,6 +54,10 @@ fn try_without(site: Site, machine: Size) -> Trial {
   Trial { machine, doses, harm }
 }
 
+spec fn ranks_above(trial: Trial, other: Trial) -> Bool {
+  trial.harm < other.harm or (trial.harm == other.harm and trial.machine < other.machine)
+}
+
 pub fn advise(site: Site) -> Advice {
   // The recommendation comes from a recalculated day, and no other machine would help more.
   claim if result.recommended() is some(best) {
@@ -64,6 +73,14 @@ pub fn advise(site: Site) -> Advice {
   }
 
   claim result.harm_today == harm_of(doses_with(site, site.machines), site.limit.allowance())
+  claim result.doses_today == doses_with(site, site.machines)
+
+  // The ranking has every machine's recalculated day, with the best first, and ties as listed.
+  claim result.trials.size == site.machines.size
+  claim every machine in 0..site.machines.size { result.trials.has(try_without(site, machine)) }
+  claim every later in 0..result.trials.size {
+    every earlier in 0..later { ranks_above(result.trials[earlier], result.trials[later]) }
+  }
 
   // Nobody is left over the allowance if some one machine could have brought everyone under it.
   claim if result.recommended() is some(best) {

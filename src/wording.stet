@@ -43,6 +43,7 @@ pub fn time_at(day: Day, minute: Minutes) -> Text {
 
 pub fn verdict(day: Day) -> Str {
   claim (result == "Within the limit") == (day.exposure.verdict is :within)
+  claim (result == "Over the limit") == (day.exposure.verdict is :over(_))
 
   match day.exposure.verdict {
     :within => "Within the limit"
