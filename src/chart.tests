@@ -374,3 +374,25 @@ test "a block's tooltip lists the model's sources for each of its minutes" (plan
     }
   }
 }
+
+test "a task is labeled if it has more than a twentieth of the day's dose" {
+  page = draw(Survey(site_with("""
+    machine Fan
+      runs 00:00-24:00
+      85 dB in Yard
+    crew A
+      shift 08:00-16:00
+      08:00-08:25 in Yard: First
+      08:25-15:36 in Yard: Middle
+      15:36-16:00 in Yard: Last
+    """)))
+  labels = texts(page).filter(words => words.class == "ink middle bold")
+  expect labels.map(label => label.text).join("; ") == "Middle: 90%; First: 5%"
+}
+
+test "the legend explains just the colors that the crews' cards use" (plan: Plan) {
+  (top, some(cards)) = draw(Survey(plan.site())).cut_text("<g>") else panic("a chart has cards")
+  for color in ["block", "saved", "overdose", "unmeasured"] {
+    expect rects(top, color).is_empty() == rects(cards, color).is_empty()
+  }
+}

@@ -47,6 +47,21 @@ test "a louder task isn't counted among the quieter ones" {
   expect Survey(site).days[0].contrast()?.quiet_minutes == 60
 }
 
+test "a job that only equals the quiet tasks doesn't outweigh them" {
+  job_minutes = each(15, 16)
+  site = site_with("""
+    machine Saw
+      runs 00:00-24:00
+      91 dB in Shop
+      85 dB in Yard
+    crew A
+      shift 07:00-08:{job_minutes}
+      07:00-08:00 in Yard
+      08:00-08:{job_minutes} in Shop
+    """)
+  expect (Survey(site).days[0].contrast() is not none) == (job_minutes == 16)
+}
+
 // Each minute's dose is rounded to a millionth of a minute at the limit.
 fn expect_near(dose: Int, by_minute: [F64]) {
   exact = model.total(by_minute)
