@@ -2,6 +2,7 @@
 import ./findings { Findings }
 import ./fixtures { site_with }
 import ./model { Plan }
+import ./site_file
 
 fn between(text: Str, before: Str, after: Str) -> Str {
   (text.cut_text(before).1 else panic("the chart has that markup")).cut_text(after).0
@@ -186,14 +187,23 @@ test "a crew's verdict, sentences and table are the model's" (plan: Plan) {
     day = found.days[crew]
     expect prose(card) == "C{crew} {found.dose_sentence(day)} {found.notes(crew).join(" ")}".trim()
 
+    shown_rows = side_table(card)
     var rows: List<Text> = [found.verdict(day)]
     for row in day.rows() {
       duration = findings.duration(row.minutes())
       percent = found.percent(row.dose, row.is_measured)
-      rows.push("{day.time(row.start)} | {row.name} | {duration} | {percent}")
+
+      // Only beside a dose of a million allowances is there so little room that a name may be cut.
+      shown = between(shown_rows[rows.size], " | ", " | ")
+      is_cut = day.rates.sum() >= 1_000_000 * found.allowance()
+        and shown.strip_suffix("…") is some(kept)
+        and kept.size > 0
+        and row.name.starts_with(kept)
+      name = if is_cut { "{shown}" } else { row.name }
+      rows.push("{day.time(row.start)} | {name} | {duration} | {percent}")
     }
 
-    expect side_table(card) == rows
+    expect shown_rows == rows
     badges = [
       ("within", "Within the limit"),
       ("unknown", "Not fully measured"),
@@ -203,6 +213,21 @@ test "a crew's verdict, sentences and table are the model's" (plan: Plan) {
       expect rects(card, color).any(badge => badge.x >= 880.0) == (verdict == found.verdict(day))
     }
   }
+}
+
+test "a huge dose is shown in full, and a task's name gives way to it" {
+  page = draw(Survey(site_file.parse("""
+    limit 60 dB for 1 min
+    exchange 2 dB
+    area Pit
+    machine Blast
+      runs 00:00-00:01
+      107 dB in Pit
+    crew A
+      shift 00:00-24:00
+      00:00-00:01 in Pit
+    """)))
+  expect page.contains(">at least 1,186,328,320%<") and page.contains(">Place not gi…<")
 }
 
 // Returns the height that the page's key gives a block with this dose in each minute.
