@@ -46,14 +46,22 @@ In a browser, point at a block to see its sources. A site file of `-` is standar
 ## What's proved, and what's tested
 
 Proved, for any site once it's been read, whenever the program gives an answer:
-- Every minute of a shift is in exactly one block.
-- A crew's verdict is "Within the limit" only if, in every minute, its place is known, and so are the background and the level of each machine that's heard there.
+- A crew's tasks are inside its shift, and no two share a minute.
+- In each minute of a task, the sources are exactly the machines that are running and heard in its area, each once and at its own level there, and the background is that area's. The measured ones, and no others, are passed on to be combined. Between tasks, nothing counts as measured.
+- Every minute of a shift is in exactly one block, which has that minute's sources and their dose rate. The day's dose is the sum of each block's minutes times its rate.
+- A crew is "Within the limit" exactly when its dose fits the allowance and, in every minute, its place is known, and so are the background and the level of each machine that's heard there. The count of unmeasured minutes is exact.
 - A crew is "Over the limit" exactly when its blocks add up to more than the allowance, and the minute that's found is the one in which they pass it.
-- The recommended machine is judged by recalculating every crew's whole day without it. No other leaves less dose above the allowance, or the same and less in all. One is recommended whenever any would help.
+- Each crew is given its own day. The shares that fill its task table cover the shift and add up to its dose. Each has the name and the dose of the blocks in its time, and counts as measured only if they all are.
+- The recommended machine is judged by recalculating every crew's whole day without it. No other leaves less dose above the allowance, or the same and less in all. One is recommended whenever any would help. The ranking holds every machine in that order, with ties as they're listed.
 
-Only tested:
-- Finding the sources that reach a crew, adding them as energy, and turning a level into a dose. These are compared with standard NIOSH and OSHA times, and with a separate minute-by-minute model on generated sites.
-- The picture. The blocks, the amber saving, the hatching and the mark are measured in the finished SVG and compared with that model.
-- Reading the site file, and the wording and rounding of what's shown.
+The proofs start after the site file is read, take the decibel arithmetic as given, and stop before the findings are written out or drawn. So these are only tested:
+- Reading the site file: that each line is taken to mean what it says, and that a valid file is accepted.
+- Adding levels as energy, turning a level into a dose, and the size of the allowance. These are compared with standard NIOSH and OSHA times, and with a separate minute-by-minute model on generated sites.
+- The text report, every line of which is compared with that model, apart from its spacing. This covers the rounding of percentages, and the job that's said to outweigh quieter ones. To compare text exactly, the model takes the program's rounding of each minute's dose, after checking it against its own.
+- The picture. The blocks, the amber saving, the hatching, the mark, both axes, the tables, the sentences and the tooltips are read from the finished SVG and compared with that model. The colors and the rest of the layout are only compared with the stored example.
+
+The generated sites have three areas, up to five machines and four crews, and levels from 60 to 111 dB. Louder and larger sites have only a few hand-written cases.
+
+Checked at run time: a dose that's too large to count stops the program, and is never shown as a smaller one. That such a site is refused first, with a message, is only tested.
 
 The time grows with the square of the number of machines. 200 machines and 40 crews take about 5 seconds.
