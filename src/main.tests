@@ -46,6 +46,14 @@ test "a missing file is reported, and the site file is never overwritten" with s
   })
 }
 
+test "the site file isn't overwritten when it comes by standard input" with scenarios {
+  with_tool(() => {
+    expect run_command("- -o site", input: example)
+      == CommandResult { exit_code: 2, stderr: "noisedose: --out is the site file (see --help)\n" }
+    expect read_file("site") == example
+  })
+}
+
 test "a damaged file is refused or reported on, without a panic" (position: u16, new_byte: u8?) {
   var input = copy example.bytes
   index = Int(position) % input.size
