@@ -68,6 +68,26 @@ assert f"{300 * 2**32:,}%" in texts(chart(one_machine(181)))
 refused = run(one_machine(181.01))
 assert (refused.returncode, refused.stdout) == (1, b"") and b"line 4" in refused.stderr, refused
 
+# However the site file reaches the program, and by whatever name, --out is never saved over it.
+chart(one_machine(88))
+os.symlink("site.txt", "link.txt")
+os.link("site.txt", "twin.txt")
+readers = [
+    '"$PROGRAM" site.txt',
+    '"$PROGRAM" link.txt',
+    '"$PROGRAM" - < site.txt',
+    '"$PROGRAM" /dev/stdin < site.txt',
+    'cat site.txt | "$PROGRAM" -',
+    'cat site.txt | "$PROGRAM" /dev/stdin',
+    '"$PROGRAM" <(cat site.txt)',
+]
+for reader in readers:
+    for out in ["site.txt", "./site.txt", "link.txt", "twin.txt", "chart.svg"]:
+        result = subprocess.run(["bash", "-c", f"{reader} -o {out}"], capture_output=True)
+        assert result.returncode == (0 if out == "chart.svg" else 2), result
+        with open("site.txt", encoding="utf-8") as file:
+            assert file.read() == one_machine(88), result
+
 crew_cards = chart(large_site(machines=200, crews=40)).findall(SVG + "g")[1:]
 assert len(crew_cards) == 40
 for card in crew_cards:
