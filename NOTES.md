@@ -29,4 +29,4 @@
 - If two machines help a crew equally, its own best is the one that ranks higher for the whole site.
 - A job is said to outweigh quieter tasks only if those are fully measured, and together last at least twice as long.
 - All crews are drawn to one scale, each from the start of its own shift. No block is enlarged to be seen.
-- `--out` can't be the site file, and a run that fails leaves it as it was.
+- `--out` can't be the site file or an exact copy of it, even if the site comes through a pipe. A run that fails leaves `--out` as it was.

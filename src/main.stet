@@ -16,25 +16,28 @@ data Options {
 
 Options is cli.Cli { file as "SITE", out as "-o --out FILE" }
 
-fn read_site(file: cli.FileOrDash) -> Site {
-  bytes = io.reader_or_stdin(file.path()).read_all()
-  text = bytes.utf8()
+fn parse_site(input: [u8]) -> Site {
+  text = input.utf8()
     else fail site_file.Mistake { line_number: none, message: "the file isn't UTF-8 text" }
   site_file.parse(text)
 }
 
-fn would_overwrite_input(options: Options) -> Bool {
-  options.file.path() is some(input)
-    and options.out is some(out)
-    and io.is_same_file(input, out.path())
+// A site that comes through a pipe has no name to compare, so its file is known by what it holds.
+// Only a plain file is read, since `--out` may be a pipe too.
+fn would_overwrite_input(options: Options, input: [u8]) -> Bool {
+  out = options.out?.path() else return false
+  if options.file.path() is some(named) and io.is_same_file(named, out) { return true }
+  stat = io.stat(out) else return false
+  stat.kind is :file and stat.size == input.size and io.read(out) == input
 }
 
 fn run(options: Options) -> u8 {
-  if would_overwrite_input(options) {
+  input = io.reader_or_stdin(options.file.path()).read_all()
+  if would_overwrite_input(options, input) {
     return cli.report(cli.invalid("noisedose", "--out is the site file"))
   }
 
-  survey = Survey(read_site(options.file))
+  survey = Survey(parse_site(input))
   output = if options.text { report.write(survey) } else { chart.draw(survey) }
   io.save_or_print(options.out?.path(), add => add(output))
   0
