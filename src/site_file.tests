@@ -55,6 +55,11 @@ test "a comment or a name can't swallow the next line, whatever ends it" {
   expect_mistake("machine Saw #2\n", "\r\nmachine Saw #2{line_end}run\n", 8, "expected a line")
 }
 
+test "a word processor's line break or page break ends a comment" {
+  line_end = each("\u{b}", "\u{c}")
+  expect parse(sample.replace("machine Saw", "# Hired{line_end}machine Saw")) == parse(sample)
+}
+
 test "a machine is unmeasured wherever nothing is said, and idle only if that's said" {
   expect parse(sample.replace("not heard elsewhere", "")).machines[0].elsewhere == :unmeasured
   expect parse(sample.replace("23:00-23:30, 01:00-02:00", "never")).machines[0].runs.is_empty()
