@@ -60,6 +60,18 @@ test "a word processor's line break or page break ends a comment" {
   expect parse(sample.replace("machine Saw", "# Hired{line_end}machine Saw")) == parse(sample)
 }
 
+test "every control character but a tab either ends a line or is refused in a name" {
+  for code in 0..=0x10ffff {
+    c = Char.of(u32(code)) else continue
+    if not c.is_unsafe_to_print() or c == '\t' { continue }
+    if c.is_space() {
+      expect parse("# A comment\n{sample}".replace("\n", "{c}")) == parse(sample)
+    } else {
+      expect_mistake("Mill Lane", "Mill{c}Lane", 1, "control character")
+    }
+  }
+}
+
 test "a machine is unmeasured wherever nothing is said, and idle only if that's said" {
   expect parse(sample.replace("not heard elsewhere", "")).machines[0].elsewhere == :unmeasured
   expect parse(sample.replace("23:00-23:30, 01:00-02:00", "never")).machines[0].runs.is_empty()
