@@ -18,7 +18,7 @@
 - A period includes its first minute and not its end. Equal times are refused, and a whole day is `00:00-24:00`.
 - Machines run by the 24-hour clock, with no dates, so a run at 05:00 reaches both an early shift and the end of a night shift.
 - A machine whose runs overlap is heard once. Tasks that overlap, or that leave the shift, are refused.
-- A line ends at LF, CR LF, a lone CR, or Unicode's next-line, line or paragraph separator.
+- A line ends at LF, CR LF, a lone CR, a vertical tab, a form feed, or Unicode's next-line, line or paragraph separator. Outside a comment, any other control character but a tab is refused, and so is a mark that changes the direction of text.
 - Names are matched exactly, apart from spacing, and an area's can't have a colon.
 - A level is from 0 to 194 dB, with at most two decimal places.
 - An area is refused if all its sources together would halve the allowed time more than 32 times (181 dB, with 85 dB and 3 dB), since its dose couldn't be counted.

@@ -48,7 +48,10 @@ fn missing_line(example: Str) -> Mistake {
 // could swallow the machine below it.
 fn split_lines(text: Str) -> List<Text> {
   var plain = text.trim_prefix("\u{feff}").replace("\r\n", "\n")
-  for line_end in ["\r", "\u{85}", "\u{2028}", "\u{2029}"] { plain = plain.replace(line_end, "\n") }
+  for line_end in ["\r", "\u{b}", "\u{c}", "\u{85}", "\u{2028}", "\u{2029}"] {
+    plain = plain.replace(line_end, "\n")
+  }
+
   plain.lines().map(line => "{line}")
 }
 
