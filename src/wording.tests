@@ -50,3 +50,16 @@ test "a saving that rounding would hide is put in words" {
     """))
   expect advice_effects(survey).join("; ") == "A: lower by less than 1%"
 }
+
+test "a crew's Hebrew or Arabic name doesn't turn its saving around" {
+  name = each("נגרים", "فريق الحفر")
+  survey = Survey(site_with("""
+    machine Saw
+      runs 08:00-16:00
+      88 dB in Yard
+    crew {name}
+      shift 08:00-16:00
+      08:00-16:00 in Yard
+    """))
+  expect advice_effects(survey).join("; ") == "{name}\u{200e}: 200% → <1%"
+}
