@@ -1,5 +1,6 @@
 // These tests run the real main on a simulated machine.
 import server/scenarios { CommandResult, read_file, run_command, write_file }
+import ./model { Plan }
 
 const example: Str = embed "../examples/mill-lane.txt"
 const example_report: Str = embed "../examples/mill-lane-report.txt"
@@ -62,4 +63,38 @@ test "a damaged file is refused or reported on, without a panic" (position: u16,
   survey = Survey(damaged)
   expect report.write(survey).starts_with("Daily noise dose")
   expect chart.draw(survey).ends_with("</svg>\n")
+}
+
+// Hebrew and Arabic letters to stand for those that a plan's names begin with.
+const right_to_left: List<(Char, Char)> = [('A', 'ح'), ('M', 'מ'), ('C', 'ف'), ('T', 'ת')]
+
+// A viewer keeps going from right to left after such a letter, through any figures and other such
+// names, until a Latin letter, a left-to-right mark or a new line. So one of those has to come next
+// after the name's own digit.
+fn expect_names_stand_alone(output: Str) {
+  var digits_in_name: Int? = none
+  for c in output.replace("&lt;", "<").chars {
+    if right_to_left.any(((_, letter)) => letter == c) {
+      expect digits_in_name is none
+      digits_in_name = 0
+    } else if c is 'a'..='z' | 'A'..='Z' | '\u{200e}' | '\n' {
+      digits_in_name = none
+    } else if c.is_digit() and digits_in_name is some(count) {
+      expect count == 0
+      digits_in_name = 1
+    }
+  }
+}
+
+test "a right-to-left name moves no figure, and no other name" (plan: Plan) {
+  var file = plan.file()
+  for (latin, letter) in right_to_left { file = file.replace("{latin}", "{letter}") }
+  survey = Survey(site_file.parse(file))
+  expect_names_stand_alone(chart.draw(survey))
+  var text = report.write(survey)
+  expect_names_stand_alone(text)
+
+  // Nothing else about the report changes.
+  for (latin, letter) in right_to_left { text = text.replace("{letter}", "{latin}") }
+  expect text.replace("\u{200e}", "") == report.write(Survey(plan.site()))
 }

@@ -113,7 +113,8 @@ fn Team.lines(self) -> Text {
   text
 }
 
-pub fn Plan.site(self) -> Site {
+// The plan's site file. Each name in it is A, M, C or T, and then a digit.
+pub fn Plan.file(self) -> Text {
   var areas = "", machines = "", crews = ""
   for place, background in @backgrounds {
     areas.add("area A{place}\n")
@@ -124,13 +125,15 @@ pub fn Plan.site(self) -> Site {
   for at, team in @teams { crews.add("crew C{at}\n{team.lines()}") }
   limit = "limit {decibel_text(@limit.units())} for {@allowed_minutes} min\n"
     + "exchange {decibel_text(@exchange.units())}\n"
-  text = if @lists_crews_first {
+  if @lists_crews_first {
     crews + machines + areas + limit
   } else {
     limit + areas + machines + crews
   }
+}
 
-  site_file.parse(text) catch mistake { panic("a plan has a mistake: {mistake.message}") }
+pub fn Plan.site(self) -> Site {
+  site_file.parse(@file()) catch mistake { panic("a plan has a mistake: {mistake.message}") }
 }
 
 // One minute. `levels` are the measured ones, in hundredths of a decibel. `readings` names each
