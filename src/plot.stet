@@ -83,7 +83,7 @@ fn Plot.task_labels(self) -> Html {
   for share in @day.shares.sorted_by(share => -share.dose) {
     if share.dose <= @day.exposure.dose / 20 { break }
     percent = wording.percent(share.dose, @site.limit, share.is_measured)
-    words = "{Font.label.fit(share.name, 180.0)}: {percent}"
+    words = "{wording.set_apart(Font.label.fit(share.name, 180.0))}: {percent}"
     places = @label_places(share, words)
     box = places.first_where(place => not taken.any(other => other.overlaps(place))) else continue
     markup.add(svg.label("backing", "ink", box, words))

@@ -18,7 +18,7 @@ pub fn write(survey: Survey) -> Text {
 fn crew_section(survey: Survey, crew: Size) -> Text {
   day = survey.days[crew]
   limit = survey.site.limit
-  var text = "{day.crew.name}, {day.crew.shift.text()}: {wording.verdict(day)}\n"
+  var text = "{wording.set_apart(day.crew.name)}, {day.crew.shift.text()}: {wording.verdict(day)}\n"
   text.add("  {wording.dose_sentence(day, limit)}\n")
   for note in wording.crew_notes(survey, crew) { text.add("  {note}\n") }
 
@@ -32,5 +32,11 @@ fn crew_section(survey: Survey, crew: Size) -> Text {
     ])
   }
 
-  text + unicode.format_table(rows, [:left, :left, :right, :right])
+  // The table would drop the mark that sets a name apart, so that's added afterward.
+  for at, line in unicode.format_table(rows, [:left, :left, :right, :right]).lines() {
+    name = day.shares[at].name
+    text.add("{line.replace(name, wording.set_apart(name))}\n")
+  }
+
+  text
 }

@@ -8,6 +8,19 @@ import ./timeline { Block }
 
 pub fn decibels(level: Decibels) -> Text { "{level.text().without_trailing_zeros()} dB" }
 
+// The blocks of Unicode that are set aside for Hebrew, Arabic and other such scripts.
+fn is_right_to_left(c: Char) -> Bool {
+  Int(c) is 0x590..=0x8ff | 0xfb1d..=0xfdff | 0xfe70..=0xfefc | 0x10800..=0x10fff
+    | 0x1e800..=0x1efff
+}
+
+// For a name that a figure or another name follows. A viewer would run those from right to left
+// too, and show "200% → 50%" as "50% → 200%", so such a name ends with an invisible left-to-right
+// mark.
+pub fn set_apart(name: Str) -> Text {
+  if name.chars.any(c => is_right_to_left(c)) { "{name}\u{200e}" } else { name }
+}
+
 // Rounds to a whole percent, but never so that an overdose reads as 100%, or some dose as none.
 // With unmeasured time, the figure is a lower bound, and so is rounded down.
 pub fn percent(dose: Int, limit: Limit, is_measured: Bool) -> Text {
@@ -75,7 +88,7 @@ pub fn block_details(site: Site, day: Day, block: Block) -> Text {
   task = day.crew.tasks[scene.task else return "{times} Place not given"]
   var text = "{times} {task.name}, in {task.area.name}\n"
   for source in scene.sources {
-    text.add("{site.machines[source.machine].name}: {reading(source.level)}\n")
+    text.add("{set_apart(site.machines[source.machine].name)}: {reading(source.level)}\n")
   }
 
   text.add("Background: {reading(scene.background)}\n")
@@ -118,7 +131,7 @@ pub fn unmeasured_sentence(survey: Survey, day: Day) -> Text? {
   }
 
   duration = clock.duration_text(day.exposure.unmeasured_minutes)
-  "Unmeasured for {duration}: {missing.keys().join("; ")}."
+  "Unmeasured for {duration}: {missing.map(item => set_apart(item)).join("; ")}."
 }
 
 pub fn machine_name(survey: Survey, trial: Trial) -> Text {
@@ -161,7 +174,7 @@ pub fn advice_effects(survey: Survey) -> List<Text> {
     today = percent(day.exposure.dose, survey.site.limit, day.exposure.is_measured())
     silenced = trial_percent(survey, best, crew)
     change = if silenced == today { "lower by less than 1%" } else { "{today} → {silenced}" }
-    effects.push("{day.crew.name}: {change}")
+    effects.push("{set_apart(day.crew.name)}: {change}")
   }
 
   effects
