@@ -63,3 +63,27 @@ test "a crew's Hebrew or Arabic name doesn't turn its saving around" {
     """))
   expect advice_effects(survey).join("; ") == "{name}\u{200e}: 200% → <1%"
 }
+
+fn beside_unmeasured_saw() -> Survey {
+  Survey(site_with("""
+    machine Saw
+      runs 08:00-16:00
+      70.96 dB in Pit
+      unmeasured in Yard
+    crew A
+      shift 08:00-16:00
+      08:00-08:30 in Pit
+      08:30-16:00 in Yard
+    """))
+}
+
+test "a saving isn't called small if the machine is unmeasured for most of the day" {
+  expect advice_effects(beside_unmeasured_saw()).join("; ")
+    == "A: measured dose lower by less than 1%, and the rest unknown"
+}
+
+test "a level that's only a lower bound is rounded down" {
+  survey = beside_unmeasured_saw()
+  day = survey.days[0]
+  expect block_details(survey.site, day, day.exposure.blocks[0]).contains("at least 70.9 dB")
+}
