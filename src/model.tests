@@ -136,6 +136,24 @@ pub fn Plan.site(self) -> Site {
   site_file.parse(@file()) catch mistake { panic("a plan has a mistake: {mistake.message}") }
 }
 
+// Returns the plan as it might turn out once all of it is measured: `level` wherever one was
+// missing, and the first area for each gap.
+pub fn Plan.filled_in(self, level: Loudness) -> Plan {
+  var plan = copy self
+  for edit background in plan.backgrounds { background = background else level }
+  for edit tool in plan.tools {
+    for edit hearing in tool.hearing {
+      if (hearing else tool.elsewhere else :unknown) is :unknown { hearing = Hearing.level(level) }
+    }
+  }
+
+  for edit team in plan.teams {
+    for edit stay in team.stays { stay.place = stay.place else 0 }
+  }
+
+  plan
+}
+
 // One minute. `levels` are the measured ones, in hundredths of a decibel. `readings` names each
 // source with its level, and `missing` names what isn't measured.
 pub data Sample { levels: List<Int> = [], readings: List<Text> = [], missing: List<Text> = [] }

@@ -1,4 +1,5 @@
 import ./fixtures { site_with }
+import ./model { Loudness, Plan }
 
 const limit = Limit { level: 85, minutes: 480, exchange_rate: 3 }
 
@@ -86,4 +87,43 @@ test "a level that's only a lower bound is rounded down" {
   survey = beside_unmeasured_saw()
   day = survey.days[0]
   expect block_details(survey.site, day, day.exposure.blocks[0]).contains("at least 70.9 dB")
+}
+
+// Returns the figure after "at least", or 0 if `words` give no lower bound.
+fn lower_bound(words: Str, unit: Str) -> F64 {
+  rest = words.cut_text("at least ").1 else return 0.0
+  rest.cut_text(unit).0.replace(",", "").to_float() else panic("a figure follows")
+}
+
+// Each minute's dose is rounded to a millionth.
+fn rounding(dose: F64) -> F64 { 0.002 + dose * 1e-11 }
+
+test "each lower bound is true even if all that's unmeasured is silent" (plan: Plan) {
+  survey = Survey(plan.site())
+  for crew, day in survey.days {
+    dose = model.total(plan.doses(crew))
+    bound = lower_bound(dose_sentence(day, survey.site.limit), "%")
+    expect bound * F64(plan.allowed_minutes) / 100.0 <= dose + rounding(dose)
+
+    samples = plan.samples(crew)
+    for block in day.exposure.blocks {
+      lines = block_details(survey.site, day, block).lines()
+      together = lines.first_where(line => line.starts_with("Together")) else continue
+      expect lower_bound(together, " dB") <= samples[block.start].level() + 1e-9
+    }
+  }
+}
+
+test "a saving that's called small is small even if all that's unmeasured is loud" (plan: Plan) {
+  // A generous limit makes many savings small.
+  generous = Plan { ..plan, limit: Loudness { whole: each(90, 100, 110), hundredths: 0 } }
+  survey = Survey(generous.site())
+  truth = generous.filled_in(Loudness { whole: 110, hundredths: 99 })
+  for crew in 0..plan.teams.size {
+    expect truth.unmeasured_minutes(crew) == 0
+    if not advice_effects(survey).has("C{crew}: lower by less than 1%") { continue }
+    dose = model.total(truth.doses(crew))
+    saved = dose - model.total(truth.doses(crew, survey.advice.recommended()?.machine))
+    expect saved < F64(plan.allowed_minutes) / 100.0 + rounding(dose)
+  }
 }
