@@ -26,7 +26,8 @@
 - Each minute's dose is rounded to a millionth of a minute at the limit.
 - Percentages are whole, so tasks may not add up to the day. A lower bound is rounded down, and is "unknown" below 1%. A dose that's barely too much is "over 100%".
 - If time up to the mark is unmeasured, the allowance runs out "by" that time "at the latest".
-- Advice counts only measured noise, and says so when some is missing. A machine is recommended even if every crew is within the limit, but not if silencing it would lower no dose.
+- A combined level is shown to a tenth of a decibel, and is rounded down if it's a lower bound.
+- Advice counts only measured noise, and says so when some is missing. If a crew with unmeasured time saves less than 1%, that's said of its measured dose alone. A machine is recommended even if every crew is within the limit, but not if silencing it would lower no dose.
 - If two machines help a crew equally, its own best is the one that ranks higher for the whole site.
 - A job is said to outweigh quieter tasks only if those are fully measured, and together last at least twice as long.
 - All crews are drawn to one scale, each from the start of its own shift. No block is enlarged to be seen.

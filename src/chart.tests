@@ -394,7 +394,10 @@ test "a block's tooltip lists the model's sources for each of its minutes" (plan
       expect lines.size == sample.readings.size + if sample.levels.is_empty() { 2 } else { 3 }
       if not sample.levels.is_empty() {
         prefix = if is_measured { "Together: " } else { "Together: at least " }
-        expect number_between(tooltip, prefix, " dB").is_near(sample.level(), 0.0500001)
+
+        // A lower bound is rounded down, so it's in the tenth of a decibel below the level.
+        middle = sample.level() - if is_measured { 0.0 } else { 0.05 }
+        expect number_between(tooltip, prefix, " dB").is_near(middle, 0.0500001)
       }
     }
   }

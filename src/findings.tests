@@ -199,7 +199,11 @@ pub fn Findings.advice(self) -> List<Text> {
       if best.doses[crew] == @today.doses[crew] { continue }
       before = @percent(@today.doses[crew], day.is_measured())
       after = @percent(best.doses[crew], day.is_measured())
-      change = if before == after { "lower by less than 1%" } else { "{before} → {after}" }
+      var change = if before == after { "lower by less than 1%" } else { "{before} → {after}" }
+      if before == after and not day.is_measured() {
+        change = "measured dose {change}, and the rest unknown"
+      }
+
       lines.push("C{crew}: {change}")
     }
 

@@ -93,12 +93,15 @@ pub fn block_details(site: Site, day: Day, block: Block) -> Text {
 
   text.add("Background: {reading(scene.background)}\n")
   if scene.level() is some(level) {
-    text.add(
-      "Together: {if scene.is_measured() { "" } else { "at least " }}{level.to_fixed(1)} dB\n"
-    )
+    text.add("Together: {combined_level(level, scene.is_measured())}\n")
   }
 
   text + "Dose: {percent(block.dose(), site.limit, scene.is_measured())}"
+}
+
+fn combined_level(level: F64, is_measured: Bool) -> Text {
+  if is_measured { return "{level.to_fixed(1)} dB" }
+  "at least {((level * 10.0).floor() / 10.0).to_fixed(1)} dB"
 }
 
 fn reading(level: sound.Level?) -> Text {
@@ -173,7 +176,14 @@ pub fn advice_effects(survey: Survey) -> List<Text> {
     if best.doses[crew] >= day.exposure.dose { continue }
     today = percent(day.exposure.dose, survey.site.limit, day.exposure.is_measured())
     silenced = trial_percent(survey, best, crew)
-    change = if silenced == today { "lower by less than 1%" } else { "{today} → {silenced}" }
+    change = if silenced != today {
+      "{today} → {silenced}"
+    } else if day.exposure.is_measured() {
+      "lower by less than 1%"
+    } else {
+      "measured dose lower by less than 1%, and the rest unknown"
+    }
+
     effects.push("{set_apart(day.crew.name)}: {change}")
   }
 
