@@ -37,8 +37,8 @@ pub fn percent(dose: Int, limit: Limit, is_measured: Bool) -> Text {
 pub fn saving(dose: i128, limit: Limit) -> Text {
   if dose == 0 { return "none" }
   one_percent = limit.allowance() / 100
-  whole = Int((dose + one_percent / 2) / one_percent)
-  if whole == 0 { "<1%" } else { "{whole.with_commas()}%" }
+  whole = (dose + one_percent / 2) / one_percent
+  if whole == 0 { "<1%" } else { "{whole.text().with_commas()}%" }
 }
 
 pub fn title(survey: Survey) -> Text {
