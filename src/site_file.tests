@@ -49,15 +49,10 @@ test "other spellings mean the same" {
 }
 
 test "a comment or a name can't swallow the next line, whatever ends it" {
-  line_end = each("\r", "\u{85}", "\u{2028}", "\u{2029}")
+  line_end = each("\r", "\u{b}", "\u{c}", "\u{85}", "\u{2028}", "\u{2029}")
   expect parse(sample.replace("machine Saw", "# Hired{line_end}machine Saw")) == parse(sample)
   expect parse(sample.replace("\n", line_end)) == parse(sample)
   expect_mistake("machine Saw #2\n", "\r\nmachine Saw #2{line_end}run\n", 8, "expected a line")
-}
-
-test "a word processor's line break or page break ends a comment" {
-  line_end = each("\u{b}", "\u{c}")
-  expect parse(sample.replace("machine Saw", "# Hired{line_end}machine Saw")) == parse(sample)
 }
 
 test "every control character but a tab either ends a line or is refused in a name" {
