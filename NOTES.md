@@ -5,6 +5,12 @@
 - **Is a machine with no level for an area silent there?** Here it isn't. It's unmeasured until the officer writes that it's not heard, so a forgotten line can't make a crew look safe.
 - **Is exactly 100% safe?** Here it's within the limit, and anything more is over.
 - **Do hearing protectors, peak limits or a threshold level count?** The spec has none, so every level counts in full.
+- **Should a machine that no crew hears get a warning?** Here it gets none. So `runs 1:00-2:00`, meant as the afternoon, leaves a crew beside a 105 dB saw "Within the limit". The alternative is to list such machines, or to require two-digit hours.
+- **Should indenting matter?** Here it doesn't, so if only a `machine` line is commented out, its other lines join the machine above unless they clash with it. A stray `not heard elsewhere` can then make a crew look safe. The alternative is to require that a heading's lines follow it with no comment or blank line between.
+- **Should an unmeasured machine hold back the advice?** Here it's never recommended, so a 65 dB radio is named before an unmeasured breaker, with a caution. The alternative is to say "Measure first".
+- **Should very short or very loud jobs be drawn differently?** Here areas are exact and on one scale. A one-minute job is about a pixel wide, and the mark can cover it. One minute at 115 dB also flattens other crews' blocks at 92 dB to two pixels. The alternative is a scale for each crew, or an outline around thin blocks.
+- **Are there 24-hour shifts that don't start at midnight?** Here they can't be written, and no task can cross midnight in a `00:00-24:00` shift. The alternative is to read `07:00-07:00` as a whole day.
+- **Will a site have many more than 200 machines?** Here every crew's day is worked out again for every machine, so twice the machines take four times as long, and 800 with 40 crews take over a minute. The alternative is to redo only the minutes in which a machine is heard, which needs a proof that the answer is the same.
 
 ## Rules that must always hold
 1. Each crew's blocks cover its shift minute for minute, with no overlaps.

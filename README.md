@@ -52,16 +52,18 @@ Proved, for any site once it's been read, whenever the program gives an answer:
 - A crew is "Within the limit" exactly when its dose fits the allowance and, in every minute, its place is known, and so are the background and the level of each machine that's heard there. The count of unmeasured minutes is exact.
 - A crew is "Over the limit" exactly when its blocks add up to more than the allowance, and the minute that's found is the one in which they pass it.
 - Each crew is given its own day. The shares that fill its task table cover the shift and add up to its dose. Each has the name and the dose of the blocks in its time, and counts as measured only if they all are.
-- The recommended machine is judged by recalculating every crew's whole day without it. No other leaves less dose above the allowance, or the same and less in all. One is recommended whenever any would help. The ranking holds every machine in that order, with ties as they're listed.
+- The recommended machine is judged by recalculating every crew's whole day without it. No other leaves less dose above the allowance, or the same and less in all. One is recommended whenever silencing any would lower a measured dose. The ranking holds every machine in that order, with ties as they're listed.
 
 The proofs start after the site file is read, take the decibel arithmetic as given, and stop before the findings are written out or drawn. So these are only tested:
 - Reading the site file: that each line is taken to mean what it says, and that a valid file is accepted.
 - Adding levels as energy, turning a level into a dose, and the size of the allowance. These are compared with standard NIOSH and OSHA times, and with a separate minute-by-minute model on generated sites.
 - The text report, every line of which is compared with that model, apart from its spacing. This covers the rounding of percentages, and the job that's said to outweigh quieter ones. To compare text exactly, the model takes the program's rounding of each minute's dose, after checking it against its own.
 - The picture. The blocks, the amber saving, the hatching, the mark, both axes, the tables, the sentences and the tooltips are read from the finished SVG and compared with that model. The colors and the rest of the layout are only compared with the stored example.
+- That a dose or a level given as "at least", or a saving given as "less than 1%", stays true whatever the unmeasured noise turns out to be.
+- That a Hebrew or Arabic name leaves the figures after it in order, and that `--out` is never saved over the site file.
 
 The generated sites have three areas, up to five machines and four crews, and levels from 60 to 111 dB. Louder and larger sites have only a few hand-written cases.
 
 Checked at run time: a dose that's too large to count stops the program, and is never shown as a smaller one. That such a site is refused first, with a message, is only tested.
 
-The time grows with the square of the number of machines. 200 machines and 40 crews take about 5 seconds.
+The time grows with the square of the number of machines. 200 machines and 40 crews take about 5 seconds, and 800 take over a minute.
