@@ -1,16 +1,9 @@
 # Notes
 
 ## Open questions
-- **What does "help most" mean with several crews?** Here it's the machine that leaves the least dose above the allowance, added over the crews, so overexposed people come first. If that ties, it's the least dose in all, and then the first machine listed. Crews count equally, whatever their size. Each crew's own best machine is named too.
-- **Is a machine with no level for an area silent there?** Here it isn't. It's unmeasured until the officer writes that it's not heard, so a forgotten line can't make a crew look safe.
-- **Is exactly 100% safe?** Here it's within the limit, and anything more is over.
 - **Do hearing protectors, peak limits or a threshold level count?** The spec has none, so every level counts in full.
-- **Should a machine that no crew hears get a warning?** Here it gets none. So `runs 1:00-2:00`, meant as the afternoon, leaves a crew beside a 105 dB saw "Within the limit". The alternative is to list such machines, or to require two-digit hours.
 - **Should indenting matter?** Here it doesn't, so if only a `machine` line is commented out, its other lines join the machine above unless they clash with it. A stray `not heard elsewhere` can then make a crew look safe. The alternative is to require that a heading's lines follow it with no comment or blank line between.
-- **Should an unmeasured machine hold back the advice?** Here it's never recommended, so a 65 dB radio is named before an unmeasured breaker, with a caution. The alternative is to say "Measure first".
 - **Should very short or very loud jobs be drawn differently?** Here areas are exact and on one scale. A one-minute job is about a pixel wide, and the mark can cover it. One minute at 115 dB also flattens other crews' blocks at 92 dB to two pixels. The alternative is a scale for each crew, or an outline around thin blocks.
-- **Are there 24-hour shifts that don't start at midnight?** Here they can't be written, and no task can cross midnight in a `00:00-24:00` shift. The alternative is to read `07:00-07:00` as a whole day.
-- **Will a site have many more than 200 machines?** Here every crew's day is worked out again for every machine, so twice the machines take four times as long, and 800 with 40 crews take over a minute. The alternative is to redo only the minutes in which a machine is heard, which needs a proof that the answer is the same.
 
 ## Rules that must always hold
 1. Each crew's blocks cover its shift minute for minute, with no overlaps.
@@ -21,6 +14,13 @@
 6. A crew with unmeasured time is never shown as safe.
 
 ## Other rules
+- The machine that helps most is the one that leaves the least dose above the allowance, added over the crews. If that ties, it's the least dose in all, and then the first machine listed. Crews count equally, whatever their size. Each crew's own best machine is named too.
+- Whatever is left out is unmeasured. A machine is silent in an area only if the file says that it's not heard there.
+- Exactly 100% is within the limit, and anything more is over.
+- An unmeasured machine is never recommended, however loud it may be. The advice keeps its caution that measuring could change it.
+- A machine that no crew hears gets no warning.
+- A 24-hour shift starts at midnight, and none of its tasks can cross midnight.
+- Every crew's day is worked out again for every machine. The speed that README.md gives is enough.
 - A period includes its first minute and not its end. Equal times are refused, and a whole day is `00:00-24:00`.
 - Machines run by the 24-hour clock, with no dates, so a run at 05:00 reaches both an early shift and the end of a night shift.
 - A machine whose runs overlap is heard once. Tasks that overlap, or that leave the shift, are refused.
