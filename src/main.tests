@@ -98,3 +98,47 @@ test "a right-to-left name moves no figure, and no other name" (plan: Plan) {
   for (latin, letter) in right_to_left { text = text.replace("{letter}", "{latin}") }
   expect text.replace("\u{200e}", "") == report.write(Survey(plan.site()))
 }
+
+// A saw that runs at `times`, beside a crew that works from 07:00 to 15:00.
+fn saw_site(times: Str) -> Text {
+  """
+    limit 85 dB for 8 h
+    exchange 3 dB
+    area Yard
+      background 70 dB
+    machine Saw
+      runs {times}
+      105 dB in Yard
+    crew Cutters
+      shift 07:00-15:00
+      07:00-15:00 in Yard
+    """
+}
+
+test "an afternoon that's written as 1:00 is refused, and as 13:00 is counted" with scenarios {
+  advice = "needs two digits for each hour, on the 24-hour clock: 1 pm is `13:00`, and 1 am `01:00`"
+  with_tool(() => {
+    expect run_command("- --text", input: saw_site("1:00-2:00"))
+      == CommandResult { exit_code: 1, stderr: "noisedose: line 6: `1:00-2:00` {advice}\n" }
+
+    short_shift = saw_site("13:00-14:00").replace("shift 07:00-15:00", "shift 07:00-3:00")
+    expect run_command("- --text", input: short_shift)
+      == CommandResult { exit_code: 1, stderr: "noisedose: line 9: `07:00-3:00` {advice}\n" }
+
+    expect run_command("- --text", input: saw_site("13:00-14:00")) == CommandResult {
+      stdout: """
+        Daily noise dose
+        100% is 85 dB for 8 h. Every extra 3 dB halves the allowed time.
+
+        Silence first: Saw
+          Cutters: 1,273% → 3%
+
+        Cutters, 07:00-15:00: Over the limit
+          Dose: 1,273%. The allowance runs out at 13:04.
+          Best to silence for this crew: Saw (dose without it: 3%).
+            07:00-15:00  Yard  8 h  1,273%
+
+        """,
+    }
+  })
+}
