@@ -77,10 +77,12 @@ pub fn decibel_text(units: Int) -> Text {
   "{units / 100}.{(units % 100).zero_pad(2)} dB"
 }
 
-fn clock_text(minute: Int) -> Text { "{minute / 60 % 24}:{(minute % 60).zero_pad(2)}" }
+fn clock_text(minute: Int) -> Text {
+  "{(minute / 60 % 24).zero_pad(2)}:{(minute % 60).zero_pad(2)}"
+}
 
 fn span_text(start: Int, minutes: Int) -> Text {
-  if minutes == 1440 { "0:00-24:00" } else { "{clock_text(start)}-{clock_text(start + minutes)}" }
+  if minutes == 1440 { "00:00-24:00" } else { "{clock_text(start)}-{clock_text(start + minutes)}" }
 }
 
 fn Hearing.words(self) -> Text {

@@ -1,3 +1,5 @@
+import ./model { Plan }
+
 const sample = """
   site Mill Lane
   limit 85 dB for 8 h
@@ -73,7 +75,11 @@ test "a machine is unmeasured wherever nothing is said, and idle only if that's 
 }
 
 fn expect_mistake(before: Str, after: Str, line_number: Int?, words: Str) {
-  _ = parse(sample.replace(before, after)) catch mistake {
+  expect_refused(sample.replace(before, after), line_number, words)
+}
+
+fn expect_refused(file: Str, line_number: Int?, words: Str) {
+  _ = parse(file) catch mistake {
     expect mistake.line_number == line_number
     expect mistake.message.contains(words)
     return
@@ -120,4 +126,14 @@ test "a line that isn't understood is never skipped" {
   expect_mistake("in Pit", "at Pit", 12, "expected a line")
   expect_mistake("area Pit", "area Pit: east", 16, "colon")
   expect_mistake("Mill", "\u{1b}[2J", 1, "control character")
+}
+
+test "a file is read only if every time in it has both digits of its hour" (plan: Plan) {
+  file = plan.file()
+  expect parse(file) succeeds
+  for at, byte in file.bytes {
+    if byte != ':' or not file[at + 1].is_digit() { continue }
+    line_number = file[..at].count("\n") + 1
+    expect_refused(file[..at - 2] + file[at - 1..], line_number, "24-hour")
+  }
 }

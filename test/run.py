@@ -21,7 +21,7 @@ def chart(site):
 
 
 def span(start, minutes):
-    return "-".join(f"{time // 60 % 24}:{time % 60:02}" for time in (start, start + minutes))
+    return "-".join(f"{time // 60 % 24:02}:{time % 60:02}" for time in (start, start + minutes))
 
 
 def large_site(machines, crews, areas=20):
