@@ -38,7 +38,8 @@ In a browser, point at a block to see its sources. A site file of `-` is standar
 - `exchange` is how many extra decibels halve the allowed time. `site` is an optional title.
 - An area's `background` is its level with every listed machine off.
 - A machine's level is that of the machine alone, where people stand in that area. Write a level, `not heard` or `unmeasured`, and then `in AREA` or `elsewhere`. An idle machine `runs never`.
-- A crew has its `shift` first, and then where it is, with an optional name for each task. Times may cross midnight.
+- A crew has its `shift` first, and then where it is, with an optional name for each task.
+- Times are on the 24-hour clock, and may cross midnight. An hour needs two digits, so `1:00` is refused. `01:00` is always taken as the night, and one in the afternoon is `13:00`.
 - Indenting is optional, and a line that starts with `#` is a comment.
 
 **Whatever is left out is unmeasured, not quiet.** That goes for a gap in a crew's day, an area with no background, and a running machine with nothing said for the crew's area. That time is hatched, the crew's dose is only a lower bound, and its verdict is "Not fully measured", or "Over the limit" if the measured noise is already too much.

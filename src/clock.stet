@@ -63,11 +63,15 @@ pub fn Period.encloses(self, inner: Period) -> Bool {
   @elapsed_at(inner.start) + inner.length <= @length
 }
 
-// Reads "7:30" or "07:30" as minutes after midnight, up to "24:00".
+// An hour has one digit, so "1:00" could be the night or the afternoon.
+pub data AmbiguousHour {}
+
+// Reads "07:30" as minutes after midnight, up to "24:00".
 fn parse_time(text: Str) -> Minutes? {
   (hour_digits, some(minute_digits)) = text.trim().cut(':') else return none
-  if hour_digits.size > 2 or minute_digits.size != 2 { return none }
   hour = try hour_digits.parse_digits(10)
+  if hour_digits.size == 1 { fail AmbiguousHour {} }
+  if hour_digits.size != 2 or minute_digits.size != 2 { return none }
   minute = try minute_digits.parse_digits(10)
   if hour > 24 or minute > 59 { return none }
   Minutes.of(hour * 60 + minute)

@@ -1,5 +1,5 @@
 test "periods are read by the clock, across midnight too" {
-  expect Period.parse("7:30-08:00") == Period { start: 450, length: 30 }
+  expect Period.parse("07:30-08:00") == Period { start: 450, length: 30 }
   expect Period.parse("22:00 – 06:00") == Period { start: 1320, length: 480 }
   expect Period.parse("00:00-24:00") == Period { start: 0, length: 1440 }
   expect Period.parse("16:00-00:00") == Period { start: 960, length: 480 }
@@ -7,8 +7,14 @@ test "periods are read by the clock, across midnight too" {
 }
 
 test "a period that's malformed or has equal ends is refused" {
-  expect Period.parse(each("", "07:00", "7-8", "07:60-09:00", "7:0-8:00", ":30-8:00")) is none
+  expect Period.parse(each("", "07:00", "7-8", "07:60-09:00", "07:0-08:00", ":30-8:00")) is none
   expect Period.parse(each("07:00-07:00", "24:00-00:00", "23:00-24:01", "23:00-25:00")) is none
+}
+
+test "an hour of one digit is refused as ambiguous" {
+  expect Period.parse(
+    each("7:30-08:00", "07:30 – 8:00", "7:0-8:00", "1:00pm-2:00pm")
+  ) fails AmbiguousHour {}
 }
 
 test "a period reads back from its text" (period: Period) {

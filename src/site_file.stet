@@ -106,8 +106,14 @@ fn parse_level(line: Line, text: Str) -> Level {
 }
 
 fn parse_period(line: Line, text: Str) -> Period {
-  Period.parse(text)
-    else fail line.mistake("`{text}` isn't two different times, such as `07:00-09:30`")
+  period = Period.parse(text) catch clock.AmbiguousHour(_) {
+    fail line.mistake(
+      "`{text}` needs two digits for each hour, on the 24-hour clock: "
+        + "1 pm is `13:00`, and 1 am `01:00`"
+    )
+  }
+
+  period else fail line.mistake("`{text}` isn't two different times, such as `07:00-09:30`")
 }
 
 // Reads "8 h", "450 min" or "7 h 30 min".
