@@ -142,3 +142,74 @@ test "an afternoon that's written as 1:00 is refused, and as 13:00 is counted" w
     }
   })
 }
+
+const kettle_site = """
+  limit 85 dB for 8 h
+  exchange 3 dB
+  area Yard
+    background 70 dB
+  area Cabin
+    background 55 dB
+  machine Breaker
+    runs 08:00-12:00
+    105 dB in Yard
+  #machine Kettle
+    runs 10:00-10:05
+    not heard elsewhere
+  crew Office
+    shift 07:00-15:00
+    07:00-15:00 in Cabin
+  """
+
+fn stray_line(line_number: Int, comment: Str) -> CommandResult {
+  CommandResult {
+    exit_code: 1,
+    stderr: "noisedose: line {line_number}: this line is under `{comment}`, which reads as a "
+      + "commented-out heading: comment out its lines too, or reword the comment\n",
+  }
+}
+
+test "the lines of a commented-out heading don't join the section above" with scenarios {
+  with_tool(() => {
+    expect run_command("- --text", input: kettle_site) == stray_line(11, "#machine Kettle")
+    expect run_command("- --text", input: """
+      limit 85 dB for 8 h
+      exchange 3 dB
+      area Yard
+      # area Cabin
+        background 55 dB
+      crew Cutters
+        shift 07:00-15:00
+        07:00-15:00 in Yard
+      """)
+      == stray_line(5, "# area Cabin")
+
+    // A comment may hold anything, so it's quoted in a way that's safe for a terminal.
+    expect run_command("-", input: kettle_site.replace("Kettle", "\u{1b}[2J"))
+      == stray_line(11, `#machine \x1b[2J`)
+  })
+}
+
+test "a whole section can be commented out, and other comments stand anywhere" with scenarios {
+  input = kettle_site
+    .replace("  105 dB", "  # machines like this one were measured on Monday\n\n  105 dB")
+    .replace("  runs 10:00", "#  runs 10:00")
+    .replace("  not heard", "#  not heard")
+  with_tool(() => {
+    expect run_command("- --text", input: "{input}\n# crew Visitors\n") == CommandResult {
+      stdout: """
+        Daily noise dose
+        100% is 85 dB for 8 h. Every extra 3 dB halves the allowed time.
+
+        Silencing a machine wouldn't lower a measured dose
+          Some time is unmeasured, and measuring it could change this advice.
+
+        Office, 07:00-15:00: Not fully measured
+          Dose: unknown.
+          Unmeasured for 4 h: Breaker in Cabin.
+            07:00-15:00  Cabin  8 h  unknown
+
+        """,
+    }
+  })
+}
