@@ -137,3 +137,57 @@ test "a file is read only if every time in it has both digits of its hour" (plan
     expect_refused(file[..at - 2] + file[at - 1..], line_number, "24-hour")
   }
 }
+
+type Padding = hash | space | tab | no_break_space
+
+fn padding_text(padding: [Padding]) -> Text {
+  padding.map(piece => ["#", " ", "\t", "\u{a0}"][Int(piece)]).join("")
+}
+
+fn site_if_valid(lines: [Text]) -> Site? {
+  parse(lines.join("\n")) catch _ { none }
+}
+
+fn starts_with_any(line: Str, words: [Str]) -> Bool {
+  words.any(word => line.starts_with("{word} "))
+}
+
+test "a commented-out section is gone, or its first live line is refused" (
+  plan: Plan,
+  indent: List<Padding>,
+  padding: List<Padding>,
+) {
+  original = plan.file().lines().map(line => "{line}")
+  mark = "{padding_text(indent)}#{padding_text(padding)}"
+  for start, heading in original {
+    if not starts_with_any(heading, ["area", "machine", "crew"]) { continue }
+
+    // Comment out one more of the section's lines each time, from its heading down.
+    var lines = copy original
+    for at in start..lines.size {
+      lines[at] = mark + lines[at]
+      next = at + 1
+      if next == lines.size or starts_with_any(lines[next], ["limit", "area", "machine", "crew"]) {
+        expect site_if_valid(lines) == site_if_valid(original[..start] + original[next..])
+        break
+      }
+
+      expect_refused(lines.join("\n"), next + 1, "{heading}`")
+    }
+  }
+}
+
+test "any other comment, or a blank line, may stand between any two lines" (plan: Plan) {
+  others = "\n\n#\n# machines\n# Crew A\n# area: B\n# crew#\n# a machine\n# site\n# limit 1\n  "
+  expect parse(plan.file().replace("\n", others)) == plan.site()
+}
+
+test "any heading may follow a commented-out one, and nothing else, however far below" {
+  for keyword in ["site", "limit", "exchange", "area", "machine", "crew"] {
+    expect parse(sample.replace("{keyword} ", "# crew\n{keyword} ")) == parse(sample)
+  }
+
+  expect_mistake("not heard", "# crew\n\n# A note\nnot heard", 12, "`# crew`")
+  expect_mistake("not heard", "# crew A\n# area B\nnot heard", 11, "`# area B`")
+  expect_mistake("area Yard", "#area Yard", 5, "`#area Yard`")
+}
