@@ -2,7 +2,6 @@
 
 ## Open questions
 - **Do hearing protectors, peak limits or a threshold level count?** The spec has none, so every level counts in full.
-- **Should indenting matter?** Here it doesn't, so if only a `machine` line is commented out, its other lines join the machine above unless they clash with it. A stray `not heard elsewhere` can then make a crew look safe. The alternative is to require that a heading's lines follow it with no comment or blank line between.
 - **Should very short or very loud jobs be drawn differently?** Here areas are exact and on one scale. A one-minute job is about a pixel wide, and the mark can cover it. One minute at 115 dB also flattens other crews' blocks at 92 dB to two pixels. The alternative is a scale for each crew, or an outline around thin blocks.
 
 ## Rules that must always hold
@@ -12,6 +11,7 @@
 4. The mark stands at the minute in which the allowance runs out, never later.
 5. The recommended machine is chosen by recalculating the whole day without it, and no other would help more.
 6. A crew with unmeasured time is never shown as safe.
+7. A line under a commented-out heading never counts toward another area, machine or crew.
 
 ## Other rules
 - The machine that helps most is the one that leaves the least dose above the allowance, added over the crews. If that ties, it's the least dose in all, and then the first machine listed. Crews count equally, whatever their size. Each crew's own best machine is named too.
@@ -25,6 +25,7 @@
 - Machines run by the 24-hour clock, with no dates, so a run at 05:00 reaches both an early shift and the end of a night shift.
 - A machine whose runs overlap is heard once. Tasks that overlap, or that leave the shift, are refused.
 - A line ends at LF, CR LF, a lone CR, a vertical tab, a form feed, or Unicode's next-line, line or paragraph separator. Outside a comment, any other control character but a tab is refused, and so is a mark that changes the direction of text.
+- A comment is a commented-out heading if its first word, after any `#` signs and spaces, is exactly `area`, `machine` or `crew`, so `# machines` and `# Crew` aren't. The next line that's neither blank nor a comment has to begin with `site`, `limit`, `exchange`, `area`, `machine` or `crew`. If it doesn't, the message quotes the nearest such comment.
 - Names are matched exactly, apart from spacing, and an area's can't have a colon.
 - A name in Hebrew, Arabic or another right-to-left script never changes the order of the figures after it. For that, the chart and the report put an invisible left-to-right mark after it.
 - A level is from 0 to 194 dB, with at most two decimal places.

@@ -41,6 +41,7 @@ In a browser, point at a block to see its sources. A site file of `-` is standar
 - A crew has its `shift` first, and then where it is, with an optional name for each task.
 - Times are on the 24-hour clock, and may cross midnight. An hour needs two digits, so `1:00` is refused. `01:00` is always taken as the night, and one in the afternoon is `13:00`.
 - Indenting is optional, and a line that starts with `#` is a comment.
+- A comment whose first word is `area`, `machine` or `crew` ends the section above it. So comment out a heading's lines along with it, or the file is refused. A heading that's deleted outright can't be noticed: its lines join the section above, if they fit there.
 
 **Whatever is left out is unmeasured, not quiet.** That goes for a gap in a crew's day, an area with no background, and a running machine with nothing said for the crew's area. That time is hatched, the crew's dose is only a lower bound, and its verdict is "Not fully measured", or "Over the limit" if the measured noise is already too much.
 

@@ -55,10 +55,18 @@ fn split_lines(text: Str) -> List<Text> {
   plain.lines().map(line => "{line}")
 }
 
+fn Line.is_commented_heading(self) -> Bool {
+  if not @text.starts_with("#") { return false }
+  first_word = @text[@text.bytes.skip(0, ascii_set("# "))..].cut(' ').0
+  Kind.from_name(first_word) is some(kind) and kind.has_body
+}
+
 fn split_sections(text: Str) -> List<Section> {
   var sections = List<Section>()
+  var ended_by: Line? = none  // A commented-out heading since the last real one.
   for index, raw in split_lines(text) {
     line = Line { number: index + 1, text: unicode.words(raw).join(" ") }
+    if line.is_commented_heading() { ended_by = line }
     if line.text.is_empty() or line.text.starts_with("#") { continue }
     if line.text.char_list().any(c => c.is_unsafe_to_print()) {
       fail line.mistake("the line has a control character")
@@ -68,6 +76,12 @@ fn split_sections(text: Str) -> List<Section> {
     if Kind.from_name(keyword) is some(kind) {
       value = rest else fail line.mistake("nothing follows `{keyword}`")
       sections.push(Section { kind, heading: Line { number: line.number, text: value }, body: [] })
+      ended_by = none
+    } else if ended_by is some(comment) {
+      fail line.mistake(
+        "this line is under `{comment.text}`, which reads as a commented-out heading: "
+          + "comment out its lines too, or reword the comment"
+      )
     } else if sections.last() is some(open) and open.kind.has_body {
       sections[sections.size - 1].body.push(line)
     } else {
