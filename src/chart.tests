@@ -424,3 +424,33 @@ test "the legend explains just the colors that the crews' cards use" (plan: Plan
     expect rects(top, color).is_empty() == rects(cards, color).is_empty()
   }
 }
+
+// The Fixers hear one very loud minute, and the Joiners a steady noise that's worse over the day.
+const loud_minute = """
+  limit 85 dB for 8 h
+  exchange 3 dB
+  area Yard
+    background 70 dB
+  area Shop
+    background 92 dB
+  machine Gun
+    runs 10:00-10:01
+    115 dB in Yard
+    not heard elsewhere
+  crew Fixers
+    shift 07:00-15:00
+    07:00-15:00 in Yard
+  crew Joiners
+    shift 07:00-15:00
+    07:00-15:00 in Shop
+  """
+
+fn tallest_blocks(file: Str) -> List<F64?> {
+  cards = draw(Survey(site_file.parse(file))).split_text("<g>").list()[2..].map(card => "{card}")
+  cards.map(card => rects(card, "block").map(block => block.height).max_by(height => height))
+}
+
+test "one crew's loud minute doesn't flatten another crew, and a quiet crew looks quiet" {
+  expect tallest_blocks(loud_minute) == [360.0, 360.0]
+  expect tallest_blocks(loud_minute.replace("92 dB", "82 dB")) == [360.0, 45.0]
+}
