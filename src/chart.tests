@@ -454,3 +454,17 @@ test "one crew's loud minute doesn't flatten another crew, and a quiet crew look
   expect tallest_blocks(loud_minute) == [360.0, 360.0]
   expect tallest_blocks(loud_minute.replace("92 dB", "82 dB")) == [360.0, 45.0]
 }
+
+test "a crew's blocks are as high as they'd be if it were the only crew" (plan: Plan) {
+  for crew, card in crew_cards(draw(Survey(plan.site())), plan) {
+    alone = Plan { ..plan, teams: [plan.teams[crew]] }
+    heights = rects(card, "block").map(block => block.height)
+    only_card = crew_cards(draw(Survey(alone.site())), alone)[0]
+    expect heights == rects(only_card, "block").map(block => block.height)
+
+    // The loudest minute fills the plot, unless it's less than two doublings above the limit.
+    loudest = plan.doses(crew).max_by(dose => dose) else panic("a shift has a minute")
+    tallest = heights.max_by(height => height) else panic("a shift has a block")
+    expect tallest.is_near(min(360.0, 90.0 * loudest), 0.001)
+  }
+}
