@@ -7,11 +7,12 @@
 ## Rules that must always hold
 1. Each crew's blocks cover its shift minute for minute, with no overlaps.
 2. Machines running together are combined as sound energy.
-3. A block's width is its time, and its area is its share of the allowance.
+3. A block's width is its time. In each card, its area, measured by that card's key, is its share of the allowance.
 4. The mark stands at the minute in which the allowance runs out, never later.
 5. The recommended machine is chosen by recalculating the whole day without it, and no other would help more.
 6. A crew with unmeasured time is never shown as safe.
 7. A line under a commented-out heading never counts toward another area, machine or crew.
+8. How loud one crew's day is never changes the size of another crew's blocks.
 
 ## Other rules
 - The machine that helps most is the one that leaves the least dose above the allowance, added over the crews. If that ties, it's the least dose in all, and then the first machine listed. Crews count equally, whatever their size. Each crew's own best machine is named too.
@@ -37,5 +38,5 @@
 - Advice counts only measured noise, and says so when some is missing. If a crew with unmeasured time saves less than 1%, that's said of its measured dose alone. A machine is recommended even if every crew is within the limit, but not if silencing it would lower no dose.
 - If two machines help a crew equally, its own best is the one that ranks higher for the whole site.
 - A job is said to outweigh quieter tasks only if those are fully measured, and together last at least twice as long.
-- All crews are drawn to one scale, each from the start of its own shift. No block is enlarged to be seen.
+- All crews share one scale of time, each from the start of its own shift. Each has its own scale of height: its tallest block is 360 pixels high, or less if it's under two doublings above the limit, so that a quiet crew looks quiet. No block is enlarged to be seen.
 - `--out` can't be the site file or an exact copy of it, even if the site comes through a pipe. A run that fails leaves `--out` as it was.

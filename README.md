@@ -2,6 +2,8 @@
 
 Draws each crew's day as blocks whose width is time and whose area is noise dose, so that a short loud job can be seen to outweigh a quiet morning. The chart marks when the allowance runs out, and shows which one machine is most worth silencing.
 
+All crews share one scale of time, but heights differ from crew to crew. So measure a block by the key in its own card, and compare crews by their percentages.
+
 ![The chart of the example site](examples/mill-lane.svg)
 
 ## Running it

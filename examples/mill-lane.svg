@@ -1,4 +1,4 @@
-<svg xmlns='http://www.w3.org/2000/svg' width='1280' height='1598' viewBox='0 0 1280 1598'>
+<svg xmlns='http://www.w3.org/2000/svg' width='1280' height='2052' viewBox='0 0 1280 2052'>
 <title>Daily noise dose: Mill Lane, Friday</title>
 <style>
 text { font-family: Arial, Helvetica, "Liberation Sans", sans-serif }
@@ -29,12 +29,11 @@ text { font-family: Arial, Helvetica, "Liberation Sans", sans-serif }
 <rect width="2" height="7" fill="#66529c" opacity="0.35"/>
 </pattern>
 </defs>
-<rect class='page' x='0' y='0' width='1280' height='1598'></rect>
+<rect class='page' x='0' y='0' width='1280' height='2052'></rect>
 <text class='ink start bold' x='24' y='46' font-size='26'>Daily noise dose: Mill Lane, Friday</text>
 <text class='muted start' x='24' y='70' font-size='14'>100% is 85 dB for 8 h. Every extra 3 dB halves the allowed time.</text>
-<rect class='key' x='880' y='20.265' width='55.471' height='55.471'></rect>
-<text class='ink start bold' x='945.471' y='44' font-size='12'>This area is 50% of a day’s allowance</text>
-<text class='muted start' x='945.471' y='61' font-size='12'>Width is time and area is dose, for every crew alike.</text>
+<text class='ink start bold' x='880' y='46' font-size='12'>Width is time and area is dose.</text>
+<text class='muted start' x='880' y='64' font-size='12'>Heights differ from crew to crew, so each has its own key.</text>
 <rect class='card' x='24' y='94' width='22' height='16'></rect>
 <rect class='block' x='24' y='94' width='22' height='16'></rect>
 <text class='muted start' x='52' y='106' font-size='12'>Dose</text>
@@ -178,322 +177,331 @@ Dose: 7%</title></rect>
 <text class='ink middle bold' x='274.118' y='716.817' font-size='12'>Setting out: 21%</text>
 <text class='ink start' x='44' y='823' font-size='14'>Cutting kerbs takes 20 min, and outweighs 8 h 10 min of quieter tasks.</text>
 <text class='ink start' x='44' y='843' font-size='14'>Best to silence for this crew: Disc cutter (dose without it: 89%).</text>
-<path class='grid' d='M880 344L1236 344'/>
-<text class='muted start' x='880' y='360' font-size='12'>07:00</text>
-<text class='ink start' x='922' y='360' font-size='12'>Setting out</text>
-<text class='muted end' x='1189.915' y='360' font-size='12'>4 h</text>
-<text class='ink end bold' x='1236' y='360' font-size='12'>21%</text>
-<path class='grid' d='M880 368L1236 368'/>
-<text class='muted start' x='880' y='384' font-size='12'>11:00</text>
-<text class='ink start' x='922' y='384' font-size='12'>Cutting kerbs</text>
-<text class='muted end' x='1189.915' y='384' font-size='12'>20 min</text>
-<text class='ink end bold' x='1236' y='384' font-size='12'>128%</text>
-<path class='grid' d='M880 392L1236 392'/>
-<text class='muted start' x='880' y='408' font-size='12'>11:20</text>
-<text class='ink start' x='922' y='408' font-size='12'>Bedding</text>
-<text class='muted end' x='1189.915' y='408' font-size='12'>40 min</text>
-<text class='ink end bold' x='1236' y='408' font-size='12'>3%</text>
-<path class='grid' d='M880 416L1236 416'/>
-<text class='muted start' x='880' y='432' font-size='12'>12:00</text>
-<text class='ink start' x='922' y='432' font-size='12'>Lunch</text>
-<text class='muted end' x='1189.915' y='432' font-size='12'>30 min</text>
-<text class='ink end bold' x='1236' y='432' font-size='12'>&lt;1%</text>
-<path class='grid' d='M880 440L1236 440'/>
-<text class='muted start' x='880' y='456' font-size='12'>12:30</text>
-<text class='ink start' x='922' y='456' font-size='12'>Laying kerbs</text>
-<text class='muted end' x='1189.915' y='456' font-size='12'>1 h</text>
-<text class='ink end bold' x='1236' y='456' font-size='12'>5%</text>
-<path class='grid' d='M880 464L1236 464'/>
-<text class='muted start' x='880' y='480' font-size='12'>13:30</text>
-<text class='ink start' x='922' y='480' font-size='12'>Compacting</text>
-<text class='muted end' x='1189.915' y='480' font-size='12'>45 min</text>
-<text class='ink end bold' x='1236' y='480' font-size='12'>51%</text>
-<path class='grid' d='M880 488L1236 488'/>
-<text class='muted start' x='880' y='504' font-size='12'>14:15</text>
-<text class='ink start' x='922' y='504' font-size='12'>Pointing</text>
-<text class='muted end' x='1189.915' y='504' font-size='12'>1 h 15 min</text>
-<text class='ink end bold' x='1236' y='504' font-size='12'>7%</text>
+<rect class='key' x='880' y='346.265' width='55.471' height='55.471'></rect>
+<text class='ink start bold' x='945.471' y='370' font-size='12'>This area is 50% of a day’s allowance</text>
+<text class='muted start' x='945.471' y='387' font-size='12'>in this crew’s plot</text>
+<path class='grid' d='M880 420L1236 420'/>
+<text class='muted start' x='880' y='436' font-size='12'>07:00</text>
+<text class='ink start' x='922' y='436' font-size='12'>Setting out</text>
+<text class='muted end' x='1189.915' y='436' font-size='12'>4 h</text>
+<text class='ink end bold' x='1236' y='436' font-size='12'>21%</text>
+<path class='grid' d='M880 444L1236 444'/>
+<text class='muted start' x='880' y='460' font-size='12'>11:00</text>
+<text class='ink start' x='922' y='460' font-size='12'>Cutting kerbs</text>
+<text class='muted end' x='1189.915' y='460' font-size='12'>20 min</text>
+<text class='ink end bold' x='1236' y='460' font-size='12'>128%</text>
+<path class='grid' d='M880 468L1236 468'/>
+<text class='muted start' x='880' y='484' font-size='12'>11:20</text>
+<text class='ink start' x='922' y='484' font-size='12'>Bedding</text>
+<text class='muted end' x='1189.915' y='484' font-size='12'>40 min</text>
+<text class='ink end bold' x='1236' y='484' font-size='12'>3%</text>
+<path class='grid' d='M880 492L1236 492'/>
+<text class='muted start' x='880' y='508' font-size='12'>12:00</text>
+<text class='ink start' x='922' y='508' font-size='12'>Lunch</text>
+<text class='muted end' x='1189.915' y='508' font-size='12'>30 min</text>
+<text class='ink end bold' x='1236' y='508' font-size='12'>&lt;1%</text>
+<path class='grid' d='M880 516L1236 516'/>
+<text class='muted start' x='880' y='532' font-size='12'>12:30</text>
+<text class='ink start' x='922' y='532' font-size='12'>Laying kerbs</text>
+<text class='muted end' x='1189.915' y='532' font-size='12'>1 h</text>
+<text class='ink end bold' x='1236' y='532' font-size='12'>5%</text>
+<path class='grid' d='M880 540L1236 540'/>
+<text class='muted start' x='880' y='556' font-size='12'>13:30</text>
+<text class='ink start' x='922' y='556' font-size='12'>Compacting</text>
+<text class='muted end' x='1189.915' y='556' font-size='12'>45 min</text>
+<text class='ink end bold' x='1236' y='556' font-size='12'>51%</text>
+<path class='grid' d='M880 564L1236 564'/>
+<text class='muted start' x='880' y='580' font-size='12'>14:15</text>
+<text class='ink start' x='922' y='580' font-size='12'>Pointing</text>
+<text class='muted end' x='1189.915' y='580' font-size='12'>1 h 15 min</text>
+<text class='ink end bold' x='1236' y='580' font-size='12'>7%</text>
 </g>
 <g>
-<rect class='card' x='24' y='884' width='1232' height='327'></rect>
+<rect class='card' x='24' y='884' width='1232' height='531'></rect>
 <text class='ink start bold' x='44' y='920' font-size='19'>Joiners</text>
 <text class='ink start' x='44' y='942' font-size='14'>Dose: 55%.</text>
 <rect class='within' x='1086' y='902' width='150' height='28'></rect>
 <text class='white middle bold' x='1161' y='920' font-size='12'>Within the limit</text>
-<path class='grid' d='M100 1081.164L840 1081.164'/>
-<text class='muted end bold' x='92' y='1085.164' font-size='12'>85 dB</text>
-<path class='grid' d='M100 1054.656L840 1054.656'/>
-<text class='muted end' x='92' y='1058.656' font-size='12'>91 dB</text>
-<path class='grid' d='M100 1019.312L840 1019.312'/>
-<text class='muted end' x='92' y='1023.312' font-size='12'>94 dB</text>
-<rect class='block' x='100' y='1089.026' width='174.118' height='0.974'><title>07:00-09:00 Marking up, in Workshop
+<path class='grid' d='M100 1204L840 1204'/>
+<text class='muted end bold' x='92' y='1208' font-size='12'>85 dB</text>
+<path class='grid' d='M100 1114L840 1114'/>
+<text class='muted end' x='92' y='1118' font-size='12'>88 dB</text>
+<rect class='block' x='100' y='1284.08' width='174.118' height='9.92'><title>07:00-09:00 Marking up, in Workshop
 Generator: 74 dB
 Background: 70 dB
 Together: 75.5 dB
 Dose: 3%</title></rect>
-<rect class='block' x='274.118' y='1060.959' width='58.039' height='29.041'><title>09:00-09:40 Ripping boards, in Workshop
+<rect class='block' x='274.118' y='998.198' width='58.039' height='295.802'><title>09:00-09:40 Ripping boards, in Workshop
 Generator: 74 dB
 Bench saw: 90 dB
 Background: 70 dB
 Together: 90.1 dB
 Dose: 27%</title></rect>
-<rect class='block' x='332.157' y='1089.026' width='123.333' height='0.974'><title>09:40-11:05 Building shutters, in Workshop
+<rect class='block' x='332.157' y='1284.08' width='123.333' height='9.92'><title>09:40-11:05 Building shutters, in Workshop
 Generator: 74 dB
 Background: 70 dB
 Together: 75.5 dB
 Dose: 2%</title></rect>
-<rect class='block' x='455.49' y='1082.003' width='21.765' height='7.997'><title>11:05-11:20 Building shutters, in Workshop
+<rect class='block' x='455.49' y='1212.543' width='21.765' height='81.457'><title>11:05-11:20 Building shutters, in Workshop
 Disc cutter: 84 dB
 Generator: 74 dB
 Background: 70 dB
 Together: 84.6 dB
 Dose: 3%</title></rect>
-<rect class='saved' x='455.49' y='1082.003' width='21.765' height='7.023'><title>11:05-11:20 Building shutters, in Workshop
+<rect class='saved' x='455.49' y='1212.543' width='21.765' height='71.537'><title>11:05-11:20 Building shutters, in Workshop
 Disc cutter: 84 dB
 Generator: 74 dB
 Background: 70 dB
 Together: 84.6 dB
 Dose: 3%</title></rect>
-<rect class='block' x='477.255' y='1089.026' width='58.039' height='0.974'><title>11:20-12:00 Building shutters, in Workshop
+<rect class='block' x='477.255' y='1284.08' width='58.039' height='9.92'><title>11:20-12:00 Building shutters, in Workshop
 Generator: 74 dB
 Background: 70 dB
 Together: 75.5 dB
 Dose: 1%</title></rect>
-<rect class='block' x='535.294' y='1089.991' width='43.529' height='0.009'><title>12:00-12:30 Lunch, in Cabin
+<rect class='block' x='535.294' y='1293.912' width='43.529' height='0.088'><title>12:00-12:30 Lunch, in Cabin
 Background: 55 dB
 Together: 55.0 dB
 Dose: &lt;1%</title></rect>
-<rect class='block' x='578.824' y='1089.026' width='87.059' height='0.974'><title>12:30-13:30 Door frames, in Workshop
+<rect class='block' x='578.824' y='1284.08' width='87.059' height='9.92'><title>12:30-13:30 Door frames, in Workshop
 Generator: 74 dB
 Background: 70 dB
 Together: 75.5 dB
 Dose: 1%</title></rect>
-<rect class='block' x='665.882' y='1087.267' width='43.529' height='2.733'><title>13:30-14:00 Door frames, in Workshop
+<rect class='block' x='665.882' y='1266.16' width='43.529' height='27.84'><title>13:30-14:00 Door frames, in Workshop
 Generator: 74 dB
 Plate compactor: 78 dB
 Background: 70 dB
 Together: 79.9 dB
 Dose: 2%</title></rect>
-<rect class='block' x='709.412' y='1059.182' width='21.765' height='30.818'><title>14:00-14:15 Door frames, in Workshop
+<rect class='block' x='709.412' y='980.104' width='21.765' height='313.896'><title>14:00-14:15 Door frames, in Workshop
 Generator: 74 dB
 Plate compactor: 78 dB
 Bench saw: 90 dB
 Background: 70 dB
 Together: 90.4 dB
 Dose: 11%</title></rect>
-<rect class='block' x='731.176' y='1060.959' width='7.255' height='29.041'><title>14:15-14:20 Door frames, in Workshop
+<rect class='block' x='731.176' y='998.198' width='7.255' height='295.802'><title>14:15-14:20 Door frames, in Workshop
 Generator: 74 dB
 Bench saw: 90 dB
 Background: 70 dB
 Together: 90.1 dB
 Dose: 3%</title></rect>
-<rect class='block' x='738.431' y='1089.026' width='101.569' height='0.974'><title>14:20-15:30 Door frames, in Workshop
+<rect class='block' x='738.431' y='1284.08' width='101.569' height='9.92'><title>14:20-15:30 Door frames, in Workshop
 Generator: 74 dB
 Background: 70 dB
 Together: 75.5 dB
 Dose: 2%</title></rect>
-<path class='limit' d='M100 1081.164L840 1081.164'/>
-<rect class='task' x='100' y='1093' width='174.118' height='22'><title>Marking up</title></rect>
-<text class='ink middle' x='187.059' y='1108' font-size='12'>Marking up</text>
-<rect class='task' x='274.118' y='1093' width='58.039' height='22'><title>Ripping boards</title></rect>
-<text class='ink middle' x='303.137' y='1108' font-size='12'>Rippin…</text>
-<rect class='task' x='332.157' y='1093' width='203.137' height='22'><title>Building shutters</title></rect>
-<text class='ink middle' x='433.725' y='1108' font-size='12'>Building shutters</text>
-<rect class='task' x='535.294' y='1093' width='43.529' height='22'><title>Lunch</title></rect>
-<text class='ink middle' x='557.059' y='1108' font-size='12'>Lunch</text>
-<rect class='task' x='578.824' y='1093' width='261.176' height='22'><title>Door frames</title></rect>
-<text class='ink middle' x='709.412' y='1108' font-size='12'>Door frames</text>
-<path class='tick' d='M100 1115L100 1120'/>
-<text class='muted middle' x='100' y='1133' font-size='12'>07:00</text>
-<path class='tick' d='M187.059 1115L187.059 1120'/>
-<text class='muted middle' x='187.059' y='1133' font-size='12'>08:00</text>
-<path class='tick' d='M274.118 1115L274.118 1120'/>
-<text class='muted middle' x='274.118' y='1133' font-size='12'>09:00</text>
-<path class='tick' d='M361.176 1115L361.176 1120'/>
-<text class='muted middle' x='361.176' y='1133' font-size='12'>10:00</text>
-<path class='tick' d='M448.235 1115L448.235 1120'/>
-<text class='muted middle' x='448.235' y='1133' font-size='12'>11:00</text>
-<path class='tick' d='M535.294 1115L535.294 1120'/>
-<text class='muted middle' x='535.294' y='1133' font-size='12'>12:00</text>
-<path class='tick' d='M622.353 1115L622.353 1120'/>
-<text class='muted middle' x='622.353' y='1133' font-size='12'>13:00</text>
-<path class='tick' d='M709.412 1115L709.412 1120'/>
-<text class='muted middle' x='709.412' y='1133' font-size='12'>14:00</text>
-<path class='tick' d='M796.471 1115L796.471 1120'/>
-<text class='muted middle' x='796.471' y='1133' font-size='12'>15:00</text>
-<path class='tick' d='M840 1115L840 1120'/>
-<text class='muted middle' x='840' y='1133' font-size='12'>15:30</text>
-<rect class='backing' x='235.735' y='1039.959' width='134.805' height='19'></rect>
-<text class='ink middle bold' x='303.137' y='1053.459' font-size='12'>Ripping boards: 27%</text>
-<rect class='backing' x='661.251' y='1038.182' width='118.086' height='19'></rect>
-<text class='ink middle bold' x='720.294' y='1051.682' font-size='12'>Door frames: 19%</text>
-<rect class='backing' x='396.767' y='1061.003' width='139.211' height='19'></rect>
-<text class='ink middle bold' x='466.373' y='1074.503' font-size='12'>Building shutters: 6%</text>
-<rect class='backing' x='134.625' y='1068.026' width='104.867' height='19'></rect>
-<text class='ink middle bold' x='187.059' y='1081.526' font-size='12'>Marking up: 3%</text>
-<text class='ink start' x='44' y='1166' font-size='14'>Ripping boards takes 40 min, and outweighs 4 h 50 min of quieter tasks.</text>
-<text class='ink start' x='44' y='1186' font-size='14'>Best to silence for this crew: Bench saw (dose without it: 15%).</text>
-<path class='grid' d='M880 956L1236 956'/>
-<text class='muted start' x='880' y='972' font-size='12'>07:00</text>
-<text class='ink start' x='922' y='972' font-size='12'>Marking up</text>
-<text class='muted end' x='1197.173' y='972' font-size='12'>2 h</text>
-<text class='ink end bold' x='1236' y='972' font-size='12'>3%</text>
-<path class='grid' d='M880 980L1236 980'/>
-<text class='muted start' x='880' y='996' font-size='12'>09:00</text>
-<text class='ink start' x='922' y='996' font-size='12'>Ripping boards</text>
-<text class='muted end' x='1197.173' y='996' font-size='12'>40 min</text>
-<text class='ink end bold' x='1236' y='996' font-size='12'>27%</text>
-<path class='grid' d='M880 1004L1236 1004'/>
-<text class='muted start' x='880' y='1020' font-size='12'>09:40</text>
-<text class='ink start' x='922' y='1020' font-size='12'>Building shutters</text>
-<text class='muted end' x='1197.173' y='1020' font-size='12'>2 h 20 min</text>
-<text class='ink end bold' x='1236' y='1020' font-size='12'>6%</text>
-<path class='grid' d='M880 1028L1236 1028'/>
-<text class='muted start' x='880' y='1044' font-size='12'>12:00</text>
-<text class='ink start' x='922' y='1044' font-size='12'>Lunch</text>
-<text class='muted end' x='1197.173' y='1044' font-size='12'>30 min</text>
-<text class='ink end bold' x='1236' y='1044' font-size='12'>&lt;1%</text>
-<path class='grid' d='M880 1052L1236 1052'/>
-<text class='muted start' x='880' y='1068' font-size='12'>12:30</text>
-<text class='ink start' x='922' y='1068' font-size='12'>Door frames</text>
-<text class='muted end' x='1197.173' y='1068' font-size='12'>3 h</text>
-<text class='ink end bold' x='1236' y='1068' font-size='12'>19%</text>
+<path class='limit' d='M100 1204L840 1204'/>
+<rect class='task' x='100' y='1297' width='174.118' height='22'><title>Marking up</title></rect>
+<text class='ink middle' x='187.059' y='1312' font-size='12'>Marking up</text>
+<rect class='task' x='274.118' y='1297' width='58.039' height='22'><title>Ripping boards</title></rect>
+<text class='ink middle' x='303.137' y='1312' font-size='12'>Rippin…</text>
+<rect class='task' x='332.157' y='1297' width='203.137' height='22'><title>Building shutters</title></rect>
+<text class='ink middle' x='433.725' y='1312' font-size='12'>Building shutters</text>
+<rect class='task' x='535.294' y='1297' width='43.529' height='22'><title>Lunch</title></rect>
+<text class='ink middle' x='557.059' y='1312' font-size='12'>Lunch</text>
+<rect class='task' x='578.824' y='1297' width='261.176' height='22'><title>Door frames</title></rect>
+<text class='ink middle' x='709.412' y='1312' font-size='12'>Door frames</text>
+<path class='tick' d='M100 1319L100 1324'/>
+<text class='muted middle' x='100' y='1337' font-size='12'>07:00</text>
+<path class='tick' d='M187.059 1319L187.059 1324'/>
+<text class='muted middle' x='187.059' y='1337' font-size='12'>08:00</text>
+<path class='tick' d='M274.118 1319L274.118 1324'/>
+<text class='muted middle' x='274.118' y='1337' font-size='12'>09:00</text>
+<path class='tick' d='M361.176 1319L361.176 1324'/>
+<text class='muted middle' x='361.176' y='1337' font-size='12'>10:00</text>
+<path class='tick' d='M448.235 1319L448.235 1324'/>
+<text class='muted middle' x='448.235' y='1337' font-size='12'>11:00</text>
+<path class='tick' d='M535.294 1319L535.294 1324'/>
+<text class='muted middle' x='535.294' y='1337' font-size='12'>12:00</text>
+<path class='tick' d='M622.353 1319L622.353 1324'/>
+<text class='muted middle' x='622.353' y='1337' font-size='12'>13:00</text>
+<path class='tick' d='M709.412 1319L709.412 1324'/>
+<text class='muted middle' x='709.412' y='1337' font-size='12'>14:00</text>
+<path class='tick' d='M796.471 1319L796.471 1324'/>
+<text class='muted middle' x='796.471' y='1337' font-size='12'>15:00</text>
+<path class='tick' d='M840 1319L840 1324'/>
+<text class='muted middle' x='840' y='1337' font-size='12'>15:30</text>
+<rect class='backing' x='235.735' y='977.198' width='134.805' height='19'></rect>
+<text class='ink middle bold' x='303.137' y='990.698' font-size='12'>Ripping boards: 27%</text>
+<rect class='backing' x='661.251' y='959.104' width='118.086' height='19'></rect>
+<text class='ink middle bold' x='720.294' y='972.604' font-size='12'>Door frames: 19%</text>
+<rect class='backing' x='396.767' y='1191.543' width='139.211' height='19'></rect>
+<text class='ink middle bold' x='466.373' y='1205.043' font-size='12'>Building shutters: 6%</text>
+<rect class='backing' x='134.625' y='1263.08' width='104.867' height='19'></rect>
+<text class='ink middle bold' x='187.059' y='1276.58' font-size='12'>Marking up: 3%</text>
+<text class='ink start' x='44' y='1370' font-size='14'>Ripping boards takes 40 min, and outweighs 4 h 50 min of quieter tasks.</text>
+<text class='ink start' x='44' y='1390' font-size='14'>Best to silence for this crew: Bench saw (dose without it: 15%).</text>
+<rect class='key' x='880' y='958.008' width='55.983' height='55.983'></rect>
+<text class='ink start bold' x='945.983' y='982' font-size='12'>This area is 5% of a day’s allowance</text>
+<text class='muted start' x='945.983' y='999' font-size='12'>in this crew’s plot</text>
+<path class='grid' d='M880 1032L1236 1032'/>
+<text class='muted start' x='880' y='1048' font-size='12'>07:00</text>
+<text class='ink start' x='922' y='1048' font-size='12'>Marking up</text>
+<text class='muted end' x='1197.173' y='1048' font-size='12'>2 h</text>
+<text class='ink end bold' x='1236' y='1048' font-size='12'>3%</text>
+<path class='grid' d='M880 1056L1236 1056'/>
+<text class='muted start' x='880' y='1072' font-size='12'>09:00</text>
+<text class='ink start' x='922' y='1072' font-size='12'>Ripping boards</text>
+<text class='muted end' x='1197.173' y='1072' font-size='12'>40 min</text>
+<text class='ink end bold' x='1236' y='1072' font-size='12'>27%</text>
+<path class='grid' d='M880 1080L1236 1080'/>
+<text class='muted start' x='880' y='1096' font-size='12'>09:40</text>
+<text class='ink start' x='922' y='1096' font-size='12'>Building shutters</text>
+<text class='muted end' x='1197.173' y='1096' font-size='12'>2 h 20 min</text>
+<text class='ink end bold' x='1236' y='1096' font-size='12'>6%</text>
+<path class='grid' d='M880 1104L1236 1104'/>
+<text class='muted start' x='880' y='1120' font-size='12'>12:00</text>
+<text class='ink start' x='922' y='1120' font-size='12'>Lunch</text>
+<text class='muted end' x='1197.173' y='1120' font-size='12'>30 min</text>
+<text class='ink end bold' x='1236' y='1120' font-size='12'>&lt;1%</text>
+<path class='grid' d='M880 1128L1236 1128'/>
+<text class='muted start' x='880' y='1144' font-size='12'>12:30</text>
+<text class='ink start' x='922' y='1144' font-size='12'>Door frames</text>
+<text class='muted end' x='1197.173' y='1144' font-size='12'>3 h</text>
+<text class='ink end bold' x='1236' y='1144' font-size='12'>19%</text>
 </g>
 <g>
-<rect class='card' x='24' y='1227' width='1232' height='347'></rect>
-<text class='ink start bold' x='44' y='1263' font-size='19'>Electricians</text>
-<text class='ink start' x='44' y='1285' font-size='14'>Dose: at least 94%.</text>
-<rect class='unknown' x='1086' y='1245' width='150' height='28'></rect>
-<text class='white middle bold' x='1161' y='1263' font-size='12'>Not fully measured</text>
-<path class='grid' d='M100 1424.164L840 1424.164'/>
-<text class='muted end bold' x='92' y='1428.164' font-size='12'>85 dB</text>
-<path class='grid' d='M100 1397.656L840 1397.656'/>
-<text class='muted end' x='92' y='1401.656' font-size='12'>91 dB</text>
-<path class='grid' d='M100 1362.312L840 1362.312'/>
-<text class='muted end' x='92' y='1366.312' font-size='12'>94 dB</text>
-<rect class='block' x='100' y='1432.492' width='130.588' height='0.508'><title>07:00-08:30 First fix, in Basement
+<rect class='card' x='24' y='1431' width='1232' height='597'></rect>
+<text class='ink start bold' x='44' y='1467' font-size='19'>Electricians</text>
+<text class='ink start' x='44' y='1489' font-size='14'>Dose: at least 94%.</text>
+<rect class='unknown' x='1086' y='1449' width='150' height='28'></rect>
+<text class='white middle bold' x='1161' y='1467' font-size='12'>Not fully measured</text>
+<path class='grid' d='M100 1842.328L840 1842.328'/>
+<text class='muted end bold' x='92' y='1846.328' font-size='12'>85 dB</text>
+<path class='grid' d='M100 1797.655L840 1797.655'/>
+<text class='muted end' x='92' y='1801.655' font-size='12'>88 dB</text>
+<path class='grid' d='M100 1708.311L840 1708.311'/>
+<text class='muted end' x='92' y='1712.311' font-size='12'>91 dB</text>
+<path class='grid' d='M100 1529.621L840 1529.621'/>
+<text class='muted end' x='92' y='1533.621' font-size='12'>94 dB</text>
+<rect class='block' x='100' y='1884.431' width='130.588' height='2.569'><title>07:00-08:30 First fix, in Basement
 Generator: 72 dB
 Background: 64 dB
 Together: 72.6 dB
 Dose: 1%</title></rect>
-<rect class='block' x='230.588' y='1361.793' width='29.02' height='71.207'><title>08:30-08:50 Drilling, in Basement
+<rect class='block' x='230.588' y='1527' width='29.02' height='360'><title>08:30-08:50 Drilling, in Basement
 Generator: 72 dB
 Hammer drill: 94 dB
 Background: 64 dB
 Together: 94.0 dB
 Dose: 34%</title></rect>
-<rect class='block' x='259.608' y='1432.492' width='101.569' height='0.508'><title>08:50-10:00 Pulling cable, in Basement
+<rect class='block' x='259.608' y='1884.431' width='101.569' height='2.569'><title>08:50-10:00 Pulling cable, in Basement
 Generator: 72 dB
 Background: 64 dB
 Together: 72.6 dB
 Dose: 1%</title></rect>
-<rect class='unmeasured' x='361.176' y='1323' width='87.059' height='110'><title>10:00-11:00 Pulling cable, in Basement
+<rect class='unmeasured' x='361.176' y='1527' width='87.059' height='360'><title>10:00-11:00 Pulling cable, in Basement
 Generator: 72 dB
 Sump pump: unmeasured
 Background: 64 dB
 Together: at least 72.6 dB
 Dose: unknown</title></rect>
-<rect class='block' x='361.176' y='1432.492' width='87.059' height='0.508'><title>10:00-11:00 Pulling cable, in Basement
+<rect class='block' x='361.176' y='1884.431' width='87.059' height='2.569'><title>10:00-11:00 Pulling cable, in Basement
 Generator: 72 dB
 Sump pump: unmeasured
 Background: 64 dB
 Together: at least 72.6 dB
 Dose: unknown</title></rect>
-<rect class='block' x='448.235' y='1432.492' width='87.059' height='0.508'><title>11:00-12:00 Pulling cable, in Basement
+<rect class='block' x='448.235' y='1884.431' width='87.059' height='2.569'><title>11:00-12:00 Pulling cable, in Basement
 Generator: 72 dB
 Background: 64 dB
 Together: 72.6 dB
 Dose: 1%</title></rect>
-<rect class='block' x='535.294' y='1432.991' width='43.529' height='0.009'><title>12:00-12:30 Lunch, in Cabin
+<rect class='block' x='535.294' y='1886.956' width='43.529' height='0.044'><title>12:00-12:30 Lunch, in Cabin
 Background: 55 dB
 Together: 55.0 dB
 Dose: &lt;1%</title></rect>
-<rect class='block' x='578.824' y='1429.317' width='87.059' height='3.683'><title>12:30-13:30 Yard lighting, in Yard
+<rect class='block' x='578.824' y='1868.38' width='87.059' height='18.62'><title>12:30-13:30 Yard lighting, in Yard
 Generator: 81 dB
 Background: 68 dB
 Together: 81.2 dB
 Dose: 5%</title></rect>
-<rect class='block' x='665.882' y='1384.741' width='65.294' height='48.259'><title>13:30-14:15 Yard lighting, in Yard
+<rect class='block' x='665.882' y='1643.019' width='65.294' height='243.981'><title>13:30-14:15 Yard lighting, in Yard
 Generator: 81 dB
 Plate compactor: 92 dB
 Background: 68 dB
 Together: 92.3 dB
 Dose: 51%</title></rect>
-<rect class='block' x='731.176' y='1429.317' width='21.765' height='3.683'><title>14:15-14:30 Yard lighting, in Yard
+<rect class='block' x='731.176' y='1868.38' width='21.765' height='18.62'><title>14:15-14:30 Yard lighting, in Yard
 Generator: 81 dB
 Background: 68 dB
 Together: 81.2 dB
 Dose: 1%</title></rect>
-<rect class='unmeasured' x='752.941' y='1323' width='87.059' height='110'><title>14:30-15:30 Place not given</title></rect>
-<rect class='block' x='752.941' y='1433' width='87.059' height='0'><title>14:30-15:30 Place not given</title></rect>
-<path class='limit' d='M100 1424.164L840 1424.164'/>
-<rect class='task' x='100' y='1436' width='130.588' height='22'><title>First fix</title></rect>
-<text class='ink middle' x='165.294' y='1451' font-size='12'>First fix</text>
-<rect class='task' x='230.588' y='1436' width='29.02' height='22'><title>Drilling</title></rect>
-<rect class='task' x='259.608' y='1436' width='275.686' height='22'><title>Pulling cable</title></rect>
-<text class='ink middle' x='397.451' y='1451' font-size='12'>Pulling cable</text>
-<rect class='task' x='535.294' y='1436' width='43.529' height='22'><title>Lunch</title></rect>
-<text class='ink middle' x='557.059' y='1451' font-size='12'>Lunch</text>
-<rect class='task' x='578.824' y='1436' width='174.118' height='22'><title>Yard lighting</title></rect>
-<text class='ink middle' x='665.882' y='1451' font-size='12'>Yard lighting</text>
-<rect class='task' x='752.941' y='1436' width='87.059' height='22'><title>Place not given</title></rect>
-<text class='ink middle' x='796.471' y='1451' font-size='12'>Place not gi…</text>
-<path class='tick' d='M100 1458L100 1463'/>
-<text class='muted middle' x='100' y='1476' font-size='12'>07:00</text>
-<path class='tick' d='M187.059 1458L187.059 1463'/>
-<text class='muted middle' x='187.059' y='1476' font-size='12'>08:00</text>
-<path class='tick' d='M274.118 1458L274.118 1463'/>
-<text class='muted middle' x='274.118' y='1476' font-size='12'>09:00</text>
-<path class='tick' d='M361.176 1458L361.176 1463'/>
-<text class='muted middle' x='361.176' y='1476' font-size='12'>10:00</text>
-<path class='tick' d='M448.235 1458L448.235 1463'/>
-<text class='muted middle' x='448.235' y='1476' font-size='12'>11:00</text>
-<path class='tick' d='M535.294 1458L535.294 1463'/>
-<text class='muted middle' x='535.294' y='1476' font-size='12'>12:00</text>
-<path class='tick' d='M622.353 1458L622.353 1463'/>
-<text class='muted middle' x='622.353' y='1476' font-size='12'>13:00</text>
-<path class='tick' d='M709.412 1458L709.412 1463'/>
-<text class='muted middle' x='709.412' y='1476' font-size='12'>14:00</text>
-<path class='tick' d='M796.471 1458L796.471 1463'/>
-<text class='muted middle' x='796.471' y='1476' font-size='12'>15:00</text>
-<path class='tick' d='M840 1458L840 1463'/>
-<text class='muted middle' x='840' y='1476' font-size='12'>15:30</text>
-<rect class='backing' x='638.125' y='1363.741' width='120.808' height='19'></rect>
-<text class='ink middle bold' x='698.529' y='1377.241' font-size='12'>Yard lighting: 58%</text>
-<rect class='backing' x='201.153' y='1340.793' width='87.89' height='19'></rect>
-<text class='ink middle bold' x='245.098' y='1354.293' font-size='12'>Drilling: 34%</text>
-<text class='ink start' x='44' y='1509' font-size='14'>Unmeasured for 2 h: Sump pump in Basement; where the crew is 14:30-15:30.</text>
-<text class='ink start' x='44' y='1529' font-size='14'>Drilling takes 20 min, and outweighs 2 h of quieter tasks.</text>
-<text class='ink start' x='44' y='1549' font-size='14'>Best to silence for this crew: Plate compactor (dose without it: at least 47%).</text>
-<path class='grid' d='M880 1299L1236 1299'/>
-<text class='muted start' x='880' y='1315' font-size='12'>07:00</text>
-<text class='ink start' x='922' y='1315' font-size='12'>First fix</text>
-<text class='muted end' x='1155.96' y='1315' font-size='12'>1 h 30 min</text>
-<text class='ink end bold' x='1236' y='1315' font-size='12'>1%</text>
-<path class='grid' d='M880 1323L1236 1323'/>
-<text class='muted start' x='880' y='1339' font-size='12'>08:30</text>
-<text class='ink start' x='922' y='1339' font-size='12'>Drilling</text>
-<text class='muted end' x='1155.96' y='1339' font-size='12'>20 min</text>
-<text class='ink end bold' x='1236' y='1339' font-size='12'>34%</text>
-<path class='grid' d='M880 1347L1236 1347'/>
-<text class='muted start' x='880' y='1363' font-size='12'>08:50</text>
-<text class='ink start' x='922' y='1363' font-size='12'>Pulling cable</text>
-<text class='muted end' x='1155.96' y='1363' font-size='12'>3 h 10 min</text>
-<text class='unknown end bold' x='1236' y='1363' font-size='12'>at least 2%</text>
-<path class='grid' d='M880 1371L1236 1371'/>
-<text class='muted start' x='880' y='1387' font-size='12'>12:00</text>
-<text class='ink start' x='922' y='1387' font-size='12'>Lunch</text>
-<text class='muted end' x='1155.96' y='1387' font-size='12'>30 min</text>
-<text class='ink end bold' x='1236' y='1387' font-size='12'>&lt;1%</text>
-<path class='grid' d='M880 1395L1236 1395'/>
-<text class='muted start' x='880' y='1411' font-size='12'>12:30</text>
-<text class='ink start' x='922' y='1411' font-size='12'>Yard lighting</text>
-<text class='muted end' x='1155.96' y='1411' font-size='12'>2 h</text>
-<text class='ink end bold' x='1236' y='1411' font-size='12'>58%</text>
-<path class='grid' d='M880 1419L1236 1419'/>
-<text class='muted start' x='880' y='1435' font-size='12'>14:30</text>
-<text class='ink start' x='922' y='1435' font-size='12'>Place not given</text>
-<text class='muted end' x='1155.96' y='1435' font-size='12'>1 h</text>
-<text class='unknown end bold' x='1236' y='1435' font-size='12'>unknown</text>
+<rect class='unmeasured' x='752.941' y='1527' width='87.059' height='360'><title>14:30-15:30 Place not given</title></rect>
+<rect class='block' x='752.941' y='1887' width='87.059' height='0'><title>14:30-15:30 Place not given</title></rect>
+<path class='limit' d='M100 1842.328L840 1842.328'/>
+<rect class='task' x='100' y='1890' width='130.588' height='22'><title>First fix</title></rect>
+<text class='ink middle' x='165.294' y='1905' font-size='12'>First fix</text>
+<rect class='task' x='230.588' y='1890' width='29.02' height='22'><title>Drilling</title></rect>
+<rect class='task' x='259.608' y='1890' width='275.686' height='22'><title>Pulling cable</title></rect>
+<text class='ink middle' x='397.451' y='1905' font-size='12'>Pulling cable</text>
+<rect class='task' x='535.294' y='1890' width='43.529' height='22'><title>Lunch</title></rect>
+<text class='ink middle' x='557.059' y='1905' font-size='12'>Lunch</text>
+<rect class='task' x='578.824' y='1890' width='174.118' height='22'><title>Yard lighting</title></rect>
+<text class='ink middle' x='665.882' y='1905' font-size='12'>Yard lighting</text>
+<rect class='task' x='752.941' y='1890' width='87.059' height='22'><title>Place not given</title></rect>
+<text class='ink middle' x='796.471' y='1905' font-size='12'>Place not gi…</text>
+<path class='tick' d='M100 1912L100 1917'/>
+<text class='muted middle' x='100' y='1930' font-size='12'>07:00</text>
+<path class='tick' d='M187.059 1912L187.059 1917'/>
+<text class='muted middle' x='187.059' y='1930' font-size='12'>08:00</text>
+<path class='tick' d='M274.118 1912L274.118 1917'/>
+<text class='muted middle' x='274.118' y='1930' font-size='12'>09:00</text>
+<path class='tick' d='M361.176 1912L361.176 1917'/>
+<text class='muted middle' x='361.176' y='1930' font-size='12'>10:00</text>
+<path class='tick' d='M448.235 1912L448.235 1917'/>
+<text class='muted middle' x='448.235' y='1930' font-size='12'>11:00</text>
+<path class='tick' d='M535.294 1912L535.294 1917'/>
+<text class='muted middle' x='535.294' y='1930' font-size='12'>12:00</text>
+<path class='tick' d='M622.353 1912L622.353 1917'/>
+<text class='muted middle' x='622.353' y='1930' font-size='12'>13:00</text>
+<path class='tick' d='M709.412 1912L709.412 1917'/>
+<text class='muted middle' x='709.412' y='1930' font-size='12'>14:00</text>
+<path class='tick' d='M796.471 1912L796.471 1917'/>
+<text class='muted middle' x='796.471' y='1930' font-size='12'>15:00</text>
+<path class='tick' d='M840 1912L840 1917'/>
+<text class='muted middle' x='840' y='1930' font-size='12'>15:30</text>
+<rect class='backing' x='638.125' y='1622.019' width='120.808' height='19'></rect>
+<text class='ink middle bold' x='698.529' y='1635.519' font-size='12'>Yard lighting: 58%</text>
+<rect class='backing' x='201.153' y='1506' width='87.89' height='19'></rect>
+<text class='ink middle bold' x='245.098' y='1519.5' font-size='12'>Drilling: 34%</text>
+<text class='ink start' x='44' y='1963' font-size='14'>Unmeasured for 2 h: Sump pump in Basement; where the crew is 14:30-15:30.</text>
+<text class='ink start' x='44' y='1983' font-size='14'>Drilling takes 20 min, and outweighs 2 h of quieter tasks.</text>
+<text class='ink start' x='44' y='2003' font-size='14'>Best to silence for this crew: Plate compactor (dose without it: at least 47%).</text>
+<rect class='key' x='880' y='1505.11' width='55.779' height='55.779'></rect>
+<text class='ink start bold' x='945.779' y='1529' font-size='12'>This area is 10% of a day’s allowance</text>
+<text class='muted start' x='945.779' y='1546' font-size='12'>in this crew’s plot</text>
+<path class='grid' d='M880 1579L1236 1579'/>
+<text class='muted start' x='880' y='1595' font-size='12'>07:00</text>
+<text class='ink start' x='922' y='1595' font-size='12'>First fix</text>
+<text class='muted end' x='1155.96' y='1595' font-size='12'>1 h 30 min</text>
+<text class='ink end bold' x='1236' y='1595' font-size='12'>1%</text>
+<path class='grid' d='M880 1603L1236 1603'/>
+<text class='muted start' x='880' y='1619' font-size='12'>08:30</text>
+<text class='ink start' x='922' y='1619' font-size='12'>Drilling</text>
+<text class='muted end' x='1155.96' y='1619' font-size='12'>20 min</text>
+<text class='ink end bold' x='1236' y='1619' font-size='12'>34%</text>
+<path class='grid' d='M880 1627L1236 1627'/>
+<text class='muted start' x='880' y='1643' font-size='12'>08:50</text>
+<text class='ink start' x='922' y='1643' font-size='12'>Pulling cable</text>
+<text class='muted end' x='1155.96' y='1643' font-size='12'>3 h 10 min</text>
+<text class='unknown end bold' x='1236' y='1643' font-size='12'>at least 2%</text>
+<path class='grid' d='M880 1651L1236 1651'/>
+<text class='muted start' x='880' y='1667' font-size='12'>12:00</text>
+<text class='ink start' x='922' y='1667' font-size='12'>Lunch</text>
+<text class='muted end' x='1155.96' y='1667' font-size='12'>30 min</text>
+<text class='ink end bold' x='1236' y='1667' font-size='12'>&lt;1%</text>
+<path class='grid' d='M880 1675L1236 1675'/>
+<text class='muted start' x='880' y='1691' font-size='12'>12:30</text>
+<text class='ink start' x='922' y='1691' font-size='12'>Yard lighting</text>
+<text class='muted end' x='1155.96' y='1691' font-size='12'>2 h</text>
+<text class='ink end bold' x='1236' y='1691' font-size='12'>58%</text>
+<path class='grid' d='M880 1699L1236 1699'/>
+<text class='muted start' x='880' y='1715' font-size='12'>14:30</text>
+<text class='ink start' x='922' y='1715' font-size='12'>Place not given</text>
+<text class='muted end' x='1155.96' y='1715' font-size='12'>1 h</text>
+<text class='unknown end bold' x='1236' y='1715' font-size='12'>unknown</text>
 </g>
 </svg>

@@ -21,18 +21,24 @@ const main_width = side_column - left - 2.0 * padding
 
 pub fn draw(survey: Survey) -> Text {
   title = wording.title(survey)
-  page_scale = Scale(survey.days)
+  scales = scale.for_days(survey.days)
   var parts: List<Html> = [
     Font.title.text("ink", margin, 46.0, Font.title.fit(title, main_width)),
     Font.body.text("muted", margin, 70.0, wording.limit_sentence(survey.site.limit)),
-    area_key(page_scale, survey.site.limit),
+    Font.label.text("ink", side_column, 46.0, "Width is time and area is dose."),
+    Font.small.text(
+      "muted",
+      side_column,
+      64.0,
+      "Heights differ from crew to crew, so each has its own key.",
+    ),
     legend(survey, 94.0),
   ]
   advice = advice_card(survey, 124.0)
   parts.push(advice.markup)
   var bottom = advice.bottom
-  for crew in 0..survey.days.size {
-    drawing = crew_card(survey, crew, page_scale, bottom + gap)
+  for crew, crew_scale in scales {
+    drawing = crew_card(survey, crew, crew_scale, bottom + gap)
     parts.push(drawing.markup)
     bottom = drawing.bottom
   }
@@ -52,24 +58,6 @@ fn card(top: F64, contents_bottom: F64, contents: [Html]) -> Drawing {
   bottom = contents_bottom + padding
   outline = Rect { x: margin, y: top, width: page_width - 2.0 * margin, height: bottom - top }
   Drawing { markup: "<g>\n{svg.rect("card", outline)}{contents}</g>\n", bottom }
-}
-
-fn area_key(page_scale: Scale, limit: Limit) -> Html {
-  key = page_scale.area_key(limit, 60.0)
-  middle = 48.0
-  square = Rect { x: side_column, y: middle - key.side / 2.0, width: key.side, height: key.side }
-  percent = key.percent.to_fixed(6).without_trailing_zeros().with_commas()
-  x = square.right() + 10.0
-  Html.join([
-    svg.rect("key", square),
-    Font.label.text("ink", x, middle - 4.0, "This area is {percent}% of a day’s allowance"),
-    Font.small.text(
-      "muted",
-      x,
-      middle + 13.0,
-      "Width is time and area is dose, for every crew alike.",
-    ),
-  ])
 }
 
 // Explains the colors that this page uses.
@@ -141,14 +129,21 @@ fn ranking_table(survey: Survey, top: F64) -> Drawing {
   Drawing { markup, bottom: y }
 }
 
-fn crew_card(survey: Survey, crew: Size, page_scale: Scale, top: F64) -> Drawing {
+fn crew_card(survey: Survey, crew: Size, crew_scale: Scale, top: F64) -> Drawing {
   day = survey.days[crew]
   heading = crew_heading(day, survey.site.limit, top)
-  picture = Plot(survey.site, day, page_scale, left + 56.0, top + 96.0).draw()
+  picture = Plot(survey.site, day, crew_scale, left + 56.0, top + 96.0).draw()
   sentences = wording.crew_notes(survey, crew)
   notes = svg.paragraphs("ink", left, picture.bottom + 12.0, main_width, sentences)
-  tasks = task_table(day, survey.site.limit, top + 72.0)
-  card(top, max(notes.bottom, tasks.bottom), [heading, picture.markup, notes.markup, tasks.markup])
+  key = area_key(crew_scale, survey.site.limit, top + 72.0)
+  tasks = task_table(day, survey.site.limit, key.bottom + gap)
+  card(top, max(notes.bottom, tasks.bottom), [
+    heading,
+    picture.markup,
+    notes.markup,
+    key.markup,
+    tasks.markup,
+  ])
 }
 
 fn crew_heading(day: Day, limit: Limit, top: F64) -> Html {
@@ -169,6 +164,21 @@ fn verdict_class(day: Day) -> Str {
     :unknown => "unknown"
     :over(_) => "over"
   }
+}
+
+fn area_key(crew_scale: Scale, limit: Limit, top: F64) -> Drawing {
+  max_side = 60.0
+  key = crew_scale.area_key(limit, max_side)
+  middle = top + max_side / 2.0
+  square = Rect { x: side_column, y: middle - key.side / 2.0, width: key.side, height: key.side }
+  percent = key.percent.to_fixed(6).without_trailing_zeros().with_commas()
+  x = square.right() + 10.0
+  markup = Html.join([
+    svg.rect("key", square),
+    Font.label.text("ink", x, middle - 4.0, "This area is {percent}% of a day’s allowance"),
+    Font.small.text("muted", x, middle + 13.0, "in this crew’s plot"),
+  ])
+  Drawing { markup, bottom: top + max_side }
 }
 
 fn task_table(day: Day, limit: Limit, top: F64) -> Drawing {

@@ -57,9 +57,13 @@ fn prose(card: Str) -> Text {
     .join(" ")
 }
 
-// Reads the table at the side of a card, by rows from the top and cells from the left.
+// Reads the table at the side of a card, by rows from the top and cells from the left. The
+// words beside a key aren't part of it.
 fn side_table(card: Str) -> List<Text> {
-  cells = texts(card).filter(words => words.x >= 880.0).sorted_by(words => (words.y, words.x))
+  keys = rects(card, "key")
+  cells = texts(card)
+    .filter(words => words.x >= 880.0 and not keys.any(key => key.y < words.y < key.bottom()))
+    .sorted_by(words => (words.y, words.x))
   cells.chunks_by(cell => cell.y).map(row => row.map(cell => cell.text).join(" | "))
 }
 
@@ -72,10 +76,10 @@ fn minute_width(plan: Plan) -> F64 {
   740.0 / F64(lengths.max() else panic("a plan has a team"))
 }
 
-// Checks the shapes' area against the page's key. Coordinates have three decimal places.
-fn expect_area(page: Str, shapes: [Rect], percent: F64) {
-  key = rects(page, "key")[0]
-  expected = key.width * key.height * percent / number_between(page, "This area is ", "%")
+// Checks the shapes' area against the card's key. Coordinates have three decimal places.
+fn expect_area(card: Str, shapes: [Rect], percent: F64) {
+  key = rects(card, "key")[0]
+  expected = key.width * key.height * percent / number_between(card, "This area is ", "%")
   area = model.total(shapes.map(shape => shape.width * shape.height))
   rounding = model.total(shapes.map(shape => 0.0005 * (shape.width + shape.height)))
   expect area.is_near(expected, rounding + expected * 0.001 / key.width + 0.1)
@@ -92,7 +96,7 @@ test "the drawn blocks cover the shift, and each one's area is the model's dose"
       expect block.x.is_near(100.0 + F64(start) * pixels_per_minute, 0.001)
       expect block.width.is_near(F64(minutes) * pixels_per_minute, 0.001)
       dose = model.total(doses[start..start + minutes])
-      expect_area(page, [block], 100.0 * dose / F64(plan.allowed_minutes))
+      expect_area(markup, [block], 100.0 * dose / F64(plan.allowed_minutes))
       start += minutes
     }
 
@@ -149,7 +153,7 @@ test "the amber area is what the model saves without the named machine" (plan: P
 
   for crew, markup in crew_cards(page, plan) {
     saved = model.total(plan.doses(crew)) - model.total(plan.doses(crew, silenced: named))
-    expect_area(page, rects(markup, "saved"), 100.0 * saved / F64(plan.allowed_minutes))
+    expect_area(markup, rects(markup, "saved"), 100.0 * saved / F64(plan.allowed_minutes))
   }
 }
 
@@ -230,17 +234,17 @@ test "a huge dose is shown in full, and a task's name gives way to it" {
   expect page.contains(">at least 1,186,328,320%<") and page.contains(">Place not gi…<")
 }
 
-// Returns the height that the page's key gives a block with this dose in each minute.
-fn height_by_key(page: Str, plan: Plan, dose: F64) -> F64 {
-  key = rects(page, "key")[0]
-  one_percent = key.width * key.height / number_between(page, "This area is ", "%")
+// Returns the height that the card's key gives a block with this dose in each minute.
+fn height_by_key(card: Str, plan: Plan, dose: F64) -> F64 {
+  key = rects(card, "key")[0]
+  one_percent = key.width * key.height / number_between(card, "This area is ", "%")
   one_percent * 100.0 * dose / F64(plan.allowed_minutes) / minute_width(plan)
 }
 
 // Allows for three decimal places, in the coordinates and in the side of the key.
-fn expect_height(page: Str, plan: Plan, height: F64, dose: F64) {
-  expected = height_by_key(page, plan, dose)
-  expect height.is_near(expected, 0.002 + expected * 0.001 / rects(page, "key")[0].width)
+fn expect_height(card: Str, plan: Plan, height: F64, dose: F64) {
+  expected = height_by_key(card, plan, dose)
+  expect height.is_near(expected, 0.002 + expected * 0.001 / rects(card, "key")[0].width)
 }
 
 test "each decibel label is as high as a block of that level would be" (plan: Plan) {
@@ -255,7 +259,7 @@ test "each decibel label is as high as a block of that level would be" (plan: Pl
     expect labels.size == grid.size
     for at, label in labels {
       level = label.text.trim_suffix(" dB").to_float() else panic("a label is a level")
-      expect_height(page, plan, floor - grid[at].1, plan.dose_at(level))
+      expect_height(card, plan, floor - grid[at].1, plan.dose_at(level))
       expect label.y.is_near(grid[at].1 + 4.0, 0.001)
       if at > 0 { expect labels[at - 1].y - label.y >= 12.0 }
     }
@@ -343,7 +347,7 @@ test "in each minute, the blue below the amber is the dose without the named mac
       blue = block.height - (amber?.height else 0.0)
       var under = minutes_under(plan, [block]).map(minute => doses[minute])
       under.dedup()
-      for dose in under { expect_height(page, plan, blue, dose) }
+      for dose in under { expect_height(card, plan, blue, dose) }
     }
   }
 }
@@ -467,4 +471,11 @@ test "a crew's blocks are as high as they'd be if it were the only crew" (plan: 
     tallest = heights.max_by(height => height) else panic("a shift has a block")
     expect tallest.is_near(min(360.0, 90.0 * loudest), 0.001)
   }
+}
+
+test "each crew's card has one key, and the page says that heights differ" (plan: Plan) {
+  page = draw(Survey(plan.site()))
+  expect rects(page, "key").size == plan.teams.size
+  expect crew_cards(page, plan).all(card => rects(card, "key").size == 1)
+  expect page.contains(">Heights differ from crew to crew") and not page.contains("alike")
 }

@@ -29,8 +29,7 @@ fn Plot.column(self, start: Int, end: Int) -> Rect {
 }
 
 fn Plot.block_rect(self, block: Block) -> Rect {
-  top = @y(block.rate)
-  Rect { ..@column(block.start, block.end), y: top, height: @frame.bottom() - top }
+  Rect { ..@column(block.start, block.end), y: @y(block.rate), height: @scale.height(block.rate) }
 }
 
 fn Plot.axis_y(self) -> F64 { @frame.bottom() + 3.0 + strip_height }

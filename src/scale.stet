@@ -1,22 +1,25 @@
-// One scale serves every crew, so that equal areas are equal doses all over the page.
+// Every crew shares one scale of time, and has its own of height, so that none flattens another.
 import ./sound { Limit }
 import ./survey { Day }
 
-// The size in pixels of the longest shift, and of the highest rate.
+// The size in pixels of the longest shift, and of a crew's highest rate.
 pub const full_width = 740.0
 const full_height = 360.0
 
 pub type Scale { longest_shift: Int, top_rate: Int }
 
-pub fn Scale.new(days: [Day]) -> Scale {
-  // A quiet site isn't stretched to the full height, so that it looks quiet.
-  var scale = Scale { longest_shift: 1, top_rate: 4 * sound.rate_at_limit }
-  for day in days {
-    scale.longest_shift = max(scale.longest_shift, day.crew.shift.length)
-    for block in day.exposure.blocks { scale.top_rate = max(scale.top_rate, block.rate) }
-  }
+// Returns a scale for each day, in the same order.
+pub fn for_days(days: [Day]) -> List<Scale> {
+  var longest_shift = 1
+  for day in days { longest_shift = max(longest_shift, day.crew.shift.length) }
+  days.map(day => Scale { longest_shift, top_rate: top_rate(day) })
+}
 
-  scale
+fn top_rate(day: Day) -> Int {
+  // A quiet day isn't stretched to the full height, so that it looks quiet.
+  var rate = 4 * sound.rate_at_limit
+  for block in day.exposure.blocks { rate = max(rate, block.rate) }
+  rate
 }
 
 pub fn Scale.width(self, minutes: Int) -> F64 { full_width * F64(minutes) / F64(@longest_shift) }
