@@ -479,3 +479,29 @@ test "each crew's card has one key, and the page says that heights differ" (plan
   expect crew_cards(page, plan).all(card => rects(card, "key").size == 1)
   expect page.contains(">Heights differ from crew to crew") and not page.contains("alike")
 }
+
+// Returns the box around each path of this class.
+fn path_boxes(markup: Str, class: Str) -> List<Rect> {
+  markup.lines().filter(line => line.starts_with("<path class='{class}'")).map(line => {
+    points = between(line, " d='M", "'").trim_suffix("Z").split('L').map(point => "({point})")
+    xs = points.map(point => number_between(point, "(", " ")).sorted_by(x => x)
+    ys = points.map(point => number_between(point, " ", ")")).sorted_by(y => y)
+    Rect { x: xs[0], y: ys[0], width: xs[xs.size - 1] - xs[0], height: ys[ys.size - 1] - ys[0] }
+  })
+}
+
+// The run-out line is 2 pixels wide.
+fn run_out_strokes(card: Str) -> List<Rect> {
+  path_boxes(card, "run-out").map(line => Rect { ..line, x: line.x - 1.0, width: 2.0 })
+}
+
+test "a loud minute has a pointer and a label, and the run-out line leaves it in view" {
+  cards = between(draw(Survey(site_file.parse(loud_minute))), "<g>", "</svg>")
+  minute = rects(cards, "block")[1]
+  expect minute.x == 377.5 and minute.width == 1.542
+  expect not run_out_strokes(cards)[0].overlaps(minute)
+
+  pointers = path_boxes(cards, "pointer")
+  expect pointers.size == 1 and pointers[0].center().is_near(minute.center(), 0.002)
+  expect cards.contains(">Yard: 216%<") and rects(cards, "backing")[0].bottom() <= pointers[0].y
+}
