@@ -505,3 +505,57 @@ test "a loud minute has a pointer and a label, and the run-out line leaves it in
   expect pointers.size == 1 and pointers[0].center().is_near(minute.center(), 0.002)
   expect cards.contains(">Yard: 216%<") and rects(cards, "backing")[0].bottom() <= pointers[0].y
 }
+
+type BurstLength = Int where 1 <= it <= 8
+data Burst { into_shift: model.Start, minutes: BurstLength, level: model.Loudness }
+type Bursts = List<Burst> where it.size <= 5
+
+// Swaps the plan's machines for short jobs in its first crew's shift, which are heard everywhere.
+fn with_bursts(plan: Plan, bursts: Bursts) -> Plan {
+  team = plan.teams[0]
+  tools = bursts.map(burst => model.Tool {
+    runs: [((team.start() + burst.into_shift % team.length()) % 1440, burst.minutes)],
+    hearing: [none; 3],
+    elsewhere: model.Hearing.level(burst.level),
+  })
+
+  Plan { ..plan, tools }
+}
+
+fn expect_thin_blocks_stand_out(plan: Plan) {
+  found = Findings(plan)
+  page = draw(Survey(plan.site()))
+  for crew, card in crew_cards(page, plan) {
+    rates = found.days[crew].rates
+    thin = rects(card, "block").filter(block => {
+      dose = rates[minute_at(plan, block.x)..minute_at(plan, block.right())].sum()
+      block.width < 4.0 and dose > 0 and 20 * i128(dose) >= rates.sum()
+    })
+
+    pointers = path_boxes(card, "pointer")
+    expect pointers.size == thin.size
+    labels = rects(card, "backing") + rects(card, "over")
+    for at, pointer in pointers {
+      expect pointer.center().is_near(thin[at].center(), 0.002)
+      expect 0.0 <= thin[at].y - pointer.bottom() <= 3.0
+      for cover in labels + run_out_strokes(card) {
+        expect not cover.overlaps(pointer) and not cover.overlaps(thin[at])
+      }
+    }
+
+    // Nothing is pushed up into the sentence that gives the crew's dose.
+    sentence = texts(card)[1]
+    expect (pointers + rects(card, "backing")).all(shape => shape.y >= sentence.y + 4.0)
+  }
+
+  (top, some(cards)) = page.cut_text("<g>") else panic("a chart has cards")
+  expect path_boxes(top, "pointer").is_empty() == path_boxes(cards, "pointer").is_empty()
+}
+
+test "just the thin blocks that matter have a pointer, and nothing covers either" (
+  plan: Plan,
+  bursts: Bursts,
+) {
+  expect_thin_blocks_stand_out(plan)
+  expect_thin_blocks_stand_out(with_bursts(plan, bursts))
+}
