@@ -2,7 +2,6 @@
 
 ## Open questions
 - **Do hearing protectors, peak limits or a threshold level count?** The spec has none, so every level counts in full.
-- **Should very short or very loud jobs be drawn differently?** Here areas are exact and on one scale. A one-minute job is about a pixel wide, and the mark can cover it. One minute at 115 dB also flattens other crews' blocks at 92 dB to two pixels. The alternative is a scale for each crew, or an outline around thin blocks.
 
 ## Rules that must always hold
 1. Each crew's blocks cover its shift minute for minute, with no overlaps.
@@ -39,4 +38,6 @@
 - If two machines help a crew equally, its own best is the one that ranks higher for the whole site.
 - A job is said to outweigh quieter tasks only if those are fully measured, and together last at least twice as long.
 - All crews share one scale of time, each from the start of its own shift. Each has its own scale of height: its tallest block is 360 pixels high, or less if it's under two doublings above the limit, so that a quiet crew looks quiet. No block is enlarged to be seen.
+- A block that's under 4 pixels wide, and holds at least a twentieth of its crew's measured dose, has a pointer above it. A crew with no measured dose has none. A label moves up to clear a pointer.
+- Where the run-out line would paint over a pointer or its block, it's drawn only from below the blocks down to its flag.
 - `--out` can't be the site file or an exact copy of it, even if the site comes through a pipe. A run that fails leaves `--out` as it was.

@@ -2,7 +2,7 @@
 
 Draws each crew's day as blocks whose width is time and whose area is noise dose, so that a short loud job can be seen to outweigh a quiet morning. The chart marks when the allowance runs out, and shows which one machine is most worth silencing.
 
-All crews share one scale of time, but heights differ from crew to crew. So measure a block by the key in its own card, and compare crews by their percentages.
+All crews share one scale of time, but heights differ from crew to crew. So measure a block by the key in its own card, and compare crews by their percentages. A small pointer marks each block that's under 4 pixels wide and holds at least a twentieth of its crew's dose.
 
 ![The chart of the example site](examples/mill-lane.svg)
 

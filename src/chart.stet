@@ -22,6 +22,7 @@ const main_width = side_column - left - 2.0 * padding
 pub fn draw(survey: Survey) -> Text {
   title = wording.title(survey)
   scales = scale.for_days(survey.days)
+  symbols = legend(survey, scales, 94.0)
   var parts: List<Html> = [
     Font.title.text("ink", margin, 46.0, Font.title.fit(title, main_width)),
     Font.body.text("muted", margin, 70.0, wording.limit_sentence(survey.site.limit)),
@@ -32,9 +33,9 @@ pub fn draw(survey: Survey) -> Text {
       64.0,
       "Heights differ from crew to crew, so each has its own key.",
     ),
-    legend(survey, 94.0),
+    symbols.markup,
   ]
-  advice = advice_card(survey, 124.0)
+  advice = advice_card(survey, symbols.bottom + 14.0)
   parts.push(advice.markup)
   var bottom = advice.bottom
   for crew, crew_scale in scales {
@@ -60,8 +61,8 @@ fn card(top: F64, contents_bottom: F64, contents: [Html]) -> Drawing {
   Drawing { markup: "<g>\n{svg.rect("card", outline)}{contents}</g>\n", bottom }
 }
 
-// Explains the colors that this page uses.
-fn legend(survey: Survey, top: F64) -> Html {
+// Explains the colors that this page uses, and the pointer if it has one.
+fn legend(survey: Survey, scales: [Scale], top: F64) -> Drawing {
   var entries: List<(Str, Text)> = [("block", "Dose")]
   if survey.advice.recommended() is some(best) {
     name = Font.small.fit(wording.machine_name(survey, best), 300.0)
@@ -76,15 +77,30 @@ fn legend(survey: Survey, top: F64) -> Html {
     entries.push(("unmeasured", "Unmeasured time, which could hold any dose"))
   }
 
-  var markup: Html = "", x = margin
-  for (class, meaning) in entries {
-    swatch = Rect { x, y: top, width: 22.0, height: 16.0 }
-    markup.add(Html.join([svg.rect("card", swatch), svg.rect(class, swatch)]))
-    markup.add(Font.small.text("muted", x + 28.0, top + 12.0, meaning))
-    x += Font.small.width(meaning) + 52.0
+  for crew, day in survey.days {
+    if plot.thin_blocks(day, scales[crew]).is_empty() { continue }
+    entries.push_unique(("pointer", "A thin block with at least a twentieth of its crew’s dose"))
   }
 
-  markup
+  var markup: Html = "", swatch = Rect { x: margin, y: top, width: 22.0, height: 16.0 }
+  for (class, meaning) in entries {
+    width = 28.0 + Font.small.width(meaning)
+    if swatch.x + width > page_width - margin {
+      swatch = Rect { ..swatch, x: margin, y: swatch.bottom() + 8.0 }
+    }
+
+    symbol = if class == "pointer" {
+      svg.triangle(class, plot.pointer_box(swatch.center(), swatch.y + 12.0))
+    } else {
+      svg.rect(class, swatch)
+    }
+
+    markup.add(Html.join([svg.rect("card", swatch), symbol]))
+    markup.add(Font.small.text("muted", swatch.x + 28.0, swatch.y + 12.0, meaning))
+    swatch.x += width + 24.0
+  }
+
+  Drawing { markup, bottom: swatch.bottom() }
 }
 
 fn advice_card(survey: Survey, top: F64) -> Drawing {

@@ -559,3 +559,44 @@ test "just the thin blocks that matter have a pointer, and nothing covers either
   expect_thin_blocks_stand_out(plan)
   expect_thin_blocks_stand_out(with_bursts(plan, bursts))
 }
+
+// Counts the pointers of a crew that's at the limit's level for its first minute, and then for
+// `later`. The rest of its shift is unmeasured.
+fn pointer_count(shift: Str, later: Str) -> Int {
+  page = draw(Survey(site_with("""
+    machine Fan
+      runs 00:00-24:00
+      85 dB in Yard
+    crew A
+      shift {shift}
+      08:00-08:01 in Yard
+      {later} in Yard
+    """)))
+  path_boxes(between(page, "<g>", "</svg>"), "pointer").size
+}
+
+test "a pointer needs a block under 4 pixels wide, with at least a twentieth of the dose" {
+  // A minute is exactly 4 pixels in a shift of 185 minutes.
+  expect pointer_count("08:00-11:05", "09:00-09:19") == 0
+  expect pointer_count("08:00-11:06", "09:00-09:19") == 1
+  expect pointer_count("08:00-11:06", "09:00-09:20") == 0
+}
+
+test "a crew with no measured dose has no pointer" {
+  page = draw(Survey(site_with("crew A\nshift 08:00-16:00\n08:00-08:01 in Pit")))
+  expect path_boxes(page, "pointer").is_empty()
+}
+
+test "the run-out line keeps its full height away from a pointer" {
+  page = draw(Survey(site_file.parse(loud_minute.replace("70 dB", "90 dB"))))
+  expect path_boxes(between(page, "<g>", "</svg>"), "pointer").size == 1
+  expect run_out_strokes(page)[0].y == rects(page, "block")[2].y
+}
+
+test "a full legend goes on to a second row, above the first card" {
+  file = loud_minute.replace("Gun", "Gun ".repeat(20)).replace("15:00 in Shop", "14:00 in Shop")
+  page = draw(Survey(site_file.parse(file)))
+  words = texts(page).first_where(words => words.text.starts_with("A thin block"))
+    else panic("the legend explains the pointer")
+  expect words.x == 52.0 and words.y < rects(between(page, "<g>", "</g>"), "card")[0].y
+}

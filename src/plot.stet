@@ -10,6 +10,7 @@ import ./wording
 
 const strip_height = 22.0
 const min_height = 110.0
+const run_out_width = 2.0  // This is the stroke's width in style.svg.
 
 pub type Plot { site: read Site, day: read Day, scale: Scale, frame: Rect }
 
@@ -32,11 +33,32 @@ fn Plot.block_rect(self, block: Block) -> Rect {
   Rect { ..@column(block.start, block.end), y: @y(block.rate), height: @scale.height(block.rate) }
 }
 
+// Returns the blocks that are too thin to notice, and yet hold a twentieth of the day's dose.
+pub fn thin_blocks(day: Day, scale: Scale) -> List<Block> {
+  least_dose = max(day.exposure.dose.ceil_div(20), 1)
+  day.exposure.blocks.filter(
+    block => scale.width(block.minutes()) < 4.0 and block.dose() >= least_dose
+  )
+}
+
+// Returns the box of a pointer whose tip is at `x` and `y`.
+pub fn pointer_box(x: F64, y: F64) -> Rect {
+  Rect { x: x - 4.5, y: y - 8.0, width: 9.0, height: 8.0 }
+}
+
+fn Plot.pointers(self) -> List<Rect> {
+  thin_blocks(@day, @scale).map(block => {
+    shape = @block_rect(block)
+    pointer_box(shape.center(), shape.y - 2.0)
+  })
+}
+
 fn Plot.axis_y(self) -> F64 { @frame.bottom() + 3.0 + strip_height }
 
 pub fn Plot.draw(self) -> Drawing {
   limit_y = @y(sound.rate_at_limit)
-  mark = @run_out_mark(@axis_y() + 24.0)
+  pointers = @pointers()
+  mark = @run_out_mark(@axis_y() + 24.0, pointers)
   markup = Html.join([
     @overdose_tint(),
     @level_axis(),
@@ -45,7 +67,8 @@ pub fn Plot.draw(self) -> Drawing {
     @task_strip(),
     @time_axis(),
     mark.markup,
-    @task_labels(),
+    Html.join(pointers.map(box => svg.triangle("pointer", box))),
+    @task_labels(pointers),
   ])
   Drawing { markup, bottom: mark.bottom }
 }
@@ -55,16 +78,17 @@ fn Plot.overdose_tint(self) -> Html {
   svg.rect("overdose", @column(minute, @day.crew.shift.length))
 }
 
-// Draws a line through the blocks, down to a flag at `flag_top`.
-fn Plot.run_out_mark(self, flag_top: F64) -> Drawing {
+// Draws a line through the blocks, down to a flag at `flag_top`. Where it would paint over a
+// pointer or the thin block below one, it starts at the strip of tasks instead.
+fn Plot.run_out_mark(self, flag_top: F64, pointers: [Rect]) -> Drawing {
   :over(minute) = @day.exposure.verdict else return Drawing { markup: "", bottom: flag_top }
   x = @x(minute)
   words = "Allowance runs out {wording.run_out_time(@day, minute)}"
   flag = Rect { ..@label_box(words, x), y: flag_top }
-  markup = Html.join([
-    svg.line("run-out", x, @frame.y, x, flag.y),
-    svg.label("over", "white", flag, words),
-  ])
+  is_in_the_way = pointers.any(box => (box.center() - x).abs() < (box.width + run_out_width) / 2.0)
+  top = if is_in_the_way { @axis_y() - strip_height } else { @frame.y }
+  markup =
+    Html.join([svg.line("run-out", x, top, x, flag.y), svg.label("over", "white", flag, words)])
   Drawing { markup, bottom: flag.bottom() }
 }
 
@@ -77,13 +101,13 @@ fn Plot.label_box(self, words: Str, center: F64) -> Rect {
 
 // Labels each task that has a twentieth of the day's dose. Larger ones are placed first, and one
 // that finds no room is left to the table.
-fn Plot.task_labels(self) -> Html {
+fn Plot.task_labels(self, pointers: [Rect]) -> Html {
   var markup: Html = "", taken = @day.exposure.blocks.map(block => @block_rect(block))
   for share in @day.shares.sorted_by(share => -share.dose) {
     if share.dose <= @day.exposure.dose / 20 { break }
     percent = wording.percent(share.dose, @site.limit, share.is_measured)
     words = "{wording.set_apart(Font.label.fit(share.name, 180.0))}: {percent}"
-    places = @label_places(share, words)
+    places = @label_places(share, words).map(place => lifted_clear(place, pointers))
     box = places.first_where(place => not taken.any(other => other.overlaps(place))) else continue
     markup.add(svg.label("backing", "ink", box, words))
     taken.push(box)
@@ -106,6 +130,16 @@ fn Plot.label_places(self, share: Share, words: Str) -> List<Rect> {
   }
 
   places
+}
+
+// Raises a label until it covers no pointer. Taking the lowest first means that one pass will do.
+fn lifted_clear(label: Rect, pointers: [Rect]) -> Rect {
+  var box = label
+  for pointer in pointers.sorted_by(pointer => -pointer.y) {
+    if box.overlaps(pointer) { box.y = pointer.y - box.height - 1.0 }
+  }
+
+  box
 }
 
 fn Plot.blocks(self) -> Html {

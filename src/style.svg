@@ -18,6 +18,7 @@ text { font-family: Arial, Helvetica, "Liberation Sans", sans-serif }
 .saved { fill: #f2a93b }
 .overdose { fill: #fdeeec }
 .run-out { stroke: #b81d24; stroke-width: 2; stroke-dasharray: 6 3 }
+.pointer { fill: #1d2733; stroke: #fff; stroke-width: 0.5 }
 .backing { fill: #fff; opacity: 0.85 }
 .task { fill: #e6ebf1; stroke: #fff }
 .unmeasured { fill: url(#hatch) }

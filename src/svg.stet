@@ -30,6 +30,13 @@ pub fn line(class: Str, x1: F64, y1: F64, x2: F64, y2: F64) -> Html {
   "<path class='{class}' d='M{number(x1)} {number(y1)}L{number(x2)} {number(y2)}'/>\n"
 }
 
+// Fills the box with a triangle that points down.
+pub fn triangle(class: Str, box: Rect) -> Html {
+  (left, right, top) = (number(box.x), number(box.right()), number(box.y))
+  tip = "{number(box.center())} {number(box.bottom())}"
+  "<path class='{class}' d='M{tip}L{left} {top}L{right} {top}Z'/>\n"
+}
+
 pub table Font | size: F64 | is_bold: Bool {
   title        | 26.0      | true
   heading      | 19.0      | true
