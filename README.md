@@ -58,11 +58,15 @@ Proved, for any site once it's been read, whenever the program gives an answer:
 - Each crew is given its own day. The shares that fill its task table cover the shift and add up to its dose. Each has the name and the dose of the blocks in its time, and counts as measured only if they all are.
 - The recommended machine is judged by recalculating every crew's whole day without it. No other leaves less dose above the allowance, or the same and less in all. One is recommended whenever silencing any would lower a measured dose. The ranking holds every machine in that order, with ties as they're listed.
 
-The proofs start after the site file is read, take the decibel arithmetic as given, and stop before the findings are written out or drawn. So these are only tested:
-- Reading the site file: that each line is taken to mean what it says, and that a valid file is accepted.
+Also proved:
+- When the file's lines are sorted into areas, machines and crews, none is given to a heading with a commented-out heading between them. Telling which comments those are is only tested.
+- Each crew's scale of height is worked out from its own day alone, and fits its loudest block. That its blocks and its key are drawn to that scale is only tested.
+
+The other proofs start after the site file is read, take the decibel arithmetic as given, and stop before the findings are written out or drawn. So these are only tested:
+- Reading the site file: that each line is taken to mean what it says, that a valid file is accepted, and that an hour of one digit is refused.
 - Adding levels as energy, turning a level into a dose, and the size of the allowance. These are compared with standard NIOSH and OSHA times, and with a separate minute-by-minute model on generated sites.
 - The text report, every line of which is compared with that model, apart from its spacing. This covers the rounding of percentages, and the job that's said to outweigh quieter ones. To compare text exactly, the model takes the program's rounding of each minute's dose, after checking it against its own.
-- The picture. The blocks, the amber saving, the hatching, the mark, both axes, the tables, the sentences and the tooltips are read from the finished SVG and compared with that model. The colors and the rest of the layout are only compared with the stored example.
+- The picture. The blocks, each card's key, the pointers, the amber saving, the hatching, the mark, both axes, the tables, the sentences and the tooltips are read from the finished SVG and compared with that model. No label or run-out line may overlap a pointer or its block. The colors and the rest of the layout are only compared with the stored example.
 - That a dose or a level given as "at least", or a saving given as "less than 1%", stays true whatever the unmeasured noise turns out to be.
 - That a Hebrew or Arabic name leaves the figures after it in order, and that `--out` is never saved over the site file.
 

@@ -10,12 +10,21 @@ pub type Scale { longest_shift: Int, top_rate: Int }
 
 // Returns a scale for each day, in the same order.
 pub fn for_days(days: [Day]) -> List<Scale> {
+  // No other crew has a part in a crew's scale of height.
+  claim result.size == days.size
+  claim every at, day in days { result[at].top_rate == top_rate(day) }
+
   var longest_shift = 1
   for day in days { longest_shift = max(longest_shift, day.crew.shift.length) }
   days.map(day => Scale { longest_shift, top_rate: top_rate(day) })
 }
 
 fn top_rate(day: Day) -> Int {
+  // Every block fits, and none is made flatter than the day's own loudest calls for.
+  claim every block in day.exposure.blocks { block.rate <= result }
+  claim result == 4 * sound.rate_at_limit
+    or any block in day.exposure.blocks { block.rate == result }
+
   // A quiet day isn't stretched to the full height, so that it looks quiet.
   var rate = 4 * sound.rate_at_limit
   for block in day.exposure.blocks { rate = max(rate, block.rate) }

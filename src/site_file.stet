@@ -22,7 +22,7 @@ table Kind | has_body: Bool {
 data Section { kind: Kind, heading: Line, body: List<Line> }
 
 pub fn parse(text: Str) -> Site {
-  sections = split_sections(text)
+  sections = split_sections(split_lines(text))
   title = single_heading(sections, :site)?.text
   limit = parse_limit(sections)
 
@@ -45,28 +45,48 @@ fn missing_line(example: Str) -> Mistake {
 }
 
 // Splits wherever an editor may show a new line. If one of these passed for a space, a comment
-// could swallow the machine below it.
+// could swallow the machine below it. Each line's words come back with single spaces between them.
 fn split_lines(text: Str) -> List<Text> {
   var plain = text.trim_prefix("\u{feff}").replace("\r\n", "\n")
   for line_end in ["\r", "\u{b}", "\u{c}", "\u{85}", "\u{2028}", "\u{2029}"] {
     plain = plain.replace(line_end, "\n")
   }
 
-  plain.lines().map(line => "{line}")
+  plain.lines().map(line => unicode.words(line).join(" "))
 }
 
-fn Line.is_commented_heading(self) -> Bool {
-  if not @text.starts_with("#") { return false }
-  first_word = @text[@text.bytes.skip(0, ascii_set("# "))..].cut(' ').0
+fn is_commented_heading(text: Str) -> Bool {
+  if not text.starts_with("#") { return false }
+  first_word = text[text.bytes.skip(0, ascii_set("# "))..].cut(' ').0
   Kind.from_name(first_word) is some(kind) and kind.has_body
 }
 
-fn split_sections(text: Str) -> List<Section> {
+// No commented-out heading stands between the section's heading and any line of its body.
+spec fn is_unbroken(section: Section, lines: [Text]) -> Bool {
+  every line in section.body {
+    every index, text in lines {
+      if section.heading.number <= index < line.number { not is_commented_heading(text) }
+    }
+  }
+}
+
+fn split_sections(lines: [Text]) -> List<Section> {
+  claim if succeeds {
+    every section in result { is_unbroken(section, lines) }
+  }
+
   var sections = List<Section>()
   var ended_by: Line? = none  // A commented-out heading since the last real one.
-  for index, raw in split_lines(text) {
-    line = Line { number: index + 1, text: unicode.words(raw).join(" ") }
-    if line.is_commented_heading() { ended_by = line }
+  for index, text in lines {
+    invariant every section in sections { is_unbroken(section, lines) }
+    invariant if ended_by is none and sections.last() is some(open) {
+      every at, passed in lines {
+        if open.heading.number <= at < index { not is_commented_heading(passed) }
+      }
+    }
+
+    line = Line { number: index + 1, text }
+    if is_commented_heading(text) { ended_by = line }
     if line.text.is_empty() or line.text.starts_with("#") { continue }
     if line.text.char_list().any(c => c.is_unsafe_to_print()) {
       fail line.mistake("the line has a control character")
