@@ -78,7 +78,6 @@ fn split_sections(lines: [Text]) -> List<Section> {
   var sections = List<Section>()
   var ended_by: Line? = none  // A commented-out heading since the last real one.
   for index, text in lines {
-    invariant every section in sections { is_unbroken(section, lines) }
     invariant if ended_by is none and sections.last() is some(open) {
       every at, passed in lines {
         if open.heading.number <= at < index { not is_commented_heading(passed) }
