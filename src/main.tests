@@ -66,7 +66,13 @@ test "a damaged file is refused or reported on, without a panic" (position: u16,
 }
 
 // Hebrew and Arabic letters to stand for those that a plan's names begin with.
-const right_to_left: List<(Char, Char)> = [('A', 'ح'), ('M', 'מ'), ('C', 'ف'), ('T', 'ת')]
+const right_to_left: List<(Char, Char)> = [
+  ('A', 'ح'),
+  ('M', 'מ'),
+  ('P', 'ג'),
+  ('C', 'ف'),
+  ('T', 'ת'),
+]
 
 // A viewer keeps going from right to left after such a letter, through any figures and other such
 // names, until a Latin letter, a left-to-right mark or a new line. So one of those has to come next

@@ -20,6 +20,12 @@ pub type Runs = List<(Start, Span)> where it.size <= 3
 pub data Tool { runs: Runs, hearing: [Hearing?; 3], elsewhere: Hearing? }
 pub type Tools = List<Tool> where it.size <= 5
 
+// What each protector cuts. Whole fives make ties common.
+pub type Fives = Int where 1 <= it <= 8
+pub type FineCut = Int where 1 <= it <= 4000
+pub type Muff = fives(Fives) | hundredths(FineCut)
+pub type Muffs = List<Muff> where it.size <= 3
+
 // A stay with no place is a gap in the crew's list. The others are listed in order of `line`.
 pub data Stay { minutes: Short, place: Place?, is_named: Bool, line: u8 }
 pub type Stays = List<Stay> where 1 <= it.size <= 5
@@ -35,6 +41,7 @@ pub data Plan {
   exchange: Exchange,
   backgrounds: [Loudness?; 3],
   tools: Tools,
+  muffs: Muffs,
   teams: Teams,
   lists_crews_first: Bool,
 }
@@ -69,6 +76,13 @@ pub fn Team.parts(self) -> List<Part> {
 pub fn Loudness.units(self) -> Int { 100 * @whole + @hundredths }
 
 pub fn Exchange.units(self) -> Int { 100 * @whole + @hundredths }
+
+pub fn Muff.units(self) -> Int {
+  match self {
+    :fives(count) => 500 * count
+    :hundredths(count) => count
+  }
+}
 
 // Writes hundredths of a decibel.
 pub fn decibel_text(units: Int) -> Text {
@@ -115,22 +129,26 @@ fn Team.lines(self) -> Text {
   text
 }
 
-// The plan's site file. Each name in it is A, M, C or T, and then a digit.
+// The plan's site file. Each name in it is A, M, P, C or T, and then a digit.
 pub fn Plan.file(self) -> Text {
-  var areas = "", machines = "", crews = ""
+  var areas = "", machines = "", protectors = "", crews = ""
   for place, background in @backgrounds {
     areas.add("area A{place}\n")
     if background is some(level) { areas.add("background {decibel_text(level.units())}\n") }
   }
 
   for at, tool in @tools { machines.add("machine M{at}\n{tool.lines()}") }
+  for at, muff in @muffs {
+    protectors.add("protector P{at}\ncuts {decibel_text(muff.units())}\n")
+  }
+
   for at, team in @teams { crews.add("crew C{at}\n{team.lines()}") }
   limit = "limit {decibel_text(@limit.units())} for {@allowed_minutes} min\n"
     + "exchange {decibel_text(@exchange.units())}\n"
   if @lists_crews_first {
-    crews + machines + areas + limit
+    crews + machines + protectors + areas + limit
   } else {
-    limit + areas + machines + crews
+    limit + protectors + areas + machines + crews
   }
 }
 

@@ -1,8 +1,14 @@
 // What the safety officer knows about one day on a site.
 import ./clock { Period, Time }
-import ./sound { Level, Limit }
+import ./sound { Cut, Level, Limit }
 
-pub data Site { title: Text?, limit: Limit, machines: List<Machine>, crews: List<Crew> }
+pub data Site {
+  title: Text?,
+  limit: Limit,
+  machines: List<Machine>,
+  protectors: List<Protector>,
+  crews: List<Crew>,
+}
 
 // `background` is the level with every listed machine off, or none if that's unmeasured.
 pub data Area { name: Text, background: Level? }
@@ -17,6 +23,8 @@ pub data Machine {
   reach_by_area: Map<Text, Reach>,
   elsewhere: Reach,
 }
+
+pub data Protector { name: Text, cut: Cut }
 
 pub data Task { name: Text, period: Period, area: Area }
 

@@ -1,21 +1,22 @@
 // Reads the site file, whose format is in README.md.
 import unicode
 import ./clock { Period }
-import ./site { Area, Crew, Machine, Reach, Site, Task }
-import ./sound { Decibels, ExchangeRate, Level, Limit }
+import ./site { Area, Crew, Machine, Protector, Reach, Site, Task }
+import ./sound { Cut, Decibels, ExchangeRate, Level, Limit }
 
 // A mistake in the file. It has no line if something is missing altogether.
 pub data Mistake { line_number: Int?, message: Text }
 
 data Line { number: Int, text: Text }
 
-table Kind | has_body: Bool {
-  site     | false
-  limit    | false
-  exchange | false
-  area     | true
-  machine  | true
-  crew     | true
+table Kind  | has_body: Bool {
+  site      | false
+  limit     | false
+  exchange  | false
+  area      | true
+  machine   | true
+  protector | true
+  crew      | true
 }
 
 // `heading` holds what follows the keyword, and `body` the lines up to the next keyword.
@@ -33,9 +34,10 @@ pub fn parse(text: Str) -> Site {
     check_countable(area_sections[at].heading, area, machines, limit)
   }
 
+  protectors = named_sections(sections, :protector).map(section => parse_protector(section))
   crews = named_sections(sections, :crew).map(section => parse_crew(section, areas))
   if crews.is_empty() { fail missing_line("crew NAME") }
-  Site { title, limit, machines, crews }
+  Site { title, limit, machines, protectors, crews }
 }
 
 fn Line.mistake(self, message: Str) -> Mistake { Mistake { line_number: @number, message } }
@@ -104,7 +106,9 @@ fn split_sections(lines: [Text]) -> List<Section> {
     } else if sections.last() is some(open) and open.kind.has_body {
       sections[sections.size - 1].body.push(line)
     } else {
-      fail line.mistake("expected `site`, `limit`, `exchange`, `area`, `machine` or `crew`")
+      fail line.mistake(
+        "expected `site`, `limit`, `exchange`, `area`, `machine`, `protector` or `crew`"
+      )
     }
   }
 
@@ -132,9 +136,12 @@ fn named_sections(sections: [Section], kind: Kind) -> List<Section> {
   found
 }
 
+fn read_decibels(text: Str) -> Decibels? {
+  Decibels.read(text.trim_suffix("dB").trim_suffix("dBA").trim_suffix("dB(A)").trim())
+}
+
 fn parse_level(line: Line, text: Str) -> Level {
-  number = text.trim_suffix("dB").trim_suffix("dBA").trim_suffix("dB(A)").trim()
-  if Decibels.read(number) is some(decibels) and Level.of(decibels) is some(level) { return level }
+  if read_decibels(text) is some(decibels) and Level.of(decibels) is some(level) { return level }
   fail line.mistake("`{text}` isn't a level from 0 to 194 dB, with at most two decimal places")
 }
 
@@ -243,6 +250,25 @@ fn check_countable(heading: Line, area: Area, machines: [Machine], limit: Limit)
         + "time more than {sound.max_halvings} times: check them, the limit and the exchange rate"
     )
   }
+}
+
+fn parse_cut(line: Line, text: Str) -> Cut {
+  if read_decibels(text) is some(decibels) and Cut.of(decibels) is some(cut) { return cut }
+  fail line.mistake("`{text}` isn't more than 0 and at most 40 dB, with at most two decimal places")
+}
+
+fn parse_protector(section: Section) -> Protector {
+  name = section.heading.text
+  var cut: Cut? = none
+  for line in section.body {
+    figure =
+      line.text.strip_prefix("cuts ") else fail line.mistake("expected a line such as `cuts 20 dB`")
+    if cut is not none { fail line.mistake("`cuts` is given twice") }
+    cut = parse_cut(line, figure)
+  }
+
+  no_cut = section.heading.mistake("`{name}` needs a line such as `cuts 20 dB`")
+  Protector { name, cut: cut else fail no_cut }
 }
 
 fn parse_task(line: Line, areas: [Area]) -> Task {

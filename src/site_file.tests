@@ -17,6 +17,8 @@ const sample = """
 
   # An area may be listed after it's used.
   area Pit
+  protector Ear muffs
+    cuts 20.25 dB
   """
 
 test "every kind of line is read" {
@@ -33,6 +35,7 @@ test "every kind of line is read" {
     Task { name: "Cutting in: kerbs", period: Period { start: 1320, length: 240 }, area: yard },
     Task { name: "Pit", period: Period { start: 120, length: 240 }, area: pit },
   ]
+  muffs = Protector { name: "Ear muffs", cut: 20.25 }
   nights = parse(sample).crews[0]
   expect nights.name == "Nights" and nights.shift == Period { start: 1320, length: 480 }
   expect nights.tasks == tasks
@@ -40,6 +43,7 @@ test "every kind of line is read" {
     title: "Mill Lane",
     limit: Limit { level: 85, minutes: 480, exchange_rate: 3 },
     machines: [saw],
+    protectors: [muffs],
     crews: [nights],
   }
 }
@@ -118,6 +122,16 @@ test "a crew is in one known area at a time, during its shift" {
   expect_mistake("02:00-06:00", "01:59-06:00", 13, "overlaps `Pit`, 01:59-06:00")
 }
 
+test "a protector is listed once, and cuts more than 0 and at most 40 dB" {
+  expect parse(sample.replace("20.25", "0.01")).protectors[0].cut == 0.01
+  expect parse(sample.replace("20.25", "40")).protectors[0].cut == 40
+  expect_mistake("20.25", each("0", "-1", "40.01", "20.125", "lots"), 18, "at most 40 dB")
+  expect_mistake("cuts 20.25 dB", "", 17, "`Ear muffs` needs a line such as `cuts")
+  expect_mistake("cuts 20.25 dB", "cuts 20 dB\ncuts 20 dB", 19, "`cuts` is given twice")
+  expect_mistake("cuts 20.25 dB", "cut 20 dB", 18, "expected a line such as `cuts")
+  expect_mistake("20.25 dB", "20 dB\nprotector Ear muffs", 19, "`Ear muffs` is listed twice")
+}
+
 test "a line that isn't understood is never skipped" {
   expect_mistake("site Mill", "sight Mill", 1, "expected `site`")
   expect_mistake("machine Saw", "machin Saw", 6, "expected a line")
@@ -152,6 +166,8 @@ fn starts_with_any(line: Str, words: [Str]) -> Bool {
   words.any(word => line.starts_with("{word} "))
 }
 
+const keywords: List<Str> = ["site", "limit", "exchange", "area", "machine", "protector", "crew"]
+
 test "a commented-out section is gone, or its first live line is refused" (
   plan: Plan,
   indent: List<Padding>,
@@ -160,14 +176,14 @@ test "a commented-out section is gone, or its first live line is refused" (
   original = plan.file().lines().map(line => "{line}")
   mark = "{padding_text(indent)}#{padding_text(padding)}"
   for start, heading in original {
-    if not starts_with_any(heading, ["area", "machine", "crew"]) { continue }
+    if not starts_with_any(heading, ["area", "machine", "protector", "crew"]) { continue }
 
     // Comment out one more of the section's lines each time, from its heading down.
     var lines = copy original
     for at in start..lines.size {
       lines[at] = mark + lines[at]
       next = at + 1
-      if next == lines.size or starts_with_any(lines[next], ["limit", "area", "machine", "crew"]) {
+      if next == lines.size or starts_with_any(lines[next], keywords) {
         expect site_if_valid(lines) == site_if_valid(original[..start] + original[next..])
         break
       }
@@ -179,15 +195,17 @@ test "a commented-out section is gone, or its first live line is refused" (
 
 test "any other comment, or a blank line, may stand between any two lines" (plan: Plan) {
   others = "\n\n#\n# machines\n# Crew A\n# area: B\n# crew#\n# a machine\n# site\n# limit 1\n  "
+    + "# protectors\n"
   expect parse(plan.file().replace("\n", others)) == plan.site()
 }
 
 test "any heading may follow a commented-out one, and nothing else, however far below" {
-  for keyword in ["site", "limit", "exchange", "area", "machine", "crew"] {
+  for keyword in keywords {
     expect parse(sample.replace("{keyword} ", "# crew\n{keyword} ")) == parse(sample)
   }
 
   expect_mistake("not heard", "# crew\n\n# A note\nnot heard", 12, "`# crew`")
   expect_mistake("not heard", "# crew A\n# area B\nnot heard", 11, "`# area B`")
   expect_mistake("area Yard", "#area Yard", 5, "`#area Yard`")
+  expect_mistake("cuts", "# protector Helmet\ncuts", 19, "`# protector Helmet`")
 }

@@ -7,6 +7,9 @@ pub type Decibels = Decimal(2)
 pub type Level = Decibels where 0 <= it <= 194
 pub type ExchangeRate = Decibels where 0 < it <= 194
 
+// How much a hearing protector lowers a level.
+pub type Cut = Decibels where 0 < it <= 40
+
 // A crew may hear `level` for `minutes`, and each `exchange_rate` more halves that time.
 pub data Limit { level: Level, minutes: clock.Length, exchange_rate: ExchangeRate }
 
