@@ -28,26 +28,36 @@ pub data Protector { name: Text, cut: Cut }
 
 pub data Task { name: Text, period: Period, area: Area }
 
+pub data Wearing { protector: Protector, period: Period }
+
 // The tasks are inside the shift, and no two share a minute. They may leave gaps.
 pub spec fn fit_in(tasks: [Task], shift: Period) -> Bool {
   every task in tasks { shift.encloses(task.period) }
     and every time: Time { tasks.count(task => task.period.has(time)) <= 1 }
 }
 
+// Protectors are worn inside the shift, and one at a time.
+pub spec fn can_wear(wearing: [Wearing], shift: Period) -> Bool {
+  every worn in wearing { shift.encloses(worn.period) }
+    and every time: Time { wearing.count(worn => worn.period.has(time)) <= 1 }
+}
+
 pub type Crew {
   pub readonly name: Text,
   pub readonly shift: Period,
   pub readonly tasks: List<Task>,
+  pub readonly wearing: List<Wearing>,
 }
-  claim fit_in(@tasks, @shift)
+  claim fit_in(@tasks, @shift) and can_wear(@wearing, @shift)
 
 // Puts the tasks in order of time.
-pub fn Crew.new(name: Str, shift: Period, tasks: [Task]) -> Crew {
-  proved require fit_in(tasks, shift)
+pub fn Crew.new(name: Str, shift: Period, tasks: [Task], wearing: [Wearing]) -> Crew {
+  proved require fit_in(tasks, shift) and can_wear(wearing, shift)
   claim result.name == name and result.shift == shift and is_permutation(result.tasks, tasks)
   claim result.tasks.map(task => shift.elapsed_at(task.period.start)).is_sorted()
+  claim result.wearing == wearing
 
-  Crew { name, shift, tasks: tasks.sorted_by(task => shift.elapsed_at(task.period.start)) }
+  Crew { name, shift, tasks: tasks.sorted_by(task => shift.elapsed_at(task.period.start)), wearing }
 }
 
 pub fn Machine.reach(self, area: Area) -> Reach {

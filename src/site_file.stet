@@ -1,7 +1,7 @@
 // Reads the site file, whose format is in README.md.
 import unicode
 import ./clock { Period }
-import ./site { Area, Crew, Machine, Protector, Reach, Site, Task }
+import ./site { Area, Crew, Machine, Protector, Reach, Site, Task, Wearing }
 import ./sound { Cut, Decibels, ExchangeRate, Level, Limit }
 
 // A mistake in the file. It has no line if something is missing altogether.
@@ -35,7 +35,7 @@ pub fn parse(text: Str) -> Site {
   }
 
   protectors = named_sections(sections, :protector).map(section => parse_protector(section))
-  crews = named_sections(sections, :crew).map(section => parse_crew(section, areas))
+  crews = named_sections(sections, :crew).map(section => parse_crew(section, areas, protectors))
   if crews.is_empty() { fail missing_line("crew NAME") }
   Site { title, limit, machines, protectors, crews }
 }
@@ -156,6 +156,10 @@ fn parse_period(line: Line, text: Str) -> Period {
   period else fail line.mistake("`{text}` isn't two different times, such as `07:00-09:30`")
 }
 
+fn parse_periods(line: Line, text: Str) -> List<Period> {
+  text.split(',').map(period => parse_period(line, period.trim()))
+}
+
 // Reads "8 h", "450 min" or "7 h 30 min".
 fn parse_length(text: Str) -> clock.Length? {
   (hour_digits, minute_digits) = match text.words().list() {
@@ -219,7 +223,7 @@ fn parse_machine(section: Section, areas: [Area]) -> Machine {
   for line in section.body {
     if line.text.strip_prefix("runs ") is some(periods) {
       if periods == "never" { continue }
-      for period in periods.split(',') { runs.push(parse_period(line, period.trim())) }
+      runs.append(parse_periods(line, periods))
     } else if line.text.cut_text(" in ") is (reach, some(area_name)) {
       area = find_area(line, area_name, areas)
       if reach_by_area.has(area.name) { fail line.mistake("`in {area.name}` is given twice") }
@@ -280,19 +284,53 @@ fn parse_task(line: Line, areas: [Area]) -> Task {
   Task { name: (task_name else area_name).trim(), period, area }
 }
 
-fn parse_crew(section: Section, areas: [Area]) -> Crew {
+// Reads what follows `wears`. A name may have `during` in it, so the times follow the last one.
+fn parse_wearing(line: Line, text: Str, protectors: [Protector]) -> List<Wearing> {
+  words = text.words().list()
+  during = words.find_last_where(word => word == "during")
+    else fail line.mistake("expected a line such as `wears PROTECTOR during 07:00-09:30`")
+  name = words[..during].join(" ")
+  protector = protectors.first_where(listed => listed.name == name)
+    else fail line.mistake("no protector is named `{name}`")
+  periods = parse_periods(line, words[during + 1..].join(" "))
+  periods.map(period => Wearing { protector, period })
+}
+
+fn check_in_shift(line: Line, period: Period, shift: Period) {
+  if not shift.encloses(period) {
+    fail line.mistake("{period.text()} isn't inside the shift, {shift.text()}")
+  }
+}
+
+fn add_wearing(edit wearing: List<Wearing>, line: Line, worn: Wearing, shift: Period) {
+  check_in_shift(line, worn.period, shift)
+  if wearing.first_where(other => other.period.overlaps(worn.period)) is some(other) {
+    fail line.mistake(
+      "{worn.period.text()} overlaps the wearing of `{other.protector.name}`, {other.period.text()}"
+    )
+  }
+
+  wearing.push(worn)
+}
+
+fn parse_crew(section: Section, areas: [Area], protectors: [Protector]) -> Crew {
   name = section.heading.text
   no_shift = section.heading.mistake("`{name}` needs a first line such as `shift 07:00-15:30`")
   first = section.body.first() else fail no_shift
   shift = parse_period(first, first.text.strip_prefix("shift ") else fail no_shift)
 
-  var tasks = List<Task>()
+  var tasks = List<Task>(), wearing = List<Wearing>()
   for line in section.body[1..] {
-    task = parse_task(line, areas)
-    if not shift.encloses(task.period) {
-      fail line.mistake("{task.period.text()} isn't inside the shift, {shift.text()}")
+    if line.text.strip_prefix("wears ") is some(text) {
+      for worn in parse_wearing(line, text, protectors) {
+        add_wearing(edit wearing, line, worn, shift)
+      }
+
+      continue
     }
 
+    task = parse_task(line, areas)
+    check_in_shift(line, task.period, shift)
     if tasks.first_where(other => other.period.overlaps(task.period)) is some(other) {
       fail line.mistake("{task.period.text()} overlaps `{other.name}`, {other.period.text()}")
     }
@@ -300,5 +338,5 @@ fn parse_crew(section: Section, areas: [Area]) -> Crew {
     tasks.push(task)
   }
 
-  Crew(name, shift, tasks)
+  Crew(name, shift, tasks, wearing)
 }

@@ -132,6 +132,51 @@ test "a protector is listed once, and cuts more than 0 and at most 40 dB" {
   expect_mistake("20.25 dB", "20 dB\nprotector Ear muffs", 19, "`Ear muffs` is listed twice")
 }
 
+// The sample, with these lines from line 12 on, straight after the crew's shift.
+fn wearing_sample(lines: Str) -> Text {
+  sample.replace("shift 22:00-06:00", "shift 22:00-06:00\n{lines}") + "\nprotector Plugs\ncuts 10"
+}
+
+test "wearing needn't line up with tasks, and may adjoin other wearing" {
+  site = parse(
+    wearing_sample(
+      "wears Plugs during 05:00-06:00, 23:30-02:10\nwears Ear muffs during 02:10-05:00"
+    )
+  )
+  (muffs, plugs) = (site.protectors[0], site.protectors[1])
+  expect site.crews[0].tasks == parse(sample).crews[0].tasks
+  expect site.crews[0].wearing == [
+    Wearing { protector: plugs, period: Period { start: 300, length: 60 } },
+    Wearing { protector: plugs, period: Period { start: 1410, length: 160 } },
+    Wearing { protector: muffs, period: Period { start: 130, length: 170 } },
+  ]
+}
+
+test "a protector's name may hold the file's own words" {
+  name = each("Plugs in Yard", "Muffs during cutting", "Muffs during", "during", "A, B: 10 dB")
+  file = wearing_sample("wears Plugs during 22:00-23:00").replace("Plugs", name)
+  expect parse(file).crews[0].wearing[0].protector.name == name
+}
+
+test "a crew wears one known protector at a time, during its shift" {
+  for (lines, line_number, words) in [
+    ("wears Foam during 22:00-23:00", 12, "no protector is named `Foam`"),
+    ("wears Plugs 22:00-23:00", 12, "such as `wears"),
+    ("wears Plugs during", 12, "two different times"),
+    ("wears Plugs during 23:00-23:00", 12, "two different times"),
+    ("wears Plugs during 1:00-2:00", 12, "24-hour"),
+    ("wears Plugs during 21:59-23:00", 12, "21:59-23:00 isn't inside the shift"),
+    ("wears Plugs during 22:00-23:00, 05:00-06:01", 12, "05:00-06:01 isn't inside the shift"),
+    ("wears Plugs during 23:00-01:00, 00:59-02:00", 12, "overlaps the wearing of `Plugs`"),
+    ("wears Plugs during 23:00-01:00\nwears Plugs during 23:00-01:00", 13, "overlaps"),
+    ("wears Plugs during 23:00-01:00\nwears Ear muffs during 22:00-23:01", 13, "overlaps"),
+  ] {
+    expect_refused(wearing_sample(lines), line_number, words)
+  }
+
+  expect_mistake("shift 22", "wears Ear muffs during 22:00-23:00\nshift 22", 10, "such as `shift")
+}
+
 test "a line that isn't understood is never skipped" {
   expect_mistake("site Mill", "sight Mill", 1, "expected `site`")
   expect_mistake("machine Saw", "machin Saw", 6, "expected a line")
