@@ -374,6 +374,17 @@ test "a task's cell spans its minutes, and its label has its dose" (plan: Plan) 
   }
 }
 
+fn expect_level(line: Str, label: Str, level: F64, sample: model.Sample) {
+  if sample.levels.is_empty() {
+    expect line == "{label}: unmeasured"
+  } else if sample.missing.is_empty() {
+    expect number_between(line, "{label}: ", " dB").is_near(level, 0.0500001)
+  } else {
+    // A lower bound is rounded down, so it's in the tenth of a decibel below the level.
+    expect number_between(line, "{label}: at least ", " dB").is_near(level - 0.05, 0.0500001)
+  }
+}
+
 test "a block's tooltip lists the model's sources for each of its minutes" (plan: Plan) {
   found = Findings(plan)
   for crew, card in crew_cards(draw(Survey(plan.site())), plan) {
@@ -383,26 +394,35 @@ test "a block's tooltip lists the model's sources for each of its minutes" (plan
       (start, end) = (minute_at(plan, blocks[at].x), minute_at(plan, blocks[at].right()))
       part =
         day.team.parts().first_where(listed => start < listed.end) else panic("it's in the shift")
+      sample = day.samples[start]
+      expect day.samples[start..end].all(other => other == sample)
+
+      // A block ends only where something changes.
+      expect day.rows().any(row => row.end == end) or day.samples[end] != sample
       place = part.stay.place else {
-        expect tooltip == "{day.span(start, end)} Place not given"
+        worn = sample.muff.map(muff => "\nProtector: P{muff}\nAt the ear: unmeasured")
+        expect tooltip == "{day.span(start, end)} Place not given{worn else ""}"
         continue
       }
 
-      sample = day.samples[start]
-      expect day.samples[start..end].all(other => other == sample)
       is_measured = sample.missing.is_empty()
       lines = tooltip.lines()
       expect lines[0] == "{day.span(start, end)} {part.name}, in A{place}"
       expect lines[1..=sample.readings.size].join("; ") == sample.readings.join("; ")
       expect lines.last() == "Dose: {found.percent(day.rates[start..end].sum(), is_measured)}"
-      expect lines.size == sample.readings.size + if sample.levels.is_empty() { 2 } else { 3 }
+      var next = sample.readings.size + 1
       if not sample.levels.is_empty() {
-        prefix = if is_measured { "Together: " } else { "Together: at least " }
-
-        // A lower bound is rounded down, so it's in the tenth of a decibel below the level.
-        middle = sample.level() - if is_measured { 0.0 } else { 0.05 }
-        expect number_between(tooltip, prefix, " dB").is_near(middle, 0.0500001)
+        expect_level(lines[next], "Together", sample.level(), sample)
+        next += 1
       }
+
+      if sample.muff is some(muff) {
+        expect lines[next] == "Protector: P{muff}"
+        expect_level(lines[next + 1], "At the ear", sample.level_at_ear(), sample)
+        next += 2
+      }
+
+      expect lines.size == next + 1
     }
   }
 }

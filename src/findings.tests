@@ -19,14 +19,15 @@ fn level_of(units: Int) -> Level { Decibels.units(units) }
 // Two ways of working out a float may round it to different millionths. So this takes the program's
 // rounding of the model's levels, once it has checked that against the model's own formula.
 fn rounded_rate(plan: Plan, sample: Sample) -> Int {
-  level = sound.combine(sample.levels.map(units => level_of(units))) else return 0
+  level = sound.combine(sample.levels.map(units => level_of(units)), Decibels.units(sample.cut))
+    else return 0
   rate = Limit {
     level: level_of(plan.limit.units()),
     minutes: plan.allowed_minutes,
     exchange_rate: level_of(plan.exchange.units()),
   }.rate(level)
 
-  exact = 1e6 * plan.dose_at(sample.level())
+  exact = 1e6 * plan.dose_at(sample.level_at_ear())
   expect F64(rate).is_near(exact, 0.5 + exact * 1e-11)
   rate
 }

@@ -30,9 +30,14 @@ pub type Muffs = List<Muff> where it.size <= 3
 pub data Stay { minutes: Short, place: Place?, is_named: Bool, line: u8 }
 pub type Stays = List<Stay> where 1 <= it.size <= 5
 
+// Spells follow one another from the start of the shift, as far as it lasts. In each, the crew
+// wears one of the plan's protectors or none.
+pub data Spell { minutes: Short, muff: Place?, line: u8 }
+pub type Spells = List<Spell> where it.size <= 5
+
 // In a shift of 24 hours, the last stay goes on until midnight.
 pub type Shift = starting(Start) | all_day
-pub data Team { shift: Shift, stays: Stays }
+pub data Team { shift: Shift, stays: Stays, spells: Spells }
 pub type Teams = List<Team> where 1 <= it.size <= 4
 
 pub data Plan {
@@ -48,6 +53,9 @@ pub data Plan {
 
 // A stay, in minutes from the start of the shift.
 pub data Part { name: Text, start: Int, end: Int, stay: Stay }
+
+// A protector that's worn, in minutes from the start of the shift.
+pub data Worn { muff: Int, start: Int, end: Int, line: u8 }
 
 pub fn Team.start(self) -> Int {
   if @shift is :starting(start) { start } else { 0 }
@@ -71,6 +79,20 @@ pub fn Team.parts(self) -> List<Part> {
   }
 
   parts
+}
+
+pub fn Team.worn(self, muffs: Muffs) -> List<Worn> {
+  var worn = List<Worn>(), start = 0
+  for spell in @spells {
+    end = min(start + spell.minutes, @length())
+    if spell.muff is some(muff) and start < end and not muffs.is_empty() {
+      worn.push(Worn { muff: muff % muffs.size, start, end, line: spell.line })
+    }
+
+    start = end
+  }
+
+  worn
 }
 
 pub fn Loudness.units(self) -> Int { 100 * @whole + @hundredths }
@@ -118,15 +140,22 @@ fn Tool.lines(self) -> Text {
   text
 }
 
-fn Team.lines(self) -> Text {
-  var text = "shift {span_text(@start(), @length())}\n"
-  for part in @parts().sorted_by(part => part.stay.line) {
+fn Team.lines(self, muffs: Muffs) -> Text {
+  var lines = List<(u8, Text)>()
+  for part in @parts() {
     place = part.stay.place else continue
     name = if part.stay.is_named { ": {part.name}" } else { "" }
-    text.add("{span_text(@start() + part.start, part.end - part.start)} in A{place}{name}\n")
+    times = span_text(@start() + part.start, part.end - part.start)
+    lines.push((part.stay.line, "{times} in A{place}{name}\n"))
   }
 
-  text
+  for worn in @worn(muffs) {
+    times = span_text(@start() + worn.start, worn.end - worn.start)
+    lines.push((worn.line, "wears P{worn.muff} during {times}\n"))
+  }
+
+  lines.sort_by(line => line.0)
+  "shift {span_text(@start(), @length())}\n{lines.map(line => line.1).join("")}"
 }
 
 // The plan's site file. Each name in it is A, M, P, C or T, and then a digit.
@@ -142,7 +171,7 @@ pub fn Plan.file(self) -> Text {
     protectors.add("protector P{at}\ncuts {decibel_text(muff.units())}\n")
   }
 
-  for at, team in @teams { crews.add("crew C{at}\n{team.lines()}") }
+  for at, team in @teams { crews.add("crew C{at}\n{team.lines(@muffs)}") }
   limit = "limit {decibel_text(@limit.units())} for {@allowed_minutes} min\n"
     + "exchange {decibel_text(@exchange.units())}\n"
   if @lists_crews_first {
@@ -175,8 +204,15 @@ pub fn Plan.filled_in(self, level: Loudness) -> Plan {
 }
 
 // One minute. `levels` are the measured ones, in hundredths of a decibel. `readings` names each
-// source with its level, and `missing` names what isn't measured.
-pub data Sample { levels: List<Int> = [], readings: List<Text> = [], missing: List<Text> = [] }
+// source with its level, and `missing` names what isn't measured. `muff` is the protector
+// that's worn, and `cut` the hundredths that it takes off.
+pub data Sample {
+  levels: List<Int> = [],
+  readings: List<Text> = [],
+  missing: List<Text> = [],
+  muff: Int? = none,
+  cut: Int = 0,
+}
 
 fn Plan.sample(self, place: Place?, now: Int, silenced: Int?) -> Sample {
   here = place else return Sample { missing: ["where the crew is"] }
@@ -213,6 +249,13 @@ pub fn Plan.samples(self, crew: Int, silenced: Int? = none) -> List<Sample> {
     }
   }
 
+  for worn in team.worn(@muffs) {
+    for minute in worn.start..worn.end {
+      samples[minute].muff = worn.muff
+      samples[minute].cut = @muffs[worn.muff].units()
+    }
+  }
+
   samples
 }
 
@@ -220,13 +263,15 @@ pub fn Sample.level(self) -> F64 {
   10.0 * total(@levels.map(units => 10.0.pow(F64(units) / 1000.0))).log10()
 }
 
+pub fn Sample.level_at_ear(self) -> F64 { @level() - F64(@cut) / 100.0 }
+
 // Returns the dose of one minute, as minutes at the limit.
 pub fn Plan.dose_at(self, level: F64) -> F64 {
   2.0.pow((100.0 * level - F64(@limit.units())) / F64(@exchange.units()))
 }
 
 pub fn Plan.doses(self, crew: Int, silenced: Int? = none) -> List<F64> {
-  @samples(crew, silenced).map(sample => @dose_at(sample.level()))
+  @samples(crew, silenced).map(sample => @dose_at(sample.level_at_ear()))
 }
 
 pub fn Plan.unmeasured_minutes(self, crew: Int) -> Int {

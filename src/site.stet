@@ -60,6 +60,10 @@ pub fn Crew.new(name: Str, shift: Period, tasks: [Task], wearing: [Wearing]) -> 
   Crew { name, shift, tasks: tasks.sorted_by(task => shift.elapsed_at(task.period.start)), wearing }
 }
 
+pub fn Crew.protector_at(self, time: Time) -> Protector? {
+  @wearing.first_where(worn => worn.period.has(time))?.protector
+}
+
 pub fn Machine.reach(self, area: Area) -> Reach {
   claim result == if @reach_by_area.has(area.name) { @reach_by_area[area.name] } else { @elsewhere }
 

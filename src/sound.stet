@@ -26,14 +26,14 @@ pub const max_halvings = 32
 pub fn to_float(decibels: Decibels) -> F64 { F64(decibels.units) / 100.0 }
 
 // Returns the level of sources that sound together, by adding their energy, or none if there are no
-// sources. The exchange rate has no part in this.
-pub fn combine(levels: [Level]) -> F64? {
+// sources. The level is `cut` lower under a protector. The exchange rate has no part in this.
+pub fn combine(levels: [Level], cut: Decibels = 0) -> F64? {
   // Working from the loudest keeps a lone source exact, and sorting makes the rounding the same
   // for any order.
   loudest = try levels.max()
   var energy = 0.0
   for level in levels.sorted() { energy += 10.0.pow(to_float(level - loudest) / 10.0) }
-  to_float(loudest) + 10.0 * energy.log10()
+  to_float(loudest - cut) + 10.0 * energy.log10()
 }
 
 // The dose that's 100%.

@@ -90,3 +90,23 @@ test "a site file gives the model's doses, verdicts and trials" (plan: Plan) {
     }
   }
 }
+
+fn rates_by_minute(day: Day) -> List<Rate> {
+  day.exposure.blocks.flat_map(block => List.filled(block.minutes(), block.rate))
+}
+
+test "taking off a crew's protectors changes only its own dose, in the minutes it wore them" (
+  plan: Plan,
+) {
+  var bare = copy plan
+  bare.teams[0].spells = []
+  (days, bare_days) = (Survey(plan.site()).days, Survey(bare.site()).days)
+  for crew in 1..days.size { expect days[crew].exposure == bare_days[crew].exposure }
+
+  expect days[0].exposure.unmeasured_minutes == bare_days[0].exposure.unmeasured_minutes
+  (rates, bare_rates) = (rates_by_minute(days[0]), rates_by_minute(bare_days[0]))
+  for minute, sample in plan.samples(0) {
+    expect rates[minute] <= bare_rates[minute]
+    if sample.muff is none { expect rates[minute] == bare_rates[minute] }
+  }
+}

@@ -1,15 +1,16 @@
-// Cuts a crew's shift into blocks, in each of which the task and the noise stay the same.
+// Cuts a crew's shift into blocks, in each of which the task, the noise and the protector stay the
+// same.
 import ./clock { Minutes, Time }
-import ./site { Area, Crew, Machine }
-import ./sound { Level, Limit, Rate }
+import ./site { Area, Crew, Machine, Protector }
+import ./sound { Decibels, Level, Limit, Rate }
 
 // A running machine that reaches a crew, by its position in the site's list. It has no level if
 // it's unmeasured there.
 pub data Source { machine: Size, level: Level? }
 
-// What a crew does and hears in one minute. `task` is a position in the crew's list, or none if
-// nobody said where the crew is.
-pub data Scene { task: Size?, background: Level?, sources: List<Source> }
+// What a crew does, hears and wears in one minute. `task` is a position in the crew's list, or none
+// if nobody said where the crew is.
+pub data Scene { task: Size?, background: Level?, sources: List<Source>, protector: Protector? }
 
 // `start` and `end` are minutes into the shift.
 pub data Block { start: Minutes, end: Minutes, scene: Scene, rate: Rate }
@@ -37,12 +38,21 @@ fn Scene.measured_levels(self) -> List<Level> {
 // Combines the sources that are measured. If some aren't, the true level is at least this.
 pub fn Scene.level(self) -> F64? { sound.combine(@measured_levels()) }
 
-pub fn Scene.rate(self, limit: Limit) -> Rate {
-  claim result
-    == if sound.combine(@measured_levels()) is some(level) { limit.rate(level) } else { 0 }
-
-  if @level() is some(level) { limit.rate(level) } else { 0 }
+fn Scene.cut(self) -> Decibels {
+  if @protector is some(protector) { protector.cut } else { 0 }
 }
+
+pub fn Scene.level_at_ear(self) -> F64? { sound.combine(@measured_levels(), @cut()) }
+
+// The rate under a protector that cuts this much, whatever the crew really wears.
+pub fn Scene.rate_with(self, limit: Limit, cut: Decibels) -> Rate {
+  claim result
+    == if sound.combine(@measured_levels(), cut) is some(level) { limit.rate(level) } else { 0 }
+
+  if sound.combine(@measured_levels(), cut) is some(level) { limit.rate(level) } else { 0 }
+}
+
+pub fn Scene.rate(self, limit: Limit) -> Rate { @rate_with(limit, @cut()) }
 
 spec fn has_every_level(machines: [Machine], area: Area, time: Time) -> Bool {
   every machine in machines {
@@ -107,10 +117,11 @@ pub fn scene_at(machines: [Machine], crew: Crew, minute: Minutes) -> Scene {
   }
 
   time = crew.shift.time_at(minute)
+  protector = crew.protector_at(time)
   task = crew.tasks.find_where(listed => listed.period.has(time))
-    else return Scene { task: none, background: none, sources: [] }
+    else return Scene { task: none, background: none, sources: [], protector }
   area = crew.tasks[task].area
-  Scene { task, background: area.background, sources: sources_at(machines, area, time) }
+  Scene { task, background: area.background, sources: sources_at(machines, area, time), protector }
 }
 
 // The blocks run from 0 to `length`, and each starts where the one before it ends.

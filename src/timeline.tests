@@ -5,7 +5,7 @@ fn outline(lines: Str) -> Text {
   site = site_with(lines)
   cut_into_blocks(site.machines, site.crews[0], site.limit)
     .map(block => {
-      level = block.scene.level()?.to_fixed(0) else ""
+      level = block.scene.level_at_ear()?.to_fixed(0) else ""
       "{block.start}-{block.end} {level}{if block.scene.is_measured() { "" } else { "?" }}"
     })
     .join(", ")
@@ -51,6 +51,24 @@ test "a missing level, place or background is unmeasured, and what's known still
       08:30-08:59 in Pit
     """)
     == "0-10 0, 10-20 0?, 20-30 ?, 30-59 90?, 59-60 ?"
+}
+
+test "a block ends where a protector goes on, comes off or changes, even for an equal one" {
+  expect outline("""
+    machine Saw
+      runs 08:00-09:00
+      100 dB in Yard
+    protector Muffs
+      cuts 20 dB
+    protector Plugs
+      cuts 20 dB
+    crew A
+      shift 08:00-09:00
+      08:00-08:45 in Yard
+      wears Muffs during 08:10-08:15, 08:15-08:20
+      wears Plugs during 08:20-08:30, 08:40-08:50
+    """)
+    == "0-10 100, 10-20 80, 20-30 80, 30-40 100, 40-45 80, 45-50 ?, 50-60 ?"
 }
 
 expect outline("crew A\nshift 00:00-24:00") == "0-1440 ?"

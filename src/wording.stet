@@ -4,7 +4,7 @@ import ./clock { Minutes }
 import ./site { Site }
 import ./sound { Decibels, Limit }
 import ./survey { Day, Survey }
-import ./timeline { Block }
+import ./timeline { Block, Scene }
 
 pub fn decibels(level: Decibels) -> Text { "{level.text().without_trailing_zeros()} dB" }
 
@@ -85,18 +85,26 @@ pub fn run_out_time(day: Day, minute: Minutes) -> Text {
 pub fn block_details(site: Site, day: Day, block: Block) -> Text {
   scene = block.scene
   times = day.period(block.start, block.end).text()
-  task = day.crew.tasks[scene.task else return "{times} Place not given"]
-  var text = "{times} {task.name}, in {task.area.name}\n"
+  protection = protection_details(scene)
+  task = day.crew.tasks[scene.task else return "{times} Place not given{protection}"]
+  var text = "{times} {task.name}, in {task.area.name}"
   for source in scene.sources {
-    text.add("{set_apart(site.machines[source.machine].name)}: {reading(source.level)}\n")
+    text.add("\n{set_apart(site.machines[source.machine].name)}: {reading(source.level)}")
   }
 
-  text.add("Background: {reading(scene.background)}\n")
+  text.add("\nBackground: {reading(scene.background)}")
   if scene.level() is some(level) {
-    text.add("Together: {combined_level(level, scene.is_measured())}\n")
+    text.add("\nTogether: {combined_level(level, scene.is_measured())}")
   }
 
-  text + "Dose: {percent(block.dose(), site.limit, scene.is_measured())}"
+  "{text}{protection}\nDose: {percent(block.dose(), site.limit, scene.is_measured())}"
+}
+
+// The lines that a protector adds to a tooltip, each after a line feed.
+fn protection_details(scene: Scene) -> Text {
+  protector = scene.protector else return ""
+  at_ear = scene.level_at_ear().map(level => combined_level(level, scene.is_measured()))
+  "\nProtector: {protector.name}\nAt the ear: {at_ear else "unmeasured"}"
 }
 
 fn combined_level(level: F64, is_measured: Bool) -> Text {
@@ -120,7 +128,10 @@ pub fn unmeasured_sentence(survey: Survey, day: Day) -> Text? {
   var missing = Set<Text>()
   for block in day.exposure.blocks {
     task = block.scene.task else {
-      missing.add("where the crew is {day.period(block.start, block.end).text()}")
+      // A protector may split a gap into several blocks, and its share has them all.
+      gap = day.shares.first_where(share => block.start < share.end)
+        else panic("the shares cover the shift")
+      missing.add("where the crew is {day.period(gap.start, gap.end).text()}")
       continue
     }
 

@@ -46,6 +46,12 @@ test "the officer is told what to measure, and when one machine isn't enough" {
   expect advice_cautions(survey)[0] == "1 crew would still be over the limit."
 }
 
+test "a gap is one thing to find out, even if a protector goes on during it" {
+  survey = loud_day("09:00-16:00 in Yard\nwears Muffs during 08:20-08:40\nprotector Muffs\ncuts 20")
+  expect unmeasured_sentence(survey, survey.days[0])
+    == "Unmeasured for 1 h: where the crew is 08:00-09:00."
+}
+
 test "a saving that rounding would hide is put in words" {
   survey = Survey(site_with("""
     machine Fan
