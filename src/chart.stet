@@ -9,6 +9,7 @@ import ./svg { Drawing, Font, Rect }
 import ./wording
 
 const style: Html = embed "style.svg"
+const protector_style: Html = embed "protector_style.svg"
 
 const page_width = 1280.0
 const margin = 24.0
@@ -46,13 +47,18 @@ pub fn draw(survey: Survey) -> Text {
 
   page = Rect { x: 0.0, y: 0.0, width: page_width, height: bottom + margin }
   (width, height) = (svg.number(page.width), svg.number(page.height))
+  styles = if shows_protectors(survey) { Html.join([style, protector_style]) } else { style }
   document: Html = """
     <svg xmlns='http://www.w3.org/2000/svg' width='{width}' height='{height}' viewBox='0 0 {width} {height}'>
     <title>{title}</title>
-    {style}{svg.rect("page", page)}{parts}</svg>
+    {styles}{svg.rect("page", page)}{parts}</svg>
 
     """
   document.xml()
+}
+
+fn shows_protectors(survey: Survey) -> Bool {
+  survey.days.any(day => not day.crew.wearing.is_empty())
 }
 
 fn card(top: F64, contents_bottom: F64, contents: [Html]) -> Drawing {
@@ -163,7 +169,8 @@ fn crew_card(survey: Survey, crew: Size, crew_scale: Scale, top: F64) -> Drawing
 }
 
 fn crew_heading(day: Day, limit: Limit, top: F64) -> Html {
-  badge = Rect { x: right - 150.0, y: top + 18.0, width: 150.0, height: 28.0 }
+  width = max(150.0, Font.label.width(wording.verdict(day)) + 24.0)
+  badge = Rect { x: right - width, y: top + 18.0, width, height: 28.0 }
   name = Font.heading.fit(day.crew.name, badge.x - gap - left)
   Html.join([
     Font.heading.text("ink", left, top + 36.0, name),
@@ -177,6 +184,7 @@ fn verdict_class(day: Day) -> Str {
 
   match day.exposure.verdict {
     :within => "within"
+    :only_if_protected => "if-protected"
     :unknown => "unknown"
     :over(_) => "over"
   }

@@ -184,6 +184,11 @@ test "the advice and the ranking table are the model's" (plan: Plan) {
 }
 
 test "a crew's verdict, sentences and table are the model's" (plan: Plan) {
+  expect_cards_as_modeled(plan)
+  expect_cards_as_modeled(plan.on_the_edge())
+}
+
+fn expect_cards_as_modeled(plan: Plan) {
   found = Findings(plan)
   page = draw(Survey(plan.site()))
   expect page.contains(">{found.limit_sentence()}<")
@@ -210,6 +215,7 @@ test "a crew's verdict, sentences and table are the model's" (plan: Plan) {
     expect shown_rows == rows
     badges = [
       ("within", "Within the limit"),
+      ("if-protected", "Within the limit only if protected"),
       ("unknown", "Not fully measured"),
       ("over", "Over the limit"),
     ]
@@ -619,4 +625,20 @@ test "a full legend goes on to a second row, above the first card" {
   words = texts(page).first_where(words => words.text.starts_with("A thin block"))
     else panic("the legend explains the pointer")
   expect words.x == 52.0 and words.y < rects(between(page, "<g>", "</g>"), "card")[0].y
+}
+
+test "the badge of a crew that depends on protectors has its own color, and fits its words" {
+  file = loud_minute
+    .replace("15:00 in Yard", "15:00 in Yard\nwears Muffs during 10:00-10:01")
+    .replace("Fixers", "Fixers ".repeat(30))
+  page = draw(Survey(site_file.parse("{file}\nprotector Muffs\ncuts 20 dB")))
+  badge = rects(page, "if-protected")[0]
+  expect badge.width > Font.label.width("Within the limit only if protected")
+  expect badge.right().is_near(1236.0, 0.002)
+  expect page.contains(".if-protected \{ fill: #0b5fcc }") and rects(page, "within").is_empty()
+
+  heading = texts(page)
+      .first_where(words => words.text.starts_with("Fixers") and words.class == "ink start bold")
+    else panic("the card has a heading")
+  expect heading.x + Font.heading.width(heading.text) < badge.x
 }

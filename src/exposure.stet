@@ -1,17 +1,32 @@
 // Adds up a crew's day, and judges it against the allowance.
 import ./clock { Minutes }
 import ./site { Crew, Machine }
-import ./sound { Limit }
+import ./sound { Decibels, Limit }
 import ./timeline { Block }
 
 // `runs_out` is the minute of the shift during which the dose passes the allowance. A crew is over
 // even if some of its time is unmeasured, since that can only add to the dose.
-pub type Verdict = within | unknown | over(runs_out: Minutes)
+pub type Verdict = within | only_if_protected | unknown | over(runs_out: Minutes)
 
-// `dose` counts only the noise that's measured.
-pub data Exposure { blocks: List<Block>, dose: Int, unmeasured_minutes: Int, verdict: Verdict }
+// Both doses count only the noise that's measured. `dose` is at the ear.
+pub data Exposure {
+  blocks: List<Block>,
+  dose: Int,
+  unprotected_dose: Int,
+  unmeasured_minutes: Int,
+  verdict: Verdict,
+}
 
 pub fn Exposure.is_measured(self) -> Bool { @unmeasured_minutes == 0 }
+
+pub fn Exposure.protected_minutes(self) -> Int {
+  @blocks.sum(block => if block.scene.protector is none { 0 } else { block.minutes() })
+}
+
+// The dose if every minute were `cut` lower, in place of whatever the crew wears.
+pub fn dose_with(blocks: [Block], limit: Limit, cut: Decibels) -> Int {
+  blocks.sum(block => block.minutes() * block.scene.rate_with(limit, cut))
+}
 
 // The dose so far fits the allowance when `minute` begins, and doesn't when it ends.
 pub spec fn runs_out_in(blocks: [Block], allowance: Int, minute: Int) -> Bool {
@@ -74,11 +89,11 @@ pub fn assess(machines: [Machine], crew: Crew, limit: Limit) -> Exposure {
   claim result.dose == result.blocks.sum(block => (block.end - block.start) * block.rate)
   claim (result.verdict is :over(_)) == (result.dose > limit.allowance())
   claim if result.verdict is :over(minute) { runs_out_in(result.blocks, limit.allowance(), minute) }
-  claim (result.verdict is :within)
+  claim (result.verdict is :within | :only_if_protected)
     == (result.dose <= limit.allowance() and result.blocks.all(block => block.scene.is_measured()))
 
   // A crew with even one unmeasured minute is never called safe.
-  claim if result.verdict is :within {
+  claim if result.verdict is :within | :only_if_protected {
     every minute in 0..crew.shift.length {
       timeline.is_measured_at(machines, crew, crew.shift.time_at(minute))
     }
@@ -87,23 +102,28 @@ pub fn assess(machines: [Machine], crew: Crew, limit: Limit) -> Exposure {
   // This is the figure that's shown, and it decides whether a dose is called a lower bound.
   claim result.unmeasured_minutes == count_unmeasured(machines, crew, crew.shift.length)
 
-  // A crew that's fully measured and no more than 100% is always called safe.
+  // A crew that's fully measured and no more than 100% is always called safe, but only with its
+  // protectors if it would be over without them.
   claim if result.unmeasured_minutes == 0 and result.dose <= limit.allowance() {
-    result.verdict is :within
+    result.verdict
+      == if result.unprotected_dose > limit.allowance() { :only_if_protected } else { :within }
   }
 
   blocks = timeline.cut_into_blocks(machines, crew, limit)
   proof unmeasured_blocks_add_up(blocks, machines, crew, crew.shift.length)
   dose = blocks.sum(block => block.dose())
+  unprotected_dose = if crew.wearing.is_empty() { dose } else { dose_with(blocks, limit, 0) }
   unmeasured_minutes =
     blocks.sum(block => if block.scene.is_measured() { 0 } else { block.minutes() })
   verdict: Verdict = if find_run_out(blocks, limit.allowance()) is some(minute) {
     :over(minute)
   } else if unmeasured_minutes > 0 {
     :unknown
+  } else if unprotected_dose > limit.allowance() {
+    :only_if_protected
   } else {
     :within
   }
 
-  Exposure { blocks, dose, unmeasured_minutes, verdict }
+  Exposure { blocks, dose, unprotected_dose, unmeasured_minutes, verdict }
 }

@@ -37,3 +37,27 @@ test "a crew can be over on its measured time alone" {
   expect exposure.verdict == :over(240)
   expect exposure.unmeasured_minutes == 240
 }
+
+// Judges a crew that wears muffs all of 08:00-17:00, and is beside one machine until `leaves`.
+fn verdict_in_muffs(level: Str, runs: Str, leaves: Str = "17:00") -> Verdict {
+  site = site_with("""
+    machine Saw
+      runs {runs}
+      {level} in Yard
+    protector Muffs
+      cuts 20.1 dB
+    crew A
+      shift 08:00-17:00
+      08:00-{leaves} in Yard
+      wears Muffs during 08:00-17:00
+    """)
+  assess(site.machines, site.crews[0], site.limit).verdict
+}
+
+test "a crew depends on its protectors only if it's measured, and would be over without them" {
+  expect verdict_in_muffs("85 dB", "08:00-16:00") == :within
+  expect verdict_in_muffs("85 dB", "08:00-16:01") == :only_if_protected
+  expect verdict_in_muffs("105.1 dB", "08:00-16:00") == :only_if_protected
+  expect verdict_in_muffs("105.1 dB", "08:00-16:01") == :over(480)
+  expect verdict_in_muffs("95 dB", "08:00-16:00", leaves: "16:59") == :unknown
+}

@@ -6,7 +6,8 @@ import ./sound { Decibels, Level, Limit }
 // A row of a crew's table. Gaps that touch make one row.
 pub data Row { name: Text, start: Int, end: Int, dose: Int, is_measured: Bool }
 
-pub data CrewDay { team: Team, samples: List<Sample>, rates: List<Int> }
+// `bare_rates` are the rates with no protector.
+pub data CrewDay { team: Team, samples: List<Sample>, rates: List<Int>, bare_rates: List<Int> }
 
 // Every crew's dose, with one machine silenced or with none.
 pub data Outcome { silenced: Int?, doses: List<Int>, excess: Int, total: Int }
@@ -48,7 +49,8 @@ fn outcome_of(plan: Plan, silenced: Int?) -> Outcome {
 pub fn Findings.new(plan: Plan) -> Findings {
   days = List.filled_by(plan.teams.size, crew => {
     samples = plan.samples(crew)
-    CrewDay { team: plan.teams[crew], rates: rates_of(plan, samples), samples }
+    bare_rates = rates_of(plan, samples.map(sample => Sample { ..sample, cut: 0 }))
+    CrewDay { team: plan.teams[crew], rates: rates_of(plan, samples), bare_rates, samples }
   })
 
   var ranked = List.filled_by(plan.tools.size, machine => outcome_of(plan, machine))
@@ -137,12 +139,21 @@ pub fn Findings.run_out_words(self, day: CrewDay) -> Text? {
 
 pub fn Findings.verdict(self, day: CrewDay) -> Text {
   if day.rates.sum() > @allowance() { return "Over the limit" }
-  if day.is_measured() { "Within the limit" } else { "Not fully measured" }
+  if not day.is_measured() { return "Not fully measured" }
+  if day.bare_rates.sum() > @allowance() { return "Within the limit only if protected" }
+  "Within the limit"
 }
 
 pub fn Findings.dose_sentence(self, day: CrewDay) -> Text {
   dose = "Dose: {@percent(day.rates.sum(), day.is_measured())}."
   if @run_out_words(day) is some(words) { "{dose} The allowance runs out {words}." } else { dose }
+}
+
+fn Findings.protection_note(self, day: CrewDay) -> Text? {
+  minutes = day.samples.count(sample => sample.muff is not none)
+  if minutes == 0 { return none }
+  percent = @percent(day.bare_rates.sum(), day.is_measured())
+  "Protected for {duration(minutes)}. Dose without protectors: {percent}."
 }
 
 fn CrewDay.unmeasured_note(self) -> Text? {
@@ -188,7 +199,12 @@ fn Findings.own_best_note(self, crew: Int) -> Text? {
 
 pub fn Findings.notes(self, crew: Int) -> List<Text> {
   day = @days[crew]
-  [day.unmeasured_note(), day.contrast_note(), @own_best_note(crew)].filter_map(note => note)
+  [
+    @protection_note(day),
+    day.unmeasured_note(),
+    day.contrast_note(),
+    @own_best_note(crew),
+  ].filter_map(note => note)
 }
 
 // The heading of the advice, and the lines below it.

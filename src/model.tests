@@ -203,6 +203,15 @@ pub fn Plan.filled_in(self, level: Loudness) -> Plan {
   plan
 }
 
+// Returns the plan fully measured, and with an allowance that's half of the first crew's dose
+// without protectors, as far as the limit's time can make it so. Protectors then tend to decide its
+// verdict.
+pub fn Plan.on_the_edge(self) -> Plan {
+  plan = @filled_in(@limit)
+  bare_dose = total(plan.samples(0).map(sample => plan.dose_at(sample.level())))
+  Plan { ..plan, allowed_minutes: (bare_dose / 2.0).to_int_clamped(1, 1440) }
+}
+
 // One minute. `levels` are the measured ones, in hundredths of a decibel. `readings` names each
 // source with its level, and `missing` names what isn't measured. `muff` is the protector
 // that's worn, and `cut` the hundredths that it takes off.

@@ -19,7 +19,12 @@ fn expected_lines(found: Findings) -> List<Text> {
   lines
 }
 
-test "the whole report is the model's, apart from its spacing" (plan: Plan) {
+fn expect_as_modeled(plan: Plan) {
   lines = write(Survey(plan.site())).lines().map(line => line.words().list().join(" "))
   expect lines == expected_lines(Findings(plan))
+}
+
+test "the whole report is the model's, apart from its spacing" (plan: Plan) {
+  expect_as_modeled(plan)
+  expect_as_modeled(plan.on_the_edge())
 }

@@ -82,7 +82,8 @@ test "a site file gives the model's doses, verdicts and trials" (plan: Plan) {
       expect model.total(doses[..minute + 1]) >= allowed - 0.001
     } else {
       expect model.total(doses) <= allowed + 0.001
-      expect (day.exposure.verdict is :within) == (plan.unmeasured_minutes(crew) == 0)
+      expect (day.exposure.verdict is :within | :only_if_protected)
+        == (plan.unmeasured_minutes(crew) == 0)
     }
 
     for trial in survey.advice.trials {
@@ -103,6 +104,7 @@ test "taking off a crew's protectors changes only its own dose, in the minutes i
   (days, bare_days) = (Survey(plan.site()).days, Survey(bare.site()).days)
   for crew in 1..days.size { expect days[crew].exposure == bare_days[crew].exposure }
 
+  expect days[0].exposure.unprotected_dose == bare_days[0].exposure.dose
   expect days[0].exposure.unmeasured_minutes == bare_days[0].exposure.unmeasured_minutes
   (rates, bare_rates) = (rates_by_minute(days[0]), rates_by_minute(bare_days[0]))
   for minute, sample in plan.samples(0) {

@@ -56,10 +56,12 @@ pub fn time_at(day: Day, minute: Minutes) -> Text {
 
 pub fn verdict(day: Day) -> Str {
   claim (result == "Within the limit") == (day.exposure.verdict is :within)
+  claim result.starts_with("Within") == (day.exposure.verdict is :within | :only_if_protected)
   claim (result == "Over the limit") == (day.exposure.verdict is :over(_))
 
   match day.exposure.verdict {
     :within => "Within the limit"
+    :only_if_protected => "Within the limit only if protected"
     :unknown => "Not fully measured"
     :over(_) => "Over the limit"
   }
@@ -73,6 +75,13 @@ pub fn dose_sentence(day: Day, limit: Limit) -> Text {
   }
 
   text
+}
+
+fn protection_sentence(day: Day, limit: Limit) -> Text? {
+  if day.crew.wearing.is_empty() { return none }
+  exposure = day.exposure
+  "Protected for {clock.duration_text(exposure.protected_minutes())}. Dose without protectors: "
+    + "{percent(exposure.unprotected_dose, limit, exposure.is_measured())}."
 }
 
 // Unmeasured noise before the mark could only have brought it forward.
@@ -167,6 +176,7 @@ pub fn crew_advice_sentence(survey: Survey, crew: Size) -> Text? {
 pub fn crew_notes(survey: Survey, crew: Size) -> List<Text> {
   day = survey.days[crew]
   [
+    protection_sentence(day, survey.site.limit),
     unmeasured_sentence(survey, day),
     contrast_sentence(day),
     crew_advice_sentence(survey, crew),

@@ -1,0 +1,3 @@
+<style>
+.if-protected { fill: #0b5fcc }
+</style>
