@@ -155,7 +155,8 @@ fn crew_card(survey: Survey, crew: Size, crew_scale: Scale, top: F64) -> Drawing
   day = survey.days[crew]
   heading = crew_heading(day, survey.site.limit, top)
   picture = Plot(survey.site, day, crew_scale, left + 56.0, top + 96.0).draw()
-  sentences = wording.crew_notes(survey, crew)
+  var sentences = wording.crew_notes(survey, crew)
+  if wording.plan_sentence(day, survey.site.limit) is some(plan) { sentences.push(plan) }
   notes = svg.paragraphs("ink", left, picture.bottom + 12.0, main_width, sentences)
   key = area_key(crew_scale, survey.site.limit, top + 72.0)
   tasks = task_table(day, survey.site.limit, key.bottom + gap)

@@ -197,6 +197,49 @@ fn Findings.own_best_note(self, crew: Int) -> Text? {
   "Best to silence for this crew: {best.name()} (dose without it: {percent})."
 }
 
+// The dose if just the chosen minutes are lower by `cut` hundredths of a decibel.
+fn Findings.dose_with(self, day: CrewDay, chosen: [Bool], cut: Int) -> Int {
+  var samples = copy day.samples
+  for minute, is_chosen in chosen {
+    samples[minute].cut = if is_chosen { cut } else { 0 }
+  }
+
+  rates_of(@plan, samples).sum()
+}
+
+fn CrewDay.spans(self, chosen: [Bool]) -> Text {
+  var spans = List<Text>(), start = 0
+  for run in chosen.chunks_by(is_chosen => is_chosen) {
+    if run[0] { spans.push(@span(start, start + run.size)) }
+    start += run.size
+  }
+
+  spans.join(", ")
+}
+
+fn Findings.plan_note(self, day: CrewDay) -> Text? {
+  if @plan.muffs.is_empty() or @verdict(day) != "Over the limit" { return none }
+  caution = if day.is_measured() { "" } else { " Unmeasured time may need more." }
+  limit = F64(@plan.limit.units()) / 100.0
+  loud = day.samples.map(sample => not sample.missing.is_empty() or sample.level() > limit - 1e-11)
+  all_shift = day.samples.map(_ => true)
+  cuts = @plan.muffs.map(muff => muff.units())
+  for chosen in [loud, all_shift] {
+    for muff in List.filled_by(cuts.size, at => at).sorted_by(at => (cuts[at], at)) {
+      dose = @dose_with(day, chosen, cuts[muff])
+      if dose > @allowance() { continue }
+      percent = @percent(dose, day.is_measured())
+      return "Plan: wears P{muff} during {day.spans(chosen)} (dose with it: {percent}).{caution}"
+    }
+  }
+
+  // This halves the range each time. No generated level is 200 dB above its limit.
+  least = List
+    .filled_by(200, whole => whole)
+    .partition_point(whole => @dose_with(day, all_shift, 100 * whole) > @allowance())
+  "No listed protector is enough: it takes at least {least} dB, worn all shift.{caution}"
+}
+
 pub fn Findings.notes(self, crew: Int) -> List<Text> {
   day = @days[crew]
   [
@@ -204,6 +247,7 @@ pub fn Findings.notes(self, crew: Int) -> List<Text> {
     day.unmeasured_note(),
     day.contrast_note(),
     @own_best_note(crew),
+    @plan_note(day),
   ].filter_map(note => note)
 }
 

@@ -21,6 +21,7 @@ fn crew_section(survey: Survey, crew: Size) -> Text {
   var text = "{wording.set_apart(day.crew.name)}, {day.crew.shift.text()}: {wording.verdict(day)}\n"
   text.add("  {wording.dose_sentence(day, limit)}\n")
   for note in wording.crew_notes(survey, crew) { text.add("  {note}\n") }
+  if wording.plan_sentence(day, limit) is some(plan) { text.add("  {plan}\n") }
 
   var rows = List<List<Text>>()
   for share in day.shares {

@@ -60,6 +60,11 @@ pub fn Crew.new(name: Str, shift: Period, tasks: [Task], wearing: [Wearing]) -> 
   Crew { name, shift, tasks: tasks.sorted_by(task => shift.elapsed_at(task.period.start)), wearing }
 }
 
+// Returns the crew as it would be with this protector in place of whatever it wears.
+pub fn Crew.wearing_only(self, protector: Protector, periods: [Period]) -> Crew {
+  Crew { ..self, wearing: periods.map(period => Wearing { protector, period }) }
+}
+
 pub fn Crew.protector_at(self, time: Time) -> Protector? {
   @wearing.first_where(worn => worn.period.has(time))?.protector
 }

@@ -42,6 +42,9 @@ pub fn Limit.allowance(self) -> Int { @minutes * rate_at_limit }
 // Returns how many times `level` halves the allowed time, which is negative below the limit.
 fn Limit.halvings(self, level: F64) -> F64 { (level - to_float(@level)) / to_float(@exchange_rate) }
 
+// Sources that add up to exactly the limit's level may fall short of it by a float's rounding.
+pub fn Limit.is_reached_by(self, level: F64) -> Bool { level >= to_float(@level) - 1e-12 }
+
 pub fn Limit.can_count(self, level: F64) -> Bool { @halvings(level) <= F64(max_halvings) }
 
 pub fn Limit.rate(self, level: F64) -> Rate {

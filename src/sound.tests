@@ -41,3 +41,11 @@ test "a level that can be counted has a rate, and a quieter one's is no higher" 
 
 expect niosh.can_count(181.0) and not niosh.can_count(181.01)
 expect niosh.rate(181.0) == rate_at_limit << 32
+
+test "ten equal sources reach a limit that's 10 dB above each, and not one that's higher" {
+  for units in 0..18_000 {
+    level: Level = Decibels.units(units)
+    expect Limit { ..niosh, level: level + 10 }.is_reached_by(combined([level; 10]))
+    expect not Limit { ..niosh, level: level + 10.01 }.is_reached_by(combined([level; 10]))
+  }
+}

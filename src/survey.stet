@@ -2,6 +2,7 @@
 import ./advice { Advice }
 import ./clock { Minutes, Period }
 import ./exposure { Exposure }
+import ./protection
 import ./site { Crew, Machine, Site }
 import ./sound { Rate }
 import ./timeline { Block }
@@ -10,7 +11,13 @@ import ./timeline { Block }
 pub data Share { name: Text, start: Minutes, end: Minutes, dose: Int, is_measured: Bool }
 
 // `silenced_rates` has each block's rate without the recommended machine.
-pub data Day { crew: Crew, exposure: Exposure, shares: List<Share>, silenced_rates: List<Rate> }
+pub data Day {
+  crew: Crew,
+  exposure: Exposure,
+  shares: List<Share>,
+  silenced_rates: List<Rate>,
+  plan: protection.Plan?,
+}
 
 // `days` has one for each crew, in the site's order.
 pub data Survey { site: Site, days: List<Day>, advice: Advice }
@@ -86,7 +93,8 @@ fn day_of(site: Site, crew: Crew, silenced: [Machine]) -> Day {
   shares = shares_of(crew, assessed.blocks)
   silenced_rates =
     assessed.blocks.map(block => timeline.scene_at(silenced, crew, block.start).rate(site.limit))
-  Day { crew, exposure: assessed, shares, silenced_rates }
+  plan = protection.plan(site, crew, assessed)
+  Day { crew, exposure: assessed, shares, silenced_rates, plan }
 }
 
 fn shares_of(crew: Crew, blocks: [Block]) -> List<Share> {

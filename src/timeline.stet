@@ -38,6 +38,11 @@ fn Scene.measured_levels(self) -> List<Level> {
 // Combines the sources that are measured. If some aren't, the true level is at least this.
 pub fn Scene.level(self) -> F64? { sound.combine(@measured_levels()) }
 
+// A plan protects these minutes first. What the crew wears now has no part in it.
+pub fn Scene.is_loud(self, limit: Limit) -> Bool {
+  not @is_measured() or (@level() is some(level) and limit.is_reached_by(level))
+}
+
 fn Scene.cut(self) -> Decibels {
   if @protector is some(protector) { protector.cut } else { 0 }
 }

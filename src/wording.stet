@@ -172,7 +172,7 @@ pub fn crew_advice_sentence(survey: Survey, crew: Size) -> Text? {
     + "(dose without it: {trial_percent(survey, best, crew)})."
 }
 
-// All that's said of a crew, apart from its verdict and its dose.
+// All that's said of a crew, apart from its verdict, its dose and its plan.
 pub fn crew_notes(survey: Survey, crew: Size) -> List<Text> {
   day = survey.days[crew]
   [
@@ -181,6 +181,23 @@ pub fn crew_notes(survey: Survey, crew: Size) -> List<Text> {
     contrast_sentence(day),
     crew_advice_sentence(survey, crew),
   ].filter_map(note => note)
+}
+
+// A protector's name isn't set apart here. A word follows it, and the line has to be fit to copy
+// into the site file.
+pub fn plan_sentence(day: Day, limit: Limit) -> Text? {
+  is_measured = day.exposure.is_measured()
+  sentence = match try day.plan {
+    :wear(proposal) => {
+      times = proposal.periods.map(period => period.text()).join(", ")
+      "Plan: wears {proposal.protector.name} during {times} "
+        + "(dose with it: {percent(proposal.dose, limit, is_measured)})."
+    }
+    :needs(cut) =>
+      "No listed protector is enough: it takes at least {decibels(cut)}, worn all shift."
+  }
+
+  if is_measured { sentence } else { "{sentence} Unmeasured time may need more." }
 }
 
 pub fn advice_heading(survey: Survey) -> Text {
