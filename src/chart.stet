@@ -155,9 +155,7 @@ fn crew_card(survey: Survey, crew: Size, crew_scale: Scale, top: F64) -> Drawing
   day = survey.days[crew]
   heading = crew_heading(day, survey.site.limit, top)
   picture = Plot(survey.site, day, crew_scale, left + 56.0, top + 96.0).draw()
-  var sentences = wording.crew_notes(survey, crew)
-  if wording.plan_sentence(day, survey.site.limit) is some(plan) { sentences.push(plan) }
-  notes = svg.paragraphs("ink", left, picture.bottom + 12.0, main_width, sentences)
+  notes = crew_notes(survey, crew, picture.bottom + 12.0)
   key = area_key(crew_scale, survey.site.limit, top + 72.0)
   tasks = task_table(day, survey.site.limit, key.bottom + gap)
   card(top, max(notes.bottom, tasks.bottom), [
@@ -167,6 +165,13 @@ fn crew_card(survey: Survey, crew: Size, crew_scale: Scale, top: F64) -> Drawing
     key.markup,
     tasks.markup,
   ])
+}
+
+fn crew_notes(survey: Survey, crew: Size, top: F64) -> Drawing {
+  notes = svg.paragraphs("ink", left, top, main_width, wording.crew_notes(survey, crew))
+  sentence = wording.plan_sentence(survey.days[crew], survey.site.limit) else return notes
+  plan = svg.whole_paragraph("ink", left, notes.bottom, main_width, sentence)
+  Drawing { markup: Html.join([notes.markup, plan.markup]), bottom: plan.bottom }
 }
 
 fn crew_heading(day: Day, limit: Limit, top: F64) -> Html {

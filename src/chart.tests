@@ -642,3 +642,25 @@ test "the badge of a crew that depends on protectors has its own color, and fits
     else panic("the card has a heading")
   expect heading.x + Font.heading.width(heading.text) < badge.x
 }
+
+test "a long plan is wrapped inside its card, and none of it is left out" {
+  name = each("Muffs", "Very big muffs ".repeat(20).trim(), "W".repeat(200), "耳".repeat(200))
+  runs = List.filled_by(720, at => clock.Period { start: 2 * at, length: 1 }.text()).join(", ")
+  page = draw(Survey(site_with("""
+    machine Saw
+      runs {runs}
+      94 dB in Yard
+    protector {name}
+      cuts 12 dB
+    crew A
+      shift 00:00-24:00
+      00:00-24:00 in Yard
+    """)))
+  plan = "Plan: wears {name} during {runs} (dose with it: 75%)."
+  expect prose(page).replace(" ", "").ends_with(plan.replace(" ", ""))
+
+  outline = rects(page, "card").last() else panic("a crew has a card")
+  for row in texts(page).filter(words => words.x == left) {
+    expect Font.body.width(row.text) <= main_width and row.y < outline.bottom()
+  }
+}

@@ -87,14 +87,39 @@ pub fn label(box_class: Str, text_class: Str, box: Rect, words: Str) -> Html {
   Html.join([rect(box_class, box), text])
 }
 
-// Starts each sentence on a new line, and wraps it to `room`.
+// Starts each sentence on a new line, and wraps it to `room`. A word that's wider is shortened.
 pub fn paragraphs(class: Str, x: F64, top: F64, room: F64, sentences: [Text]) -> Drawing {
-  var drawing = Drawing { markup: "", bottom: top }
-  for sentence in sentences {
-    for row in wrapping.at_spaces(sentence, room, word => Font.body.width(word)) {
-      drawing.bottom += 20.0
-      drawing.markup.add(Font.body.text(class, x, drawing.bottom - 5.0, Font.body.fit(row, room)))
+  rows = sentences.flat_map(sentence => wrap(sentence, room))
+  body_rows(class, x, top, rows.map(row => Font.body.fit(row, room)))
+}
+
+// Wraps a sentence to `room`, and leaves nothing out. A word that's wider goes on in the next row.
+pub fn whole_paragraph(class: Str, x: F64, top: F64, room: F64, sentence: Str) -> Drawing {
+  body_rows(class, x, top, wrap(sentence, room).flat_map(row => split_to_fit(row, room)))
+}
+
+fn wrap(sentence: Str, room: F64) -> List<Text> {
+  wrapping.at_spaces(sentence, room, word => Font.body.width(word))
+}
+
+fn split_to_fit(row: Str, room: F64) -> List<Text> {
+  var pieces = List<Text>()
+  for grapheme in unicode.graphemes(row) {
+    if pieces.last() is some(last) and Font.body.width("{last}{grapheme}") <= room {
+      pieces[pieces.size - 1].add(grapheme)
+    } else {
+      pieces.push(grapheme)
     }
+  }
+
+  pieces
+}
+
+fn body_rows(class: Str, x: F64, top: F64, rows: [Text]) -> Drawing {
+  var drawing = Drawing { markup: "", bottom: top }
+  for row in rows {
+    drawing.bottom += 20.0
+    drawing.markup.add(Font.body.text(class, x, drawing.bottom - 5.0, row))
   }
 
   drawing
