@@ -83,6 +83,10 @@ fn legend(survey: Survey, scales: [Scale], top: F64) -> Drawing {
     entries.push(("unmeasured", "Unmeasured time, which could hold any dose"))
   }
 
+  if shows_protectors(survey) {
+    entries.push(("worn", "A protector is worn, and the blocks above show the dose at the ear"))
+  }
+
   for crew, day in survey.days {
     if plot.thin_blocks(day, scales[crew]).is_empty() { continue }
     entries.push_unique(("pointer", "A thin block with at least a twentieth of its crew’s dose"))

@@ -450,7 +450,7 @@ test "a task is labeled if it has more than a twentieth of the day's dose" {
 
 test "the legend explains just the colors that the crews' cards use" (plan: Plan) {
   (top, some(cards)) = draw(Survey(plan.site())).cut_text("<g>") else panic("a chart has cards")
-  for color in ["block", "saved", "overdose", "unmeasured"] {
+  for color in ["block", "saved", "overdose", "unmeasured", "worn"] {
     expect rects(top, color).is_empty() == rects(cards, color).is_empty()
   }
 }
@@ -662,5 +662,33 @@ test "a long plan is wrapped inside its card, and none of it is left out" {
   outline = rects(page, "card").last() else panic("a crew has a card")
   for row in texts(page).filter(words => words.x == left) {
     expect Font.body.width(row.text) <= main_width and row.y < outline.bottom()
+  }
+}
+
+test "the band is under the minutes of each protector, and names it where that fits" (plan: Plan) {
+  found = Findings(plan)
+  page = draw(Survey(plan.site()))
+  expect page.contains(".worn \{") == not rects(page, "worn").is_empty()
+  for crew, card in crew_cards(page, plan) {
+    samples = found.days[crew].samples
+    cells = rects(card, "worn")
+    names = tooltips(card, "worn")
+    var shown = List<Text>.filled(samples.size, "")
+    for at, cell in cells {
+      for minute in minutes_under(plan, [cell]) { shown[minute].add(names[at]) }
+      expect rects(card, "task")[0].bottom() <= cell.y
+      expect cell.bottom() <= line_starts(card, "tick")[0].1
+
+      label = texts(card)
+        .first_where(words => words.class == "worn-name middle" and cell.x < words.x < cell.right())
+      room = cell.width - 4.0 - Font.small.width(names[at])
+      if room.abs() > 0.001 {
+        expect label?.text == if room > 0.0 { names[at] } else { none }
+      }
+    }
+
+    expect shown == samples.map(sample => sample.muff.map(muff => "P{muff}") else "")
+    spells = samples.chunks_by(sample => sample.muff)
+    expect cells.size == spells.count(spell => spell[0].muff is not none)
   }
 }

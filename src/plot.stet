@@ -9,6 +9,7 @@ import ./timeline { Block }
 import ./wording
 
 const strip_height = 22.0
+const band_height = 18.0
 const min_height = 110.0
 const run_out_width = 2.0  // This is the stroke's width in style.svg.
 
@@ -53,7 +54,13 @@ fn Plot.pointers(self) -> List<Rect> {
   })
 }
 
-fn Plot.axis_y(self) -> F64 { @frame.bottom() + 3.0 + strip_height }
+fn Plot.strip_y(self) -> F64 { @frame.bottom() + 3.0 }
+
+fn Plot.band_y(self) -> F64 { @strip_y() + strip_height + 2.0 }
+
+fn Plot.axis_y(self) -> F64 {
+  if @day.crew.wearing.is_empty() { @strip_y() + strip_height } else { @band_y() + band_height }
+}
 
 pub fn Plot.draw(self) -> Drawing {
   limit_y = @y(sound.rate_at_limit)
@@ -65,6 +72,7 @@ pub fn Plot.draw(self) -> Drawing {
     @blocks(),
     svg.line("limit", @frame.x, limit_y, @frame.right(), limit_y),
     @task_strip(),
+    @protector_band(),
     @time_axis(),
     mark.markup,
     Html.join(pointers.map(box => svg.triangle("pointer", box))),
@@ -86,7 +94,7 @@ fn Plot.run_out_mark(self, flag_top: F64, pointers: [Rect]) -> Drawing {
   words = "Allowance runs out {wording.run_out_time(@day, minute)}"
   flag = Rect { ..@label_box(words, x), y: flag_top }
   is_in_the_way = pointers.any(box => (box.center() - x).abs() < (box.width + run_out_width) / 2.0)
-  top = if is_in_the_way { @axis_y() - strip_height } else { @frame.y }
+  top = if is_in_the_way { @strip_y() } else { @frame.y }
   markup =
     Html.join([svg.line("run-out", x, top, x, flag.y), svg.label("over", "white", flag, words)])
   Drawing { markup, bottom: flag.bottom() }
@@ -182,16 +190,31 @@ fn Plot.level_axis(self) -> Html {
 fn Plot.task_strip(self) -> Html {
   var markup: Html = ""
   for share in @day.shares {
-    cell = Rect {
-      ..@column(share.start, share.end),
-      y: @axis_y() - strip_height,
-      height: strip_height,
-    }
+    cell = Rect { ..@column(share.start, share.end), y: @strip_y(), height: strip_height }
 
     markup.add(svg.rect("task", cell, share.name))
     if cell.width < 38.0 { continue }
     name = Font.small.fit(share.name, cell.width - 4.0)
     markup.add(Font.small.text("ink", cell.center(), cell.y + 15.0, name, :middle))
+  }
+
+  markup
+}
+
+// Shows when each protector is worn. Part of a name could pass for another, so none is shortened.
+fn Plot.protector_band(self) -> Html {
+  var markup: Html = ""
+  for run in @day.exposure.blocks.chunks_by(block => block.scene.protector) {
+    protector = run[0].scene.protector else continue
+    cell = Rect {
+      ..@column(run[0].start, run[run.size - 1].end),
+      y: @band_y(),
+      height: band_height,
+    }
+
+    markup.add(svg.rect("worn", cell, protector.name))
+    if Font.small.width(protector.name) > cell.width - 4.0 { continue }
+    markup.add(Font.small.text("worn-name", cell.center(), cell.y + 13.0, protector.name, :middle))
   }
 
   markup
