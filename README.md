@@ -6,6 +6,8 @@ All crews share one scale of time, but heights differ from crew to crew. So meas
 
 ![The chart of the example site](examples/mill-lane.svg)
 
+Doses are at the ear, so they count any hearing protectors that a crew wears. A second example, [a demolition day](examples/old-dairy.txt), shows those, in its [chart](examples/old-dairy.svg) and its [report](examples/old-dairy-report.txt).
+
 ## Running it
 
     stet build
@@ -43,9 +45,29 @@ In a browser, point at a block to see its sources. A site file of `-` is standar
 - A crew has its `shift` first, and then where it is, with an optional name for each task.
 - Times are on the 24-hour clock, and may cross midnight. An hour needs two digits, so `1:00` is refused. `01:00` is always taken as the night, and one in the afternoon is `13:00`.
 - Indenting is optional, and a line that starts with `#` is a comment.
-- A comment whose first word is `area`, `machine` or `crew` ends the section above it. So comment out a heading's lines along with it, or the file is refused. A heading that's deleted outright can't be noticed: its lines join the section above, if they fit there.
+- A comment whose first word is `area`, `machine`, `protector` or `crew` ends the section above it. So comment out a heading's lines along with it, or the file is refused. A heading that's deleted outright can't be noticed: its lines join the section above, if they fit there.
 
 **Whatever is left out is unmeasured, not quiet.** That goes for a gap in a crew's day, an area with no background, and a running machine with nothing said for the crew's area. That time is hatched, the crew's dose is only a lower bound, and its verdict is "Not fully measured", or "Over the limit" if the measured noise is already too much.
+
+## Hearing protectors
+
+    protector Ear muffs
+      cuts 20 dB
+
+    crew Breakers
+      shift 07:30-15:30
+      07:30-15:30 in Yard
+      wears Ear muffs during 08:00-08:40, 13:00-14:00
+
+- **`cuts` is the real-world reduction, not the packet's rating,** which is usually much higher. The program takes the figure as it's given. It's more than 0 and at most 40 dB.
+- `wears` lines go anywhere after the `shift`. Their times are inside the shift, and needn't line up with tasks. A crew wears one protector at a time.
+- While it's worn, the crew's combined level, background included, is lower by that figure. A band under the plot shows when. The dose without protectors is given too, and a fully measured crew that would be over without them is "Within the limit only if protected".
+
+If the file lists a protector, each crew that's over the limit gets a plan:
+
+    Plan: wears Ear muffs during 13:00-14:00 (dose with it: 15%).
+
+To follow it, put its `wears … during …` in place of the crew's own `wears` lines. It assumes that every machine runs as listed. Too much protection hides alarms, so it takes the weakest protector that's enough when worn in just the loud minutes: those that are unmeasured, or at least at the limit's level without a protector. If none is, it takes the weakest that's enough when worn all shift. If none is enough even then, it gives the least whole number of decibels that would be. A plan counts only measured noise, so unmeasured time may need more.
 
 ## What's proved, and what's tested
 

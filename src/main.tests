@@ -5,6 +5,9 @@ import ./model { Plan }
 const example: Str = embed "../examples/mill-lane.txt"
 const example_report: Str = embed "../examples/mill-lane-report.txt"
 const example_chart: Str = embed "../examples/mill-lane.svg"
+const protected_example: Str = embed "../examples/old-dairy.txt"
+const protected_report: Str = embed "../examples/old-dairy-report.txt"
+const protected_chart: Str = embed "../examples/old-dairy.svg"
 
 fn with_tool(scene: fn()) {
   scenarios.run(main, autostart: false, files: [("site", example)], scene)
@@ -22,6 +25,14 @@ test "the report is printed or saved, from a file or standard input" with scenar
 test "the example's chart is the one in the README" with scenarios {
   with_tool(() => {
     expect run_command("site") == CommandResult { stdout: example_chart }
+  })
+}
+
+test "the example with protectors gives its stored report and chart" with scenarios {
+  with_tool(() => {
+    expect run_command("- --text", input: protected_example)
+      == CommandResult { stdout: protected_report }
+    expect run_command("-", input: protected_example) == CommandResult { stdout: protected_chart }
   })
 }
 
@@ -56,7 +67,7 @@ test "the site file isn't overwritten when it comes by standard input" with scen
 }
 
 test "a damaged file is refused or reported on, without a panic" (position: u16, new_byte: u8?) {
-  var input = copy example.bytes
+  var input = copy each(example, protected_example).bytes
   index = Int(position) % input.size
   if new_byte is some(byte) { input[index] = byte } else { input.truncate(index) }
   damaged = site_file.parse(input.utf8_lossy()) catch _ { return }
@@ -217,5 +228,252 @@ test "a whole section can be commented out, and other comments stand anywhere" w
 
         """,
     }
+  })
+}
+
+// The Cutters beside a saw, with three protectors to choose from. `wearing` starts at line 17.
+fn cutters_site(wearing: Str) -> Text {
+  """
+    limit 85 dB for 8 h
+    exchange 3 dB
+    area Yard
+      background 70 dB
+    machine Saw
+      runs 13:00-14:00
+      105 dB in Yard
+    protector Helmet
+      cuts 30 dB
+    protector Plugs
+      cuts 10 dB
+    protector Ear muffs
+      cuts 20 dB
+    crew Cutters
+      shift 07:00-15:00
+      07:00-15:00 in Yard
+    {wearing}
+    """
+}
+
+fn expect_report(input: Str, stdout: Str) {
+  with_tool(() => {
+    expect run_command("- --text", input) == CommandResult { stdout }
+  })
+}
+
+test "a crew that needs its protector is within the limit only if protected" with scenarios {
+  input = cutters_site("wears Ear muffs during 13:00-14:00")
+  expect_report(input, """
+    Daily noise dose
+    100% is 85 dB for 8 h. Every extra 3 dB halves the allowed time.
+
+    Silence first: Saw
+      Cutters: 15% → 3%
+
+    Cutters, 07:00-15:00: Within the limit only if protected
+      Dose: 15%.
+      Protected for 1 h. Dose without protectors: 1,273%.
+      Best to silence for this crew: Saw (dose without it: 3%).
+        07:00-15:00  Yard  8 h  15%
+
+    """)
+}
+
+test "a protector that goes on late leaves the crew over, and the plan replaces it" with scenarios {
+  input = cutters_site("wears Helmet during 13:05-14:00")
+  expect_report(input, """
+    Daily noise dose
+    100% is 85 dB for 8 h. Every extra 3 dB halves the allowed time.
+
+    Silence first: Saw
+      Cutters: 110% → 3%
+
+    Cutters, 07:00-15:00: Over the limit
+      Dose: 110%. The allowance runs out at 13:04.
+      Protected for 55 min. Dose without protectors: 1,273%.
+      Best to silence for this crew: Saw (dose without it: 3%).
+      Plan: wears Ear muffs during 13:00-14:00 (dose with it: 15%).
+        07:00-15:00  Yard  8 h  110%
+
+    """)
+}
+
+test "a plan covers unmeasured time, and no protector makes it look safe" with scenarios {
+  input = """
+    limit 85 dB for 8 h
+    exchange 3 dB
+    area Track
+      background 72 dB
+    area Cabin
+      background 55 dB
+    machine Grinder
+      runs 23:30-00:30, 03:00-03:20
+      100 dB in Track
+      not heard elsewhere
+    machine Pump
+      runs 04:00-04:30
+    crew Night gang
+      shift 22:00-06:00
+      22:00-02:00 in Track: Grinding
+      02:00-02:30 in Cabin: Break
+      02:30-05:30 in Track: Welding
+    crew Lookout
+      shift 22:00-06:00
+      wears Plugs during 22:00-01:00, 01:00-06:00
+      22:00-06:00 in Track
+    protector Plugs
+      cuts 10 dB
+    protector Bands
+      cuts 10 dB
+    """
+  expect_report(input, """
+    Daily noise dose
+    100% is 85 dB for 8 h. Every extra 3 dB halves the allowed time.
+
+    Silence first: Grinder
+      Night gang: at least 537% → at least 4%
+      Lookout: at least 53% → unknown
+      Some time is unmeasured, and measuring it could change this advice.
+
+    Night gang, 22:00-06:00: Over the limit
+      Dose: at least 537%. The allowance runs out at 23:44.
+      Unmeasured for 1 h: Pump in Track; where the crew is 05:30-06:00.
+      Best to silence for this crew: Grinder (dose without it: at least 4%).
+      Plan: wears Plugs during 23:30-00:30, 03:00-03:20, 04:00-04:30, 05:30-06:00 (dose with it: at least 56%). Unmeasured time may need more.
+        22:00-02:00  Grinding            4 h           402%
+        02:00-02:30  Break            30 min            <1%
+        02:30-05:30  Welding             3 h  at least 135%
+        05:30-06:00  Place not given  30 min        unknown
+
+    Lookout, 22:00-06:00: Not fully measured
+      Dose: at least 53%.
+      Protected for 8 h. Dose without protectors: at least 538%.
+      Unmeasured for 30 min: Pump in Track.
+      Best to silence for this crew: Grinder (dose without it: unknown).
+        22:00-06:00  Track  8 h  at least 53%
+
+    """)
+}
+
+test "a plan may take all shift, or more than any protector cuts" with scenarios {
+  input = """
+    limit 85 dB for 8 h
+    exchange 3 dB
+    area Hall
+      background 84 dB
+    area Pit
+      background 101.5 dB
+    area Shop
+      background 85 dB
+    area Cabin
+      background 55 dB
+    protector Plugs
+      cuts 12.5 dB
+    crew Packers
+      shift 06:00-18:00
+      06:00-18:00 in Hall
+    crew Drillers
+      shift 07:00-15:00
+      07:00-15:00 in Pit
+    crew Fitters
+      shift 07:00-17:00
+      07:00-12:00 in Shop
+      12:00-13:00 in Cabin
+      13:00-17:00 in Shop
+    """
+  expect_report(input, """
+    Daily noise dose
+    100% is 85 dB for 8 h. Every extra 3 dB halves the allowed time.
+
+    Silencing a machine wouldn't lower a measured dose
+
+    Packers, 06:00-18:00: Over the limit
+      Dose: 119%. The allowance runs out at 16:04.
+      Plan: wears Plugs during 06:00-18:00 (dose with it: 7%).
+        06:00-18:00  Hall  12 h  119%
+
+    Drillers, 07:00-15:00: Over the limit
+      Dose: 4,525%. The allowance runs out at 07:10.
+      No listed protector is enough: it takes at least 17 dB, worn all shift.
+        07:00-15:00  Pit  8 h  4,525%
+
+    Fitters, 07:00-17:00: Over the limit
+      Dose: 113%. The allowance runs out at 15:59.
+      Plan: wears Plugs during 07:00-12:00, 13:00-17:00 (dose with it: 6%).
+        07:00-12:00  Shop   5 h  63%
+        12:00-13:00  Cabin  1 h  <1%
+        13:00-17:00  Shop   4 h  50%
+
+    """)
+}
+
+test "the advice follows the doses at the ear" with scenarios {
+  input = """
+    limit 85 dB for 8 h
+    exchange 3 dB
+    area Yard
+      background 70 dB
+    area Shop
+      background 70 dB
+    machine Saw
+      runs 13:00-14:00
+      105 dB in Yard
+      not heard elsewhere
+    machine Planer
+      runs 08:00-10:00
+      88 dB in Shop
+      not heard elsewhere
+    protector Plugs
+      cuts 10 dB
+    protector Ear muffs
+      cuts 20 dB
+    crew Cutters
+      shift 07:00-15:00
+      07:00-15:00 in Yard
+      wears Ear muffs during 13:00-14:00
+    crew Joiners
+      shift 07:00-15:00
+      07:00-15:00 in Shop
+      wears Plugs during 08:00-08:30
+      wears Ear muffs during 08:30-09:00
+    """
+  expect_report(input, """
+    Daily noise dose
+    100% is 85 dB for 8 h. Every extra 3 dB halves the allowed time.
+
+    Silence first: Planer
+      Joiners: 29% → 3%
+
+    Cutters, 07:00-15:00: Within the limit only if protected
+      Dose: 15%.
+      Protected for 1 h. Dose without protectors: 1,273%.
+      Best to silence for this crew: Saw (dose without it: 3%).
+        07:00-15:00  Yard  8 h  15%
+
+    Joiners, 07:00-15:00: Within the limit
+      Dose: 29%.
+      Protected for 1 h. Dose without protectors: 53%.
+      Best to silence for this crew: Planer (dose without it: 3%).
+        07:00-15:00  Shop  8 h  29%
+
+    """)
+}
+
+test "a mistake about a protector names its line" with scenarios {
+  with_tool(() => {
+    both = cutters_site("wears Plugs during 13:00-14:00\nwears Ear muffs during 13:59-15:00")
+    expect run_command("- --text", input: both) == CommandResult {
+      exit_code: 1,
+      stderr: "noisedose: line 18: 13:59-15:00 overlaps the wearing of `Plugs`, 13:00-14:00\n",
+    }
+
+    expect run_command("- --text", input: cutters_site("wears Foam during 13:00-14:00"))
+      == CommandResult {
+        exit_code: 1,
+        stderr: "noisedose: line 17: no protector is named `Foam`\n",
+      }
+
+    commented = cutters_site("wears Plugs during 13:00-14:00")
+      .replace("protector Helmet", "protector Bands\n# protector Helmet")
+    expect run_command("- --text", input: commented) == stray_line(10, "# protector Helmet")
   })
 }

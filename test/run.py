@@ -33,10 +33,14 @@ def large_site(machines, crews, areas=20):
         lines += [f"machine Machine {machine}", "not heard elsewhere"]
         lines += [f"runs {span(draw(1440), draw(5, 120))}" for _ in range(3)]
         lines += [f"{draw(65, 100)} dB in Area {(machine + step) % areas}" for step in range(3)]
+    for protector in range(5):
+        lines += [f"protector Protector {protector}", f"cuts {25 - 5 * protector} dB"]
     for crew in range(crews):
         start = draw(24) * 60
         lines += [f"crew Crew {crew}", f"shift {span(start, 720)}"]
         lines += [f"{span(start + 60 * hour, 60)} in Area {draw(areas)}" for hour in range(12)]
+        if crew % 2:
+            lines += [f"wears Protector {crew % 5} during {span(start + 25, 200)}"]
     return "\n".join(lines)
 
 
@@ -87,6 +91,15 @@ for reader in readers:
         assert result.returncode == (0 if out == "chart.svg" else 2), result
         with open("site.txt", encoding="utf-8") as file:
             assert file.read() == one_machine(88), result
+
+# The longest plan has every other minute of a whole day. Its line is accepted, and keeps its promise.
+minutes = ", ".join(span(start, 1) for start in range(0, 1440, 2))
+stuttering = one_machine(94).replace("runs 00:00-24:00", f"runs {minutes}")
+stuttering = "protector Muffs\ncuts 12 dB\n" + stuttering
+line = f"wears Muffs during {minutes}"
+assert f"Plan: {line} (dose with it: 75%)." in " ".join(texts(chart(stuttering)))
+shown = texts(chart(stuttering + line))
+assert "Dose: 75%." in shown and "Within the limit only if protected" in shown, shown
 
 crew_cards = chart(large_site(machines=200, crews=40)).findall(SVG + "g")[1:]
 assert len(crew_cards) == 40
