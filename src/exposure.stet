@@ -1,7 +1,7 @@
 // Adds up a crew's day, and judges it against the allowance.
 import ./clock { Minutes }
 import ./site { Crew, Machine }
-import ./sound { Decibels, Limit }
+import ./sound { Limit }
 import ./timeline { Block }
 
 // `runs_out` is the minute of the shift during which the dose passes the allowance. A crew is over
@@ -21,11 +21,6 @@ pub fn Exposure.is_measured(self) -> Bool { @unmeasured_minutes == 0 }
 
 pub fn Exposure.protected_minutes(self) -> Int {
   @blocks.sum(block => if block.scene.protector is none { 0 } else { block.minutes() })
-}
-
-// The dose if every minute were `cut` lower, in place of whatever the crew wears.
-pub fn dose_with(blocks: [Block], limit: Limit, cut: Decibels) -> Int {
-  blocks.sum(block => block.minutes() * block.scene.rate_with(limit, cut))
 }
 
 // The dose so far fits the allowance when `minute` begins, and doesn't when it ends.
@@ -87,6 +82,8 @@ proof fn unmeasured_blocks_add_up(
 pub fn assess(machines: [Machine], crew: Crew, limit: Limit) -> Exposure {
   claim result.blocks == timeline.cut_into_blocks(machines, crew, limit)
   claim result.dose == result.blocks.sum(block => (block.end - block.start) * block.rate)
+  claim result.unprotected_dose
+    == result.blocks.sum(block => (block.end - block.start) * block.unprotected_rate)
   claim (result.verdict is :over(_)) == (result.dose > limit.allowance())
   claim if result.verdict is :over(minute) { runs_out_in(result.blocks, limit.allowance(), minute) }
   claim (result.verdict is :within | :only_if_protected)
@@ -112,7 +109,7 @@ pub fn assess(machines: [Machine], crew: Crew, limit: Limit) -> Exposure {
   blocks = timeline.cut_into_blocks(machines, crew, limit)
   proof unmeasured_blocks_add_up(blocks, machines, crew, crew.shift.length)
   dose = blocks.sum(block => block.dose())
-  unprotected_dose = if crew.wearing.is_empty() { dose } else { dose_with(blocks, limit, 0) }
+  unprotected_dose = blocks.sum(block => block.minutes() * block.unprotected_rate)
   unmeasured_minutes =
     blocks.sum(block => if block.scene.is_measured() { 0 } else { block.minutes() })
   verdict: Verdict = if find_run_out(blocks, limit.allowance()) is some(minute) {

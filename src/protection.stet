@@ -1,8 +1,8 @@
 // Plans hearing protection for a crew that's over the limit. Too much protection hides alarms, so a
 // plan takes the weakest protector that will do, and keeps it to the loud minutes if it can.
-import ./clock { Period }
+import ./clock { Period, Time }
 import ./exposure { Exposure }
-import ./site { Crew, Protector, Site }
+import ./site { Crew, Protector, Site, are_apart_in }
 import ./sound { Decibels, Limit }
 import ./timeline { Block }
 
@@ -14,16 +14,72 @@ pub type Plan = wear(Proposal) | needs(cut: Decibels)
 
 // `today` is the crew's exposure with what it wears now.
 pub fn plan(site: Site, crew: Crew, today: Exposure) -> Plan? {
+  proved require timeline.covers(today.blocks, crew.shift.length)
+  claim (result is none) == (site.protectors.is_empty() or today.verdict is not :over(_))
+
+  // A crew that follows the plan gets the promised dose, and isn't over the limit.
+  claim if result is some(:wear(proposal)) {
+    are_apart_in(proposal.periods, crew.shift) and site.protectors.has(proposal.protector) and {
+      followed = exposure.assess(
+        site.machines,
+        crew.wearing_only(proposal.protector, proposal.periods),
+        site.limit,
+      )
+      followed.dose == proposal.dose and followed.verdict is not :over(_)
+    }
+  }
+
+  // The loud minutes come first, then all shift, and only then is no protector said to be enough.
+  claim if result is some(chosen) {
+    for_loud = weakest(site, crew, loud_periods(today.blocks, crew.shift, site.limit))
+    chosen == match for_loud else weakest(site, crew, [crew.shift]) {
+      some(proposal) => :wear(proposal)
+      none => :needs(least_cut(today.blocks, site.limit))
+    }
+  }
+
   if site.protectors.is_empty() or today.verdict is not :over(_) { return none }
   loud = loud_periods(today.blocks, crew.shift, site.limit)
   proposal = weakest(site, crew, loud) else weakest(site, crew, [crew.shift])
   if proposal is some(found) { :wear(found) } else { :needs(least_cut(today.blocks, site.limit)) }
 }
 
+// How far into the shift a period ends.
+spec fn end_in(shift: Period, period: Period) -> Int {
+  shift.elapsed_at(period.start) + period.length
+}
+
+spec fn are_in_order(periods: [Period], shift: Period) -> Bool {
+  every at in 1..periods.size {
+    end_in(shift, periods[at - 1]) < shift.elapsed_at(periods[at].start)
+  }
+}
+
 // Returns the loud minutes in shift order, with adjoining ones joined.
 fn loud_periods(blocks: [Block], shift: Period, limit: Limit) -> List<Period> {
+  proved require timeline.covers(blocks, shift.length)
+  claim are_apart_in(result, shift) and are_in_order(result, shift)
+  claim every block in blocks {
+    every minute in block.start..block.end {
+      result.any(period => period.has(shift.time_at(minute))) == block.scene.is_loud(limit)
+    }
+  }
+
   var periods = List<Period>()
   for at, block in blocks {
+    invariant are_in_order(periods, shift)
+    invariant every done in blocks[..at] { done.end <= blocks[at - 1].end }
+    invariant every period in periods { at > 0 and end_in(shift, period) <= blocks[at - 1].end }
+    invariant at == 0
+      or blocks[at - 1].scene.is_loud(limit)
+        == (periods.last() is some(last) and end_in(shift, last) == blocks[at - 1].end)
+    invariant every time: Time { periods.count(period => period.has(time)) <= 1 }
+    invariant every done in blocks[..at] {
+      every minute in done.start..done.end {
+        periods.any(period => period.has(shift.time_at(minute))) == done.scene.is_loud(limit)
+      }
+    }
+
     if not block.scene.is_loud(limit) { continue }
     if at > 0 and blocks[at - 1].scene.is_loud(limit) {
       periods[periods.size - 1].length += block.minutes()
@@ -37,14 +93,49 @@ fn loud_periods(blocks: [Block], shift: Period, limit: Limit) -> List<Period> {
 
 // Works out the whole day again, just as it would be if the file said so.
 fn propose(site: Site, crew: Crew, protector: Protector, periods: [Period]) -> Proposal {
+  proved require are_apart_in(periods, crew.shift)
+
   dose = exposure.assess(site.machines, crew.wearing_only(protector, periods), site.limit).dose
   Proposal { protector, periods, dose }
 }
 
+spec fn is_enough(site: Site, crew: Crew, protector: Protector, periods: [Period]) -> Bool {
+  require are_apart_in(periods, crew.shift)
+
+  propose(site, crew, protector, periods).dose <= site.limit.allowance()
+}
+
+spec fn is_weakest(
+  found: Proposal?,
+  site: Site,
+  crew: Crew,
+  periods: [Period],
+  among: [Protector],
+) -> Bool {
+  require are_apart_in(periods, crew.shift)
+
+  best = found
+    else return every protector in among { not is_enough(site, crew, protector, periods) }
+  best == propose(site, crew, best.protector, periods)
+    and best.dose <= site.limit.allowance()
+    and any chosen, listed in among {
+      listed == best.protector and every at, other in among {
+        if other.cut < listed.cut or (other.cut == listed.cut and at < chosen) {
+          not is_enough(site, crew, other, periods)
+        }
+      }
+    }
+}
+
 // Finds the weakest protector that's enough if it's worn during `periods`. Ties go to the first.
 fn weakest(site: Site, crew: Crew, periods: [Period]) -> Proposal? {
+  proved require are_apart_in(periods, crew.shift)
+  claim is_weakest(result, site, crew, periods, site.protectors)
+
   var best: Proposal? = none
-  for protector in site.protectors {
+  for at, protector in site.protectors {
+    invariant is_weakest(best, site, crew, periods, site.protectors[..at])
+
     if best is some(found) and found.protector.cut <= protector.cut { continue }
     proposal = propose(site, crew, protector, periods)
     if proposal.dose <= site.limit.allowance() { best = proposal }
@@ -53,8 +144,20 @@ fn weakest(site: Site, crew: Crew, periods: [Period]) -> Proposal? {
   best
 }
 
+// The dose if every minute were `cut` lower, in place of whatever the crew wears.
+fn dose_with(blocks: [Block], limit: Limit, cut: Decibels) -> Int {
+  blocks.sum(block => block.minutes() * block.scene.rate_with(limit, cut))
+}
+
 fn least_cut(blocks: [Block], limit: Limit) -> Decibels {
+  claim dose_with(blocks, limit, result) <= limit.allowance()
+  claim result.units % 100 == 0 and every less: Decibels {
+    if 0 < less < result and less.units % 100 == 0 {
+      dose_with(blocks, limit, less) > limit.allowance()
+    }
+  }
+
   var cut: Decibels = 1
-  while exposure.dose_with(blocks, limit, cut) > limit.allowance() { cut += 1 }
+  while dose_with(blocks, limit, cut) > limit.allowance() { cut += 1 }
   cut
 }

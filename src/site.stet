@@ -60,12 +60,28 @@ pub fn Crew.new(name: Str, shift: Period, tasks: [Task], wearing: [Wearing]) -> 
   Crew { name, shift, tasks: tasks.sorted_by(task => shift.elapsed_at(task.period.start)), wearing }
 }
 
+// The periods are inside the shift, and no two share a minute.
+pub spec fn are_apart_in(periods: [Period], shift: Period) -> Bool {
+  every period in periods { shift.encloses(period) }
+    and every time: Time { periods.count(period => period.has(time)) <= 1 }
+}
+
 // Returns the crew as it would be with this protector in place of whatever it wears.
 pub fn Crew.wearing_only(self, protector: Protector, periods: [Period]) -> Crew {
+  proved require are_apart_in(periods, @shift)
+  claim result.name == @name and result.shift == @shift and result.tasks == @tasks
+  claim result.wearing == periods.map(period => Wearing { protector, period })
+
   Crew { ..self, wearing: periods.map(period => Wearing { protector, period }) }
 }
 
 pub fn Crew.protector_at(self, time: Time) -> Protector? {
+  claim every worn in @wearing {
+    if worn.period.has(time) { result == worn.protector }
+  }
+
+  claim (result is none) == not @wearing.any(worn => worn.period.has(time))
+
   @wearing.first_where(worn => worn.period.has(time))?.protector
 }
 

@@ -61,6 +61,7 @@ pub fn Survey.new(site: Site) -> Survey {
       and result.days[at].exposure == exposure.assess(site.machines, crew, site.limit)
   }
 
+  claim every day in result.days { day.plan == protection.plan(site, day.crew, day.exposure) }
   claim identical(result.site, site)
 
   // The tasks' shares cover the shift, and add up to the day's dose.
@@ -85,6 +86,7 @@ pub fn Survey.new(site: Site) -> Survey {
 
 fn day_of(site: Site, crew: Crew, silenced: [Machine]) -> Day {
   claim result.crew == crew and result.exposure == exposure.assess(site.machines, crew, site.limit)
+  claim result.plan == protection.plan(site, crew, result.exposure)
   claim cover(result.shares, crew.shift.length)
   claim result.shares.sum(share => share.dose) == result.exposure.dose
   claim every share in result.shares { sums_up(share, crew, result.exposure.blocks) }

@@ -12,8 +12,8 @@ pub data Source { machine: Size, level: Level? }
 // if nobody said where the crew is.
 pub data Scene { task: Size?, background: Level?, sources: List<Source>, protector: Protector? }
 
-// `start` and `end` are minutes into the shift.
-pub data Block { start: Minutes, end: Minutes, scene: Scene, rate: Rate }
+// `start` and `end` are minutes into the shift. `rate` is at the ear.
+pub data Block { start: Minutes, end: Minutes, scene: Scene, rate: Rate, unprotected_rate: Rate }
 
 pub fn Block.minutes(self) -> Int { @end - @start }
 
@@ -57,7 +57,11 @@ pub fn Scene.rate_with(self, limit: Limit, cut: Decibels) -> Rate {
   if sound.combine(@measured_levels(), cut) is some(level) { limit.rate(level) } else { 0 }
 }
 
-pub fn Scene.rate(self, limit: Limit) -> Rate { @rate_with(limit, @cut()) }
+pub fn Scene.rate(self, limit: Limit) -> Rate {
+  claim result == @rate_with(limit, if @protector is some(protector) { protector.cut } else { 0 })
+
+  @rate_with(limit, @cut())
+}
 
 spec fn has_every_level(machines: [Machine], area: Area, time: Time) -> Bool {
   every machine in machines {
@@ -108,6 +112,8 @@ fn sources_at(machines: [Machine], area: Area, time: Time) -> List<Source> {
 pub fn scene_at(machines: [Machine], crew: Crew, minute: Minutes) -> Scene {
   claim result.is_measured() == is_measured_at(machines, crew, crew.shift.time_at(minute))
 
+  claim result.protector == crew.protector_at(crew.shift.time_at(minute))
+
   // During any task, the crew hears that task's area. Between tasks, nothing is known.
   claim every at, task in crew.tasks {
     if task.period.has(crew.shift.time_at(minute)) {
@@ -152,6 +158,8 @@ pub fn cut_into_blocks(machines: [Machine], crew: Crew, limit: Limit) -> List<Bl
       and every minute in block.start..block.end { block.scene == scene_at(machines, crew, minute) }
   }
 
+  claim every block in result { block.unprotected_rate == block.scene.rate_with(limit, 0) }
+
   var blocks = List<Block>()
   for minute in 0..crew.shift.length {
     scene = scene_at(machines, crew, minute)
@@ -159,7 +167,8 @@ pub fn cut_into_blocks(machines: [Machine], crew: Crew, limit: Limit) -> List<Bl
       blocks[blocks.size - 1].end = minute + 1
     } else {
       rate = scene.rate(limit)
-      blocks.push(Block { start: minute, end: minute + 1, scene, rate })
+      unprotected_rate = if scene.protector is none { rate } else { scene.rate_with(limit, 0) }
+      blocks.push(Block { start: minute, end: minute + 1, scene, rate, unprotected_rate })
     }
   }
 
