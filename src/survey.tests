@@ -74,6 +74,13 @@ test "a site file gives the model's doses, verdicts and trials" (plan: Plan) {
   for crew, day in survey.days {
     doses = plan.doses(crew)
     expect_near(day.exposure.dose, doses)
+    bare_doses = plan.samples(crew).map(sample => plan.dose_at(sample.level()))
+    expect_near(day.exposure.unprotected_dose, bare_doses)
+    if day.exposure.verdict is :within { expect model.total(bare_doses) <= allowed + 0.001 }
+    if day.exposure.verdict is :only_if_protected {
+      expect model.total(bare_doses) >= allowed - 0.001
+    }
+
     for share in day.shares { expect_near(share.dose, doses[share.start..share.end]) }
     expect day.shares.sum(share => share.minutes()) == doses.size
     expect day.exposure.unmeasured_minutes == plan.unmeasured_minutes(crew)
