@@ -1,7 +1,7 @@
 # Notes
 
 ## Open questions
-- **Should "No listed protector is enough" also warn of unmeasured time?** The ticket gives " Unmeasured time may need more." beside the `Plan:` line. It's added to both, since the decibels are worked out from measured noise alone, and mustn't pass for enough.
+- **What should a plan say if the shift starts or ends inside a loud quarter hour?** The ticket moves every start back and every end forward, but a `wears` line that leaves the shift is refused, which would break rule 10. So the plan stops at the shift's own start or end: with a shift from 07:10, a loud 07:12-07:20 gives 07:10-07:30.
 
 ## Rules that must always hold
 1. Each crew's blocks cover its shift minute for minute, with no overlaps.
@@ -15,6 +15,9 @@
 9. A protector lowers only the dose of the crew that wears it, and only in the minutes when it's worn.
 10. A plan's `wears` line, put in place of the crew's own, is accepted and gives exactly the promised dose, which is never "Over the limit".
 11. No protector or plan makes a crew with unmeasured time look safe.
+12. Every loud minute is inside the plan's times.
+13. Unless a plan is for all shift, it has no quarter hour without a loud minute.
+14. A plan changes nothing else: no crew's own dose, verdict, blocks or mark, and not the machine advice.
 
 ## Other rules
 - The machine that helps most is the one that leaves the least dose above the allowance, added over the crews. If that ties, it's the least dose in all, and then the first machine listed. Crews count equally, whatever their size. Each crew's own best machine is named too.
@@ -46,9 +49,11 @@
 - Where the run-out line would paint over a pointer or its block, it's drawn only from below the blocks down to its flag.
 - Wearing follows a task's rules for times, and can't overlap the crew's other wearing, even of the same protector. A protector's name may have any words in it, since the times follow the last `during`.
 - Tasks, blocks, the mark, the verdict and the advice all use the dose at the ear. "Protected for" counts every minute that a protector is worn, measured or not.
-- A plan's times are in shift order, with adjoining minutes joined. The two ends of a 24-hour shift aren't joined.
-- A plan takes a protector for just the loud minutes if any will do, even if a weaker one would do when worn all shift. Of equal protectors, it takes the first listed.
+- A plan's times are the clock's quarter hours that have a loud minute, as far as they're inside the shift. They're in shift order, and joined where they meet. The two ends of a 24-hour shift aren't joined.
+- A shift of nearly 24 hours, such as 07:10-07:05, may start and end in the same quarter hour of the clock. Those count as two, since they're a day apart.
+- A plan takes a protector for just the loud quarter hours if any will do, even if a weaker one would do when worn all shift. Of equal protectors, it takes the first listed.
 - The decibels that it would take are given even if they're more than the 40 that a protector can cut.
+- If a crew has unmeasured time, " Unmeasured time may need more." follows "No listed protector is enough" as well as a `Plan:` line, since both count measured noise alone.
 - Blocks split where a protector goes on, comes off or changes. Its band has its name only if all of the name fits, and always has it as a tooltip.
 - A plan in the chart is never cut short. A word in it that's wider than a row goes on in the next.
 - `--out` can't be the site file or an exact copy of it, even if the site comes through a pipe. A run that fails leaves `--out` as it was.
