@@ -645,7 +645,7 @@ test "the badge of a crew that depends on protectors has its own color, and fits
 
 test "a long plan is wrapped inside its card, and none of it is left out" {
   name = each("Muffs", "Very big muffs ".repeat(20).trim(), "W".repeat(200), "耳".repeat(200))
-  runs = List.filled_by(720, at => clock.Period { start: 2 * at, length: 1 }.text()).join(", ")
+  runs = List.filled_by(48, at => clock.Period { start: 30 * at, length: 15 }.text()).join(", ")
   page = draw(Survey(site_with("""
     machine Saw
       runs {runs}

@@ -1,6 +1,7 @@
 // Times on a 24-hour clock, to the minute. The day is a circle, so a period may cross midnight.
 
 pub const minutes_per_day = 1440
+const minutes_per_quarter = 15
 
 // A time of day, in minutes after midnight.
 pub type Time = Int where 0 <= it < minutes_per_day
@@ -61,6 +62,16 @@ pub fn Period.encloses(self, inner: Period) -> Bool {
   }
 
   @elapsed_at(inner.start) + inner.length <= @length
+}
+
+// Moves `elapsed` back to one of the clock's quarter hours, or to the start if that comes first.
+pub fn Period.back_to_quarter(self, elapsed: Minutes) -> Minutes {
+  max(elapsed - (@start + elapsed) % minutes_per_quarter, 0)
+}
+
+// Moves `elapsed` forward to one of the clock's quarter hours, or to the end if that comes first.
+pub fn Period.forward_to_quarter(self, elapsed: Minutes) -> Minutes {
+  min((@start + elapsed).round_up(minutes_per_quarter) - @start, @length)
 }
 
 // An hour has one digit, so "1:00" could be the night or the afternoon.

@@ -217,6 +217,14 @@ fn CrewDay.spans(self, chosen: [Bool]) -> Text {
   spans.join(", ")
 }
 
+// Chooses the whole of each quarter hour that has a chosen minute.
+fn CrewDay.whole_quarters(self, chosen: [Bool]) -> List<Bool> {
+  List
+    .filled_by(chosen.size, minute => minute)
+    .chunks_by(minute => (@team.start() + minute) / 15)
+    .flat_map(quarter => List.filled(quarter.size, quarter.any(minute => chosen[minute])))
+}
+
 fn Findings.plan_note(self, day: CrewDay) -> Text? {
   if @plan.muffs.is_empty() or @verdict(day) != "Over the limit" { return none }
   caution = if day.is_measured() { "" } else { " Unmeasured time may need more." }
@@ -224,7 +232,7 @@ fn Findings.plan_note(self, day: CrewDay) -> Text? {
   loud = day.samples.map(sample => not sample.missing.is_empty() or sample.level() > limit - 1e-11)
   all_shift = day.samples.map(_ => true)
   cuts = @plan.muffs.map(muff => muff.units())
-  for chosen in [loud, all_shift] {
+  for chosen in [day.whole_quarters(loud), all_shift] {
     for muff in List.filled_by(cuts.size, at => at).sorted_by(at => (cuts[at], at)) {
       dose = @dose_with(day, chosen, cuts[muff])
       if dose > @allowance() { continue }

@@ -338,7 +338,7 @@ test "a plan covers unmeasured time, and no protector makes it look safe" with s
       Dose: at least 537%. The allowance runs out at 23:44.
       Unmeasured for 1 h: Pump in Track; where the crew is 05:30-06:00.
       Best to silence for this crew: Grinder (dose without it: at least 4%).
-      Plan: wears Plugs during 23:30-00:30, 03:00-03:20, 04:00-04:30, 05:30-06:00 (dose with it: at least 56%). Unmeasured time may need more.
+      Plan: wears Plugs during 23:30-00:30, 03:00-03:30, 04:00-04:30, 05:30-06:00 (dose with it: at least 56%). Unmeasured time may need more.
         22:00-02:00  Grinding            4 h           402%
         02:00-02:30  Break            30 min            <1%
         02:30-05:30  Welding             3 h  at least 135%

@@ -1,5 +1,5 @@
 // Plans hearing protection for a crew that's over the limit. Too much protection hides alarms, so a
-// plan takes the weakest protector that will do, and keeps it to the loud minutes if it can.
+// plan takes the weakest protector that will do, and keeps it to the loud quarter hours if it can.
 import ./clock { Period, Time }
 import ./exposure { Exposure }
 import ./site { Crew, Protector, Site, are_apart_in }
@@ -29,7 +29,7 @@ pub fn plan(site: Site, crew: Crew, today: Exposure) -> Plan? {
     }
   }
 
-  // The loud minutes come first, then all shift, and only then is no protector said to be enough.
+  // The loud quarter hours come first, then all shift, and only then is none said to be enough.
   claim if result is some(chosen) {
     for_loud = weakest(site, crew, loud_periods(today.blocks, crew.shift, site.limit))
     chosen == match for_loud else weakest(site, crew, [crew.shift]) {
@@ -55,37 +55,40 @@ spec fn are_in_order(periods: [Period], shift: Period) -> Bool {
   }
 }
 
-// Returns the loud minutes in shift order, with adjoining ones joined.
+// Numbers the clock's quarter hours, from the midnight before the shift.
+spec fn quarter_of(shift: Period, minute: Int) -> Int { (shift.start + minute) / 15 }
+
+spec fn is_in_loud_quarter(minute: Int, blocks: [Block], shift: Period, limit: Limit) -> Bool {
+  any block in blocks {
+    block.scene.is_loud(limit)
+      and quarter_of(shift, block.start)
+        <= quarter_of(shift, minute)
+        <= quarter_of(shift, block.end - 1)
+  }
+}
+
+// Returns the quarter hours that have a loud minute, in shift order and with adjoining ones joined.
+// They stop at the ends of the shift, since a `wears` line that leaves it is refused.
 fn loud_periods(blocks: [Block], shift: Period, limit: Limit) -> List<Period> {
   proved require timeline.covers(blocks, shift.length)
   claim are_apart_in(result, shift) and are_in_order(result, shift)
-  claim every block in blocks {
-    every minute in block.start..block.end {
-      result.any(period => period.has(shift.time_at(minute))) == block.scene.is_loud(limit)
-    }
+  claim every minute in 0..shift.length {
+    result.any(period => period.has(shift.time_at(minute)))
+      == is_in_loud_quarter(minute, blocks, shift, limit)
   }
 
-  var periods = List<Period>()
-  for at, block in blocks {
-    invariant are_in_order(periods, shift)
-    invariant every done in blocks[..at] { done.end <= blocks[at - 1].end }
-    invariant every period in periods { at > 0 and end_in(shift, period) <= blocks[at - 1].end }
-    invariant at == 0
-      or blocks[at - 1].scene.is_loud(limit)
-        == (periods.last() is some(last) and end_in(shift, last) == blocks[at - 1].end)
-    invariant every time: Time { periods.count(period => period.has(time)) <= 1 }
-    invariant every done in blocks[..at] {
-      every minute in done.start..done.end {
-        periods.any(period => period.has(shift.time_at(minute))) == done.scene.is_loud(limit)
-      }
+  var periods = List<Period>(), covered_until = 0
+  for block in blocks {
+    if not block.scene.is_loud(limit) { continue }
+    start = shift.back_to_quarter(block.start)
+    end = shift.forward_to_quarter(block.end)
+    if not periods.is_empty() and start <= covered_until {
+      periods[periods.size - 1].length += end - covered_until
+    } else {
+      periods.push(Period { start: shift.time_at(start), length: end - start })
     }
 
-    if not block.scene.is_loud(limit) { continue }
-    if at > 0 and blocks[at - 1].scene.is_loud(limit) {
-      periods[periods.size - 1].length += block.minutes()
-    } else {
-      periods.push(Period { start: shift.time_at(block.start), length: block.minutes() })
-    }
+    covered_until = end
   }
 
   periods

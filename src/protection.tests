@@ -25,7 +25,7 @@ test "only a crew that's over has a plan, and only if a protector is listed" {
   expect beside_saw("08:00-17:00", "08:00-16:00", "85 dB", muffs) is none
   expect beside_saw("08:00-17:00", "08:00-16:01", "85 dB", "") is none
   expect beside_saw("08:00-17:00", "08:00-16:01", "85 dB", muffs)
-    == "Plan: wears Muffs during 08:00-16:01 (dose with it: 1%)."
+    == "Plan: wears Muffs during 08:00-16:15 (dose with it: 1%)."
 }
 
 test "the weakest protector that's enough is taken, and the first of equals" {
@@ -42,7 +42,39 @@ test "times are in shift order, and the ends of a 24-hour shift stay apart" {
     == "Plan: wears Muffs during 00:00-01:00, 23:00-24:00 (dose with it: 8%)."
 }
 
-test "a stronger protector for the loud minutes comes before a weaker one for all shift" {
+// The times in the plan of a crew that's over the limit in any minute when the saw runs.
+fn planned_times(shift: Str, runs: Str) -> Text {
+  sentence = beside_saw(shift, runs, "115 dB", "protector Helmet\ncuts 40 dB") else ""
+  sentence.trim_prefix("Plan: wears Helmet during ").cut_text(" (").0
+}
+
+test "a plan's times move out to quarter hours, and are joined where they meet or overlap" {
+  for (runs, times) in [
+    ("13:10-13:12", "13:00-13:15"),
+    ("09:00-09:15", "09:00-09:15"),
+    ("10:14-10:16", "10:00-10:30"),
+    ("10:45-10:46, 11:14-11:15", "10:45-11:15"),
+    ("10:01-10:02, 10:05-10:06, 10:13-10:17", "10:00-10:30"),
+    ("10:14-10:15, 10:30-10:31", "10:00-10:15, 10:30-10:45"),
+  ] {
+    expect planned_times(each("07:00-15:00", "07:08-15:08"), runs) == times
+  }
+}
+
+test "a plan stops at the ends of a shift that's off the quarter hours" {
+  expect planned_times("07:10-15:20", "07:12-07:20, 15:17-15:18") == "07:10-07:30, 15:15-15:20"
+  expect planned_times("07:10-15:20", "07:00-07:10, 12:00-12:01, 15:20-15:30") == "12:00-12:15"
+  expect planned_times("07:03-07:09", "07:05-07:06") == "07:03-07:09"
+  expect planned_times("00:05-23:55", "00:06-00:07, 23:50-23:51") == "00:05-00:15, 23:45-23:55"
+}
+
+test "a quarter hour at both ends of a shift counts as two" {
+  expect planned_times("07:10-07:05", "07:12-07:13") == "07:10-07:15"
+  expect planned_times("07:10-07:05", "07:02-07:03") == "07:00-07:05"
+  expect planned_times("07:10-07:05", "07:02-07:13") == "07:10-07:15, 07:00-07:05"
+}
+
+test "a stronger protector for the loud quarter hours comes before a weaker one for all shift" {
   site = site_with("""
     machine Saw
       runs 08:00-16:00

@@ -92,14 +92,20 @@ for reader in readers:
         with open("site.txt", encoding="utf-8") as file:
             assert file.read() == one_machine(88), result
 
-# The longest plan has every other minute of a whole day. Its line is accepted, and keeps its promise.
+# The longest plan has every other quarter hour of a whole day, and a saw that runs every other
+# minute fills them all. Each plan's line is accepted, and keeps its promise.
 minutes = ", ".join(span(start, 1) for start in range(0, 1440, 2))
-stuttering = one_machine(94).replace("runs 00:00-24:00", f"runs {minutes}")
-stuttering = "protector Muffs\ncuts 12 dB\n" + stuttering
-line = f"wears Muffs during {minutes}"
-assert f"Plan: {line} (dose with it: 75%)." in " ".join(texts(chart(stuttering)))
-shown = texts(chart(stuttering + line))
-assert "Dose: 75%." in shown and "Within the limit only if protected" in shown, shown
+quarters = ", ".join(span(start, 15) for start in range(0, 1440, 30))
+for runs, times in [(quarters, quarters), (minutes, "00:00-24:00")]:
+    stuttering = one_machine(94).replace("runs 00:00-24:00", f"runs {runs}")
+    stuttering = "protector Muffs\ncuts 12 dB\n" + stuttering
+    plan = f"Plan: wears Muffs during {times} (dose with it: 75%)."
+    assert plan in " ".join(texts(chart(stuttering)))
+
+    # A crew's own line may still go by the minute.
+    for worn in {times, runs}:
+        shown = texts(chart(f"{stuttering}wears Muffs during {worn}"))
+        assert "Dose: 75%." in shown and "Within the limit only if protected" in shown, shown
 
 crew_cards = chart(large_site(machines=200, crews=40)).findall(SVG + "g")[1:]
 assert len(crew_cards) == 40
