@@ -406,6 +406,242 @@ test "a plan may take all shift, or more than any protector cuts" with scenarios
     """)
 }
 
+test "a two-minute job gets its whole quarter hour" with scenarios {
+  input = """
+    limit 85 dB for 8 h
+    exchange 3 dB
+    area Yard
+      background 78 dB
+    machine Cartridge gun
+      runs 13:10-13:12
+      118 dB in Yard
+    protector Foam plugs
+      cuts 10 dB
+    protector Ear muffs
+      cuts 20 dB
+    crew Fixers
+      shift 07:00-15:00
+      07:00-15:00 in Yard
+    """
+  expect_report(input, """
+    Daily noise dose
+    100% is 85 dB for 8 h. Every extra 3 dB halves the allowed time.
+
+    Silence first: Cartridge gun
+      Fixers: 873% → 20%
+
+    Fixers, 07:00-15:00: Over the limit
+      Dose: 873%. The allowance runs out at 13:10.
+      Best to silence for this crew: Cartridge gun (dose without it: 20%).
+      Plan: wears Ear muffs during 13:00-13:15 (dose with it: 28%).
+        07:00-15:00  Yard  8 h  873%
+
+    """)
+}
+
+test "a rig that starts and stops gets one stretch" with scenarios {
+  input = """
+    limit 85 dB for 8 h
+    exchange 3 dB
+    area Yard
+      background 70 dB
+    machine Piler
+      runs 08:00-08:03, 08:07-08:10, 08:14-08:17, 08:21-08:24, 08:28-08:31, 08:35-08:38
+      runs 08:42-08:45, 08:49-08:52, 08:56-08:59, 09:03-09:06, 09:10-09:13, 09:17-09:20
+      105 dB in Yard
+    protector Foam plugs
+      cuts 10 dB
+    protector Ear muffs
+      cuts 20 dB
+    crew Pilers
+      shift 07:30-16:00
+      07:30-16:00 in Yard: Piling
+    """
+  expect_report(input, """
+    Daily noise dose
+    100% is 85 dB for 8 h. Every extra 3 dB halves the allowed time.
+
+    Silence first: Piler
+      Pilers: 765% → 3%
+
+    Pilers, 07:30-16:00: Over the limit
+      Dose: 765%. The allowance runs out at 08:08.
+      Best to silence for this crew: Piler (dose without it: 3%).
+      Plan: wears Foam plugs during 08:00-09:30 (dose with it: 78%).
+        07:30-16:00  Piling  8 h 30 min  765%
+
+    """)
+}
+
+test "a time that's on a quarter hour stays, and stretches that meet are joined" with scenarios {
+  input = """
+    limit 85 dB for 8 h
+    exchange 3 dB
+    area Yard
+      background 76 dB
+    machine Saw
+      runs 09:00-09:15, 10:14-10:16, 10:45-10:46, 11:14-11:15
+      105 dB in Yard
+    protector Foam plugs
+      cuts 10 dB
+    protector Ear muffs
+      cuts 20 dB
+    crew Fixers
+      shift 07:00-15:00
+      07:00-15:00 in Yard
+    """
+  expect_report(input, """
+    Daily noise dose
+    100% is 85 dB for 8 h. Every extra 3 dB halves the allowed time.
+
+    Silence first: Saw
+      Fixers: 415% → 13%
+
+    Fixers, 07:00-15:00: Over the limit
+      Dose: 415%. The allowance runs out at 09:04.
+      Best to silence for this crew: Saw (dose without it: 13%).
+      Plan: wears Foam plugs during 09:00-09:15, 10:00-10:30, 10:45-11:15 (dose with it: 51%).
+        07:00-15:00  Yard  8 h  415%
+
+    """)
+}
+
+test "a weaker protector may be enough for whole quarter hours" with scenarios {
+  input = """
+    limit 85 dB for 8 h
+    exchange 3 dB
+    area Yard
+      background 84.7 dB
+    machine Saw
+      runs 08:05-08:10, 10:05-10:10, 12:05-12:10, 14:05-14:10
+      100 dB in Yard
+    protector Foam plugs
+      cuts 10 dB
+    protector Ear muffs
+      cuts 20 dB
+    crew Fixers
+      shift 07:00-15:00
+      07:00-15:00 in Yard
+    """
+  expect_report(input, """
+    Daily noise dose
+    100% is 85 dB for 8 h. Every extra 3 dB halves the allowed time.
+
+    Silence first: Saw
+      Fixers: 227% → 93%
+
+    Fixers, 07:00-15:00: Over the limit
+      Dose: 227%. The allowance runs out at 10:09.
+      Best to silence for this crew: Saw (dose without it: 93%).
+      Plan: wears Foam plugs during 08:00-08:15, 10:00-10:15, 12:00-12:15, 14:00-14:15 (dose with it: 96%).
+        07:00-15:00  Yard  8 h  227%
+
+    """)
+}
+
+test "a plan's quarter hours may cross midnight" with scenarios {
+  input = """
+    limit 85 dB for 8 h
+    exchange 3 dB
+    area Yard
+      background 72 dB
+    machine Grinder
+      runs 23:50-00:05, 03:01-03:20
+      102 dB in Yard
+    protector Foam plugs
+      cuts 10 dB
+    protector Ear muffs
+      cuts 20 dB
+    crew Night gang
+      shift 22:00-06:00
+      22:00-06:00 in Yard: Grinding
+    """
+  expect_report(input, """
+    Daily noise dose
+    100% is 85 dB for 8 h. Every extra 3 dB halves the allowed time.
+
+    Silence first: Grinder
+      Night gang: 365% → 5%
+
+    Night gang, 22:00-06:00: Over the limit
+      Dose: 365%. The allowance runs out at 23:59.
+      Best to silence for this crew: Grinder (dose without it: 5%).
+      Plan: wears Foam plugs during 23:45-00:15, 03:00-03:30 (dose with it: 40%).
+        22:00-06:00  Grinding  8 h  365%
+
+    """)
+}
+
+test "unmeasured minutes get their quarter hours, and a crew's own wearing goes by the minute"
+    with scenarios {
+  input = """
+    limit 85 dB for 8 h
+    exchange 3 dB
+    area Yard
+      background 70 dB
+    machine Saw
+      runs 13:05-13:50
+      105 dB in Yard
+    protector Foam plugs
+      cuts 10 dB
+    protector Ear muffs
+      cuts 20 dB
+    crew Fixers
+      shift 07:00-15:00
+      07:00-10:20 in Yard: Fixing
+      10:25-15:00 in Yard: Cutting
+      wears Ear muffs during 13:07-13:22
+    """
+  expect_report(input, """
+    Daily noise dose
+    100% is 85 dB for 8 h. Every extra 3 dB halves the allowed time.
+
+    Silence first: Saw
+      Fixers: at least 641% → at least 2%
+      Some time is unmeasured, and measuring it could change this advice.
+
+    Fixers, 07:00-15:00: Over the limit
+      Dose: at least 641%. The allowance runs out by 13:24 at the latest.
+      Protected for 15 min. Dose without protectors: at least 955%.
+      Unmeasured for 5 min: where the crew is 10:20-10:25.
+      Best to silence for this crew: Saw (dose without it: at least 2%).
+      Plan: wears Foam plugs during 10:15-10:30, 13:00-14:00 (dose with it: at least 97%). Unmeasured time may need more.
+        07:00-10:20  Fixing           3 h 20 min       1%
+        10:20-10:25  Place not given       5 min  unknown
+        10:25-15:00  Cutting          4 h 35 min     640%
+
+    """)
+}
+
+test "the report warns of unmeasured time when no protector is enough" with scenarios {
+  input = """
+    limit 85 dB for 8 h
+    exchange 3 dB
+    area Pit
+      background 102 dB
+    protector Foam plugs
+      cuts 10 dB
+    crew Drillers
+      shift 07:00-15:00
+      07:00-14:20 in Pit
+    """
+  expect_report(input, """
+    Daily noise dose
+    100% is 85 dB for 8 h. Every extra 3 dB halves the allowed time.
+
+    Silencing a machine wouldn't lower a measured dose
+      Some time is unmeasured, and measuring it could change this advice.
+
+    Drillers, 07:00-15:00: Over the limit
+      Dose: at least 4,656%. The allowance runs out at 07:09.
+      Unmeasured for 40 min: where the crew is 14:20-15:00.
+      No listed protector is enough: it takes at least 17 dB, worn all shift. Unmeasured time may need more.
+        07:00-14:20  Pit              7 h 20 min   4,656%
+        14:20-15:00  Place not given      40 min  unknown
+
+    """)
+}
+
 test "the advice follows the doses at the ear" with scenarios {
   input = """
     limit 85 dB for 8 h
