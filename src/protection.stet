@@ -1,6 +1,6 @@
 // Plans hearing protection for a crew that's over the limit. Too much protection hides alarms, so a
 // plan takes the weakest protector that will do, and keeps it to the loud quarter hours if it can.
-import ./clock { Period, Time }
+import ./clock { Minutes, Period, Time }
 import ./exposure { Exposure }
 import ./site { Crew, Protector, Site, are_apart_in }
 import ./sound { Decibels, Limit }
@@ -26,6 +26,24 @@ pub fn plan(site: Site, crew: Crew, today: Exposure) -> Plan? {
         site.limit,
       )
       followed.dose == proposal.dose and followed.verdict is not :over(_)
+    }
+  }
+
+  // No plan leaves a loud minute unprotected.
+  claim if result is some(:wear(proposal)) {
+    every block in today.blocks {
+      every minute in block.start..block.end {
+        if block.scene.is_loud(site.limit) { are_on(proposal.periods, crew.shift, minute) }
+      }
+    }
+  }
+
+  // Only a plan for all shift hides alarms in a quarter hour that has no loud minute.
+  claim if result is some(:wear(proposal)) and proposal.periods != [crew.shift] {
+    every minute in 0..crew.shift.length {
+      if are_on(proposal.periods, crew.shift, minute) {
+        is_in_loud_quarter(minute, today.blocks, crew.shift, site.limit)
+      }
     }
   }
 
@@ -55,6 +73,10 @@ spec fn are_in_order(periods: [Period], shift: Period) -> Bool {
   }
 }
 
+spec fn are_on(periods: [Period], shift: Period, minute: Minutes) -> Bool {
+  periods.any(period => period.has(shift.time_at(minute)))
+}
+
 // Numbers the clock's quarter hours, from the midnight before the shift.
 spec fn quarter_of(shift: Period, minute: Int) -> Int { (shift.start + minute) / 15 }
 
@@ -73,12 +95,30 @@ fn loud_periods(blocks: [Block], shift: Period, limit: Limit) -> List<Period> {
   proved require timeline.covers(blocks, shift.length)
   claim are_apart_in(result, shift) and are_in_order(result, shift)
   claim every minute in 0..shift.length {
-    result.any(period => period.has(shift.time_at(minute)))
-      == is_in_loud_quarter(minute, blocks, shift, limit)
+    are_on(result, shift, minute) == is_in_loud_quarter(minute, blocks, shift, limit)
+  }
+
+  // Protectors go on and come off only at :00, :15, :30 and :45, or at an end of the shift.
+  claim every period in result {
+    (period.start % 15 == 0 or period.start == shift.start)
+      and ((period.start + period.length) % 15 == 0 or end_in(shift, period) == shift.length)
   }
 
   var periods = List<Period>(), covered_until = 0
-  for block in blocks {
+  for at, block in blocks {
+    invariant are_in_order(periods, shift)
+    invariant covered_until == if periods.last() is some(last) { end_in(shift, last) } else { 0 }
+    invariant every period in periods { end_in(shift, period) <= covered_until }
+    invariant periods.is_empty()
+      or (at > 0
+        and covered_until <= shift.forward_to_quarter(blocks[at - 1].end)
+        and shift.elapsed_at(periods[periods.size - 1].start)
+          <= shift.back_to_quarter(blocks[at - 1].end))
+    invariant every time: Time { periods.count(period => period.has(time)) <= 1 }
+    invariant every minute in 0..shift.length {
+      are_on(periods, shift, minute) == is_in_loud_quarter(minute, blocks[..at], shift, limit)
+    }
+
     if not block.scene.is_loud(limit) { continue }
     start = shift.back_to_quarter(block.start)
     end = shift.forward_to_quarter(block.end)
