@@ -67,7 +67,9 @@ If the file lists a protector, each crew that's over the limit gets a plan:
 
     Plan: wears Ear muffs during 13:00-14:00 (dose with it: 15%).
 
-To follow it, put its `wears … during …` in place of the crew's own `wears` lines. It assumes that every machine runs as listed. Too much protection hides alarms, so it takes the weakest protector that's enough when worn in just the loud minutes: those that are unmeasured, or at least at the limit's level without a protector. If none is, it takes the weakest that's enough when worn all shift. If none is enough even then, it gives the least whole number of decibels that would be. A plan counts only measured noise, so unmeasured time may need more.
+To follow it, put its `wears … during …` in place of the crew's own `wears` lines. It assumes that every machine runs as listed. Too much protection hides alarms, so it takes the weakest protector that's enough when worn in just the quarter hours that have a loud minute: one that's unmeasured, or at least at the limit's level without a protector. If none is, it takes the weakest that's enough when worn all shift. If none is enough even then, it gives the least whole number of decibels that would be. A plan counts only measured noise, so unmeasured time may need more.
+
+The quarter hours are the clock's, so a loud 13:10-13:12 gives 13:00-13:15, and stretches that meet are joined. A plan never leaves the shift, so a shift from 07:10 may get 07:10-07:30. A crew's own `wears` lines go by the minute.
 
 ## What's proved, and what's tested
 
@@ -81,7 +83,7 @@ Proved, for any site once it's been read, whenever the program gives an answer:
 - Each crew is given its own day. The shares that fill its task table cover the shift and add up to its dose. Each has the name and the dose of the blocks in its time, and counts as measured only if they all are.
 - The recommended machine is judged by recalculating every crew's whole day without it. No other leaves less dose above the allowance, or the same and less in all. One is recommended whenever silencing any would lower a measured dose. The ranking holds every machine in that order, with ties as they're listed.
 - A crew has a plan exactly when it's over the limit and a protector is listed. The plan's times are inside the shift and don't overlap. A crew that wears just what it says gets exactly the promised dose, and isn't over the limit. That the printed line reads back as those times is only tested.
-- A plan's times are just the loud minutes, in order and joined, if any protector is enough for those, and otherwise the whole shift. Its protector is the weakest that's enough for those times, and the first listed of equals. If none is enough, the cut that's given is the least whole one that would be. Telling which minutes are loud is only tested.
+- A plan's times are just the quarter hours that have a loud minute, in order, joined and cut off at the ends of the shift, if any protector is enough for those, and otherwise the whole shift. So every loud minute is inside them, and only a plan for all shift has a quarter hour without one. Its protector is the weakest that's enough for those times, and the first listed of equals. If none is enough, the cut that's given is the least whole one that would be. Telling which minutes are loud is only tested.
 
 Also proved:
 - When the file's lines are sorted into areas, machines, protectors and crews, none is given to a heading with a commented-out heading between them. Telling which comments those are is only tested.
