@@ -73,27 +73,41 @@ The quarter hours are the clock's, so a loud 13:10-13:12 gives 13:00-13:15, and 
 
 ## What's proved, and what's tested
 
-Proved, for any site once it's been read, whenever the program gives an answer:
-- A crew's tasks are inside its shift, and no two share a minute. The same goes for the times when it wears a protector.
-- In each minute of a task, the sources are exactly the machines that are running and heard in its area, each once and at its own level there, and the background is that area's. The measured ones, and no others, are passed on to be combined. Between tasks, nothing counts as measured.
-- A minute's dose rate is worked out with the cut of the protector that the crew itself wears in that minute, and with no cut if it wears none. The dose without protectors adds up the same minutes with no cut.
-- Every minute of a shift is in exactly one block, which has that minute's sources and their dose rate. The day's dose is the sum of each block's minutes times its rate.
-- A crew is "Within the limit", with or without "only if protected", exactly when its dose fits the allowance and, in every minute, its place is known, and so are the background and the level of each machine that's heard there. So no protector makes unmeasured time safe. Those three words are added exactly when its dose without protectors doesn't fit. The count of unmeasured minutes is exact.
-- A crew is "Over the limit" exactly when its blocks add up to more than the allowance, and the minute that's found is the one in which they pass it.
-- Each crew is given its own day. The shares that fill its task table cover the shift and add up to its dose. Each has the name and the dose of the blocks in its time, and counts as measured only if they all are.
-- The recommended machine is judged by recalculating every crew's whole day without it. No other leaves less dose above the allowance, or the same and less in all. One is recommended whenever silencing any would lower a measured dose. The ranking holds every machine in that order, with ties as they're listed.
-- A crew has a plan exactly when it's over the limit and a protector is listed. The plan's times are inside the shift and don't overlap. A crew that wears just what it says gets exactly the promised dose, and isn't over the limit. That the printed line reads back as those times is only tested.
-- A plan's times are just the quarter hours that have a loud minute, in order, joined and cut off at the ends of the shift, if any protector is enough for those, and otherwise the whole shift. So every loud minute is inside them, and only a plan for all shift has a quarter hour without one. Its protector is the weakest that's enough for those times, and the first listed of equals. If none is enough, the cut that's given is the least whole one that would be. Telling which minutes are loud is only tested.
+These rules are proved for any site that the program gives an answer for. The proofs start once the site file is read, take the decibel arithmetic as given, and stop before the findings are written out or drawn. A dose here counts only measured noise, so with unmeasured time the true one may be higher.
 
-Also proved:
-- When the file's lines are sorted into areas, machines, protectors and crews, none is given to a heading with a commented-out heading between them. Telling which comments those are is only tested.
+A crew's day:
+- Its tasks are inside its shift, and never overlap. The same goes for the times when it wears a protector.
+- During a task, it hears that area's background and just the machines that are running and heard there, each once and at its level there. Every one that's measured is counted. Time between tasks is unmeasured.
+- A protector counts only for the crew that wears it, and only while it's worn. The dose without protectors is for the same minutes with no cut.
+- Every minute of the shift is in exactly one block, which has that minute's noise. The day's dose is the sum of the blocks' doses.
+- The rows of its task table cover the shift and add up to its dose. Each has its own task's name and dose, and counts as measured only if all its minutes are.
+
+Verdicts:
+- A crew is "Within the limit" exactly when its dose fits the allowance and every minute is measured: its place, the background and each machine that it hears. So no protector makes unmeasured time safe. The count of unmeasured minutes is exact.
+- "Only if protected" is added exactly when such a crew would be over without its protectors.
+- A crew is "Over the limit" exactly when its dose is more than the allowance. The run-out time is the minute in which the dose passes it.
+
+The machine to silence:
+- Each machine is judged by recalculating every crew's whole day without it.
+- The best is the one that leaves the least dose above the allowance, added over the crews. Ties go to the least dose in all, and then to the first listed. The other machines are ranked in the same way.
+- The best is recommended whenever silencing a machine would lower a dose.
+
+Plans:
+- If a protector is listed, each crew that's over the limit gets a plan, or is told that no listed protector is enough. No other crew gets either.
+- A plan's times are inside the shift, in order and never overlap. A crew that wears just what it says gets exactly the promised dose, which fits the allowance. That the printed line reads back as those times is only tested.
+- A plan covers just the quarter hours that have a loud minute, joined where they meet and cut off at the ends of the shift. If no protector is enough for those, it covers the whole shift. Either way, every loud minute is inside it. Telling which minutes are loud is only tested.
+- Its protector is the weakest that's enough for those times, and the first listed of equals.
+- "No listed protector is enough" is said only if none is, even when worn all shift. That the decibels it then gives are enough, and the least that are, is only tested.
+
+One step of reading and one of drawing are proved too:
+- A line under a commented-out heading never counts toward the area, machine, protector or crew above it. Telling which comments are headings is only tested.
 - Each crew's scale of height is worked out from its own day alone, and fits its loudest block. That its blocks and its key are drawn to that scale is only tested.
 
-The other proofs start after the site file is read, take the decibel arithmetic as given, and stop before the findings are written out or drawn. So these are only tested:
+These are only tested:
 - Reading the site file: that each line is taken to mean what it says, that a valid file is accepted, and that an hour of one digit is refused.
 - Adding levels as energy, taking a protector's cut off, turning a level into a dose, and the size of the allowance. These are compared with standard NIOSH and OSHA times, and with a separate minute-by-minute model on generated sites.
 - The text report, every line of which is compared with that model, apart from its spacing. This covers the rounding of percentages, the time that's protected, a plan's warning of unmeasured time, and the job that's said to outweigh quieter ones. To compare text exactly, the model takes the program's rounding of each minute's dose, after checking it against its own.
-- The picture. The blocks, each card's key, the pointers, the amber saving, the hatching, the band of protectors, the mark, both axes, the tables, the sentences and the tooltips are read from the finished SVG and compared with that model. No label or run-out line may overlap a pointer or its block, and no plan may be cut short. The colors and the rest of the layout are only compared with the stored examples.
+- The picture. The blocks, each card's key, the pointers, the amber saving, the hatching, the band of protectors, the mark, both axes, the tables, the sentences and the tooltips are read from the finished SVG and compared with that model. No label or run-out line may overlap a pointer or its block, and no plan may be cut short. The colors and the rest of the layout, including whether the hatching can be seen, are only compared with the stored examples.
 - That a dose or a level given as "at least", or a saving given as "less than 1%", stays true whatever the unmeasured noise turns out to be.
 - That a Hebrew or Arabic name leaves the figures after it in order, and that `--out` is never saved over the site file.
 
