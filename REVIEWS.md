@@ -58,3 +58,51 @@ README.md or NOTES.md names or allows each of these, so I don't count them as bu
 
 ### What's called proved
 README.md called it proved that the cut in "No listed protector is enough" is the least that would do. Its claim measures the dose with the same unproved helper as the code. In a scratch copy I made that helper halve the dose: the program then gave 18 dB where 21 are needed, and all 103 claims were still proved. Two tests caught it, and the figure is right today.
+
+## 2027-01-08, of 26efb9d
+
+One bug, in the chart's table of machines. I found no wrong dose, verdict, mark, recommendation or plan. The code is as it was for the review above, so its two bugs are still open.
+
+### What I tried
+- 800 random sites, with levels to 140 dB and shifts from 5 minutes. Shuffling the sections and a crew's lines changed nothing in the report, and moving every time by whole quarter hours changed only the times.
+- On those sites, 1,357 figures for "dose without it" against the same file with `runs never`. All agreed, apart from item 5 below. In 149 cases of "it takes at least N dB", a protector of N dB was enough, and one of N − 1 wasn't.
+- 4,000 files with a line or a word dropped, repeated, cut or replaced, and names with joiners, soft hyphens, noncharacters or nothing in them. Nothing panicked, and every chart was well-formed XML.
+- 300 random charts measured in Chromium. No text overlapped other text or left the page. Every block in both stored examples shows its tooltip to a pointer.
+- `--out` with a write that fails halfway, a dangling link, a named pipe, a name that isn't UTF-8, swapped arguments and eight runs at once. Printing to a full disk exits with 2.
+- Size: 720 tasks a crew, 1,000 protectors, or 50 machines with 60 runs each took under 3 s. 200 machines and 40 crews took 9 s with 3 runs each, and 66 s with 60.
+
+### Bug 1: the chart says that silencing an unmeasured machine would remove "<1%"
+
+    limit 85 dB for 8 h
+    exchange 3 dB
+    area Yard
+      background 70 dB
+    area Cabin
+      background 55 dB
+    machine Mixer
+      runs 07:00-11:00
+      82 dB in Yard
+      not heard elsewhere
+    machine Breaker
+      runs 08:00-12:00
+      60 dB in Cabin
+    crew Groundworks
+      shift 07:00-15:00
+      07:00-11:00 in Yard
+      11:00-15:00 in Cabin
+
+Draw the chart, and read the table beside "Silence first".
+
+**Right:** the Breaker's saving is unknown, or is said to be of the measured dose alone, since the crew spends 3 h in the Yard with it unmeasured. NOTES.md says "If a crew with unmeasured time saves less than 1%, that's said of its measured dose alone", and README.md that a saving given as "less than 1%" stays true whatever the unmeasured noise turns out to be. 025c65d treated the same statement as a bug in the sentence beside this table.
+
+**Seen:** under "Dose removed, all crews added", the Breaker's row has "none" above the limit and "<1%" in all, just as for a machine that's known to be harmless. Add `100 dB in Yard` to the Breaker, and that row is 1,127% and 1,200%. The card does have its general caution that measuring could change the advice, and the verdict is right. The text report has no such table.
+
+### For the owner to decide
+README.md or NOTES.md names or allows 1 to 4, and nothing rules out 5 or 6, so I don't count them as bugs. The limit is 85 dB for 8 h with a 3 dB exchange.
+
+1. **Following a plan can weaken the protection worn in unmeasured time.** In a 70 dB yard, a crew wears 30 dB muffs for an unmeasured piling rig, 08:00-12:00, and nothing for a 95 dB saw, 13:00-14:00. With 5 dB plugs listed too, the plan is the plugs for both, "at least 41%", in place of the muffs. If the rig is 105 dB, following it takes the crew from 133% to 1,641%. It says "Unmeasured time may need more", but not that it's less than the crew wears now.
+2. **`not heard elsewhere` covers an area that's added later.** A saw runs for an hour, with `100 dB in Yard` and `not heard elsewhere`. Add `area Yard east` at 70 dB and move a crew there, and it goes from 403% to "Within the limit" at 3%, with no warning that nobody measured the saw there.
+3. **Any help for a crew that's over beats every saving for one that isn't.** Crew A is at 200% from an 88 dB background, beside a 50 dB radio. Crew B is at 97%, nearly all from a saw. The advice is "Silence first: Radio", and "A: lower by less than 1%".
+4. **A label can rest on another task's pointer, and read as its caption.** In a 70 dB yard, on a shift of 07:00-15:00, a 100 dB saw runs for the tasks "Cutting kerbs", 09:00-09:15, and "Trimming", 09:25-09:27. "Cutting kerbs: over 100%" sits right on the pointer to Trimming's block, which is 13% and has no label. 42 labels in the 300 random charts sat on another task's pointer.
+5. **"Dose without it" stays a lower bound when silencing leaves nothing unmeasured.** If a crew's only gap is the saw's level in the cabin, the advice can be "at least 200% → unknown", where `runs never` gives "Within the limit" at 1%. This errs on the safe side. A comment in the code intends it, but NOTES.md doesn't have it.
+6. **Shortening can remove what tells two names apart.** The chart's heading for `site Riverside Quarter phase 2, north compound and basement, Friday 8 January 2027` ends at "north compou…", so the day isn't on the page. In the table of machines, "Atlas Copco XAS 88 towable compressor no. 1" and "no. 2" look the same.
