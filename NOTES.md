@@ -1,8 +1,5 @@
 # Notes
 
-## Open questions
-- **What should a plan say if the shift starts or ends inside a loud quarter hour?** The ticket moves every start back and every end forward, but a `wears` line that leaves the shift is refused, which would break rule 10. So the plan stops at the shift's own start or end: with a shift from 07:10, a loud 07:12-07:20 gives 07:10-07:30.
-
 ## Rules that must always hold
 1. Each crew's blocks cover its shift minute for minute, with no overlaps.
 2. Machines running together are combined as sound energy.
@@ -50,6 +47,7 @@
 - Wearing follows a task's rules for times, and can't overlap the crew's other wearing, even of the same protector. A protector's name may have any words in it, since the times follow the last `during`.
 - Tasks, blocks, the mark, the verdict and the advice all use the dose at the ear. "Protected for" counts every minute that a protector is worn, measured or not.
 - A plan's times are the clock's quarter hours that have a loud minute, as far as they're inside the shift. They're in shift order, and joined where they meet. The two ends of a 24-hour shift aren't joined.
+- A plan stops at the shift's own start and end, even inside a loud quarter hour. With a shift from 07:10, a loud 07:12-07:20 gives 07:10-07:30.
 - A shift of nearly 24 hours, such as 07:10-07:05, may start and end in the same quarter hour of the clock. Those count as two, since they're a day apart.
 - A plan takes a protector for just the loud quarter hours if any will do, even if a weaker one would do when worn all shift. Of equal protectors, it takes the first listed.
 - The decibels that it would take are given even if they're more than the 40 that a protector can cut.
