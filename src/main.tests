@@ -713,3 +713,178 @@ test "a mistake about a protector names its line" with scenarios {
     expect run_command("- --text", input: commented) == stray_line(10, "# protector Helmet")
   })
 }
+
+test "a plan keeps the muffs that are worn beside an unmeasured rig" with scenarios {
+  input = """
+    limit 85 dB for 8 h
+    exchange 3 dB
+    area Yard
+      background 70 dB
+    machine Piling rig
+      runs 08:00-12:00
+    machine Saw
+      runs 13:00-14:00
+      95 dB in Yard
+    protector Muffs
+      cuts 30 dB
+    protector Plugs
+      cuts 5 dB
+    crew Pilers
+      shift 07:00-15:00
+      07:00-15:00 in Yard
+      wears Muffs during 08:00-12:00
+    """
+  expect_report(input, """
+    Daily noise dose
+    100% is 85 dB for 8 h. Every extra 3 dB halves the allowed time.
+
+    Silence first: Saw
+      Pilers: at least 127% → at least 1%
+      Some time is unmeasured, and measuring it could change this advice.
+
+    Pilers, 07:00-15:00: Over the limit
+      Dose: at least 127%. The allowance runs out by 13:47 at the latest.
+      Protected for 4 h. Dose without protectors: at least 129%.
+      Unmeasured for 4 h: Piling rig in Yard.
+      Best to silence for this crew: Saw (dose without it: at least 1%).
+      Plan: wears Muffs during 08:00-12:00, 13:00-14:00 (dose with it: at least 1%). Unmeasured time may need more.
+        07:00-15:00  Yard  8 h  at least 127%
+
+    """)
+}
+
+test "only what's worn in an unmeasured minute sets a floor, and the first of equals is taken"
+    with scenarios {
+  input = """
+    limit 85 dB for 8 h
+    exchange 3 dB
+    area Yard
+      background 70 dB
+    machine Saw
+      runs 13:00-14:00
+      95 dB in Yard
+    protector Helmet
+      cuts 30 dB
+    protector Bands
+      cuts 15 dB
+    protector Muffs
+      cuts 15 dB
+    protector Plugs
+      cuts 5 dB
+    crew Up to the gap
+      shift 07:00-15:00
+      07:00-10:00 in Yard
+      10:30-15:00 in Yard
+      wears Helmet during 09:00-10:00, 10:30-11:00
+    crew One minute in
+      shift 07:00-15:00
+      07:00-10:00 in Yard
+      10:30-15:00 in Yard
+      wears Helmet during 09:00-10:01
+      wears Plugs during 10:01-10:30
+    crew Equal cuts
+      shift 07:00-15:00
+      07:00-10:00 in Yard
+      10:30-15:00 in Yard
+      wears Muffs during 10:00-10:30
+      wears Helmet during 10:30-11:00
+    """
+  expect_report(input, """
+    Daily noise dose
+    100% is 85 dB for 8 h. Every extra 3 dB halves the allowed time.
+
+    Silence first: Saw
+      Up to the gap: at least 128% → at least 2%
+      One minute in: at least 128% → at least 2%
+      Equal cuts: at least 128% → at least 2%
+      Some time is unmeasured, and measuring it could change this advice.
+
+    Up to the gap, 07:00-15:00: Over the limit
+      Dose: at least 128%. The allowance runs out by 13:46 at the latest.
+      Protected for 1 h 30 min. Dose without protectors: at least 128%.
+      Unmeasured for 30 min: where the crew is 10:00-10:30.
+      Best to silence for this crew: Saw (dose without it: at least 2%).
+      Plan: wears Plugs during 10:00-10:30, 13:00-14:00 (dose with it: at least 42%). Unmeasured time may need more.
+        07:00-10:00  Yard                    3 h       1%
+        10:00-10:30  Place not given      30 min  unknown
+        10:30-15:00  Yard             4 h 30 min     128%
+
+    One minute in, 07:00-15:00: Over the limit
+      Dose: at least 128%. The allowance runs out by 13:46 at the latest.
+      Protected for 1 h 30 min. Dose without protectors: at least 128%.
+      Unmeasured for 30 min: where the crew is 10:00-10:30.
+      Best to silence for this crew: Saw (dose without it: at least 2%).
+      Plan: wears Helmet during 10:00-10:30, 13:00-14:00 (dose with it: at least 2%). Unmeasured time may need more.
+        07:00-10:00  Yard                    3 h       1%
+        10:00-10:30  Place not given      30 min  unknown
+        10:30-15:00  Yard             4 h 30 min     128%
+
+    Equal cuts, 07:00-15:00: Over the limit
+      Dose: at least 128%. The allowance runs out by 13:46 at the latest.
+      Protected for 1 h. Dose without protectors: at least 128%.
+      Unmeasured for 30 min: where the crew is 10:00-10:30.
+      Best to silence for this crew: Saw (dose without it: at least 2%).
+      Plan: wears Bands during 10:00-10:30, 13:00-14:00 (dose with it: at least 6%). Unmeasured time may need more.
+        07:00-10:00  Yard                    3 h       1%
+        10:00-10:30  Place not given      30 min  unknown
+        10:30-15:00  Yard             4 h 30 min     128%
+
+    """)
+}
+
+test "a plan may be stronger than its floor, and keeps to it when it's for all shift"
+    with scenarios {
+  input = """
+    limit 85 dB for 8 h
+    exchange 3 dB
+    area Yard
+      background 70 dB
+    area Shop
+      background 84.9 dB
+    machine Pump
+      runs 08:00-08:10
+    machine Saw
+      runs 13:00-14:00
+      108 dB in Yard
+      not heard elsewhere
+    protector Plugs
+      cuts 5 dB
+    protector Bands
+      cuts 10 dB
+    protector Muffs
+      cuts 20 dB
+    crew Cutters
+      shift 07:00-15:00
+      07:00-15:00 in Yard
+      wears Bands during 08:00-08:10
+    crew Joiners
+      shift 06:00-18:00
+      06:00-18:00 in Shop
+      wears Bands during 08:00-08:10
+    """
+  expect_report(input, """
+    Daily noise dose
+    100% is 85 dB for 8 h. Every extra 3 dB halves the allowed time.
+
+    Silence first: Saw
+      Cutters: at least 2,542% → at least 3%
+      1 crew would still be over the limit.
+      Some time is unmeasured, and measuring it could change this advice.
+
+    Cutters, 07:00-15:00: Over the limit
+      Dose: at least 2,542%. The allowance runs out by 13:02 at the latest.
+      Protected for 10 min. Dose without protectors: at least 2,542%.
+      Unmeasured for 10 min: Pump in Yard.
+      Best to silence for this crew: Saw (dose without it: at least 3%).
+      Plan: wears Muffs during 08:00-08:15, 13:00-14:00 (dose with it: at least 27%). Unmeasured time may need more.
+        07:00-15:00  Yard  8 h  at least 2,542%
+
+    Joiners, 06:00-18:00: Over the limit
+      Dose: at least 144%. The allowance runs out by 14:20 at the latest.
+      Protected for 10 min. Dose without protectors: at least 146%.
+      Unmeasured for 10 min: Pump in Shop.
+      Plan: wears Bands during 06:00-18:00 (dose with it: at least 14%). Unmeasured time may need more.
+        06:00-18:00  Shop  12 h  at least 144%
+
+    """)
+}
