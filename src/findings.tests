@@ -225,15 +225,17 @@ fn CrewDay.whole_quarters(self, chosen: [Bool]) -> List<Bool> {
     .flat_map(quarter => List.filled(quarter.size, quarter.any(minute => chosen[minute])))
 }
 
-fn Findings.plan_note(self, day: CrewDay) -> Text? {
+pub fn Findings.plan_note(self, day: CrewDay) -> Text? {
   if @plan.muffs.is_empty() or @verdict(day) != "Over the limit" { return none }
   caution = if day.is_measured() { "" } else { " Unmeasured time may need more." }
   limit = F64(@plan.limit.units()) / 100.0
   loud = day.samples.map(sample => not sample.missing.is_empty() or sample.level() > limit - 1e-11)
   all_shift = day.samples.map(_ => true)
   cuts = @plan.muffs.map(muff => muff.units())
+  unmeasured = day.samples.filter(sample => not sample.missing.is_empty())
   for chosen in [day.whole_quarters(loud), all_shift] {
     for muff in List.filled_by(cuts.size, at => at).sorted_by(at => (cuts[at], at)) {
+      if unmeasured.any(sample => sample.cut > cuts[muff]) { continue }
       dose = @dose_with(day, chosen, cuts[muff])
       if dose > @allowance() { continue }
       percent = @percent(dose, day.is_measured())

@@ -62,6 +62,20 @@ pub fn plan(site: Site, crew: Crew, today: Exposure) -> Plan? {
   if proposal is some(found) { :wear(found) } else { :needs(least_cut(today.blocks, site.limit)) }
 }
 
+// Following a plan takes no protection away in a minute that nobody has measured.
+pub proof fn plan_keeps_protection(site: Site, crew: Crew, minute: Minutes) {
+  require minute < crew.shift.length
+  claim {
+    time = crew.shift.time_at(minute)
+    if not timeline.is_measured_at(site.machines, crew, time)
+        and crew.protector_at(time) is some(worn)
+        and plan(site, crew, exposure.assess(site.machines, crew, site.limit))
+          is some(:wear(proposal)) {
+      are_on(proposal.periods, crew.shift, minute) and proposal.protector.cut >= worn.cut
+    }
+  }
+}
+
 // How far into the shift a period ends.
 spec fn end_in(shift: Period, period: Period) -> Int {
   shift.elapsed_at(period.start) + period.length

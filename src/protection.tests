@@ -1,3 +1,4 @@
+import ./findings { Findings }
 import ./fixtures { site_with }
 import ./model
 import ./site_file
@@ -127,4 +128,19 @@ test "a plan's line is accepted, and gives the promised dose" (drawn: model.Plan
     expect followed.exposure.verdict == if is_measured { :only_if_protected } else { :unknown }
     expect sentence.ends_with(" Unmeasured time may need more.") == not is_measured
   }
+}
+
+test "a plan is the model's, whichever protector the crew wears at first" (
+  drawn: model.Plan,
+  minutes: model.Short,
+) {
+  spells: model.Spells = [model.Spell { minutes, muff: each(0, 1, 2), line: 0 }]
+  described = model.Plan {
+    ..drawn,
+    muffs: [:fives(4), :fives(8), :fives(6)],
+    teams: [model.Team { ..drawn.teams[0], spells }],
+  }
+
+  found = Findings(described)
+  expect sentence_for(described.site()) == found.plan_note(found.days[0])
 }
