@@ -15,6 +15,7 @@
 12. Every loud minute is inside the plan's times.
 13. Unless a plan is for all shift, it has no quarter hour without a loud minute.
 14. A plan changes nothing else: no crew's own dose, verdict, blocks or mark, and not the machine advice.
+15. Following a plan never leaves a crew with less protection than it has now in any unmeasured minute.
 
 ## Other rules
 - The machine that helps most is the one that leaves the least dose above the allowance, added over the crews. If that ties, it's the least dose in all, and then the first machine listed. Crews count equally, whatever their size. Each crew's own best machine is named too.

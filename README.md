@@ -69,6 +69,8 @@ If the file lists a protector, each crew that's over the limit gets a plan:
 
 To follow it, put its `wears … during …` in place of the crew's own `wears` lines. It assumes that every machine runs as listed. Too much protection hides alarms, so it takes the weakest protector that's enough when worn in just the quarter hours that have a loud minute: one that's unmeasured, or at least at the limit's level without a protector. If none is, it takes the weakest that's enough when worn all shift. If none is enough even then, it gives the least whole number of decibels that would be. A plan counts only measured noise, so unmeasured time may need more.
 
+For the same reason, a plan's protector cuts at least as much as any that the crew now wears in an unmeasured minute. What's worn in measured minutes sets no such floor.
+
 The quarter hours are the clock's, so a loud 13:10-13:12 gives 13:00-13:15, and stretches that meet are joined. A plan never leaves the shift, so a shift from 07:10 may get 07:10-07:30. A crew's own `wears` lines go by the minute.
 
 ## What's proved, and what's tested
@@ -96,7 +98,8 @@ Plans:
 - If a protector is listed, each crew that's over the limit gets a plan, or is told that no listed protector is enough. No other crew gets either.
 - A plan's times are inside the shift, in order and never overlap. A crew that wears just what it says gets exactly the promised dose, which fits the allowance. That the printed line reads back as those times is only tested.
 - A plan covers just the quarter hours that have a loud minute, joined where they meet and cut off at the ends of the shift. If no protector is enough for those, it covers the whole shift. Either way, every loud minute is inside it. Telling which minutes are loud is only tested.
-- Its protector is the weakest that's enough for those times, and the first listed of equals.
+- Following a plan never leaves a crew with less protection than it has now in any unmeasured minute.
+- Of the protectors that are that strong, it has the weakest that's enough for its times, and the first listed of equals. That one of them is enough whenever a weaker protector would be is checked on every call.
 - "No listed protector is enough" is said only if none is, even when worn all shift. That the decibels it then gives are enough, and the least that are, is only tested.
 
 One step of reading and one of drawing are proved too:

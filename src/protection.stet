@@ -1,5 +1,6 @@
 // Plans hearing protection for a crew that's over the limit. Too much protection hides alarms, so a
 // plan takes the weakest protector that will do, and keeps it to the loud quarter hours if it can.
+// But it never takes one that's weaker than the crew wears in unmeasured time.
 import ./clock { Minutes, Period, Time }
 import ./exposure { Exposure }
 import ./site { Crew, Protector, Site, are_apart_in }
@@ -50,29 +51,81 @@ pub fn plan(site: Site, crew: Crew, today: Exposure) -> Plan? {
   // The loud quarter hours come first, then all shift, and only then is none said to be enough.
   claim if result is some(chosen) {
     for_loud = weakest(site, crew, loud_periods(today.blocks, crew.shift, site.limit))
-    chosen == match for_loud else weakest(site, crew, [crew.shift]) {
-      some(proposal) => :wear(proposal)
-      none => :needs(least_cut(today.blocks, site.limit))
+    match for_loud else weakest(site, crew, [crew.shift]) {
+      some(enough) => chosen is :wear(proposal) and proposal.periods == enough.periods
+      none => chosen == :needs(least_cut(today.blocks, site.limit))
     }
+  }
+
+  // For those times, it's the weakest that's enough and keeps what's worn in unmeasured time.
+  claim if result is some(:wear(proposal)) {
+    proposal.protector.cut >= cut_to_keep(today.blocks)
+      and is_weakest(
+        proposal,
+        site,
+        crew,
+        proposal.periods,
+        cut_to_keep(today.blocks),
+        site.protectors,
+      )
   }
 
   if site.protectors.is_empty() or today.verdict is not :over(_) { return none }
   loud = loud_periods(today.blocks, crew.shift, site.limit)
-  proposal = weakest(site, crew, loud) else weakest(site, crew, [crew.shift])
-  if proposal is some(found) { :wear(found) } else { :needs(least_cut(today.blocks, site.limit)) }
+  enough = weakest(site, crew, loud)
+    else weakest(site, crew, [crew.shift])
+    else return :needs(least_cut(today.blocks, site.limit))
+  floor = cut_to_keep(today.blocks)
+  if enough.protector.cut >= floor { return :wear(enough) }
+  stronger = weakest(site, crew, enough.periods, floor)
+    else panic("what a crew wears is listed, and is enough if a weaker protector is")
+  :wear(stronger)
+}
+
+// The most that the crew's protectors cut in an unmeasured minute, or 0. No dose can show that less
+// would do there.
+fn cut_to_keep(blocks: [Block]) -> Decibels {
+  claim every block in blocks { block.scene.is_measured() or block.scene.cut() <= result }
+  claim result == 0 or any block in blocks {
+    not block.scene.is_measured() and block.scene.cut() == result
+  }
+
+  var cut: Decibels = 0
+  for block in blocks {
+    if not block.scene.is_measured() { cut = max(cut, block.scene.cut()) }
+  }
+
+  cut
 }
 
 // Following a plan takes no protection away in a minute that nobody has measured.
 pub proof fn plan_keeps_protection(site: Site, crew: Crew, minute: Minutes) {
   require minute < crew.shift.length
-  claim {
+  claim if exposure.assess(site.machines, crew, site.limit) returns today {
     time = crew.shift.time_at(minute)
     if not timeline.is_measured_at(site.machines, crew, time)
         and crew.protector_at(time) is some(worn)
-        and plan(site, crew, exposure.assess(site.machines, crew, site.limit))
-          is some(:wear(proposal)) {
+        and plan(site, crew, today) is some(:wear(proposal)) {
       are_on(proposal.periods, crew.shift, minute) and proposal.protector.cut >= worn.cut
     }
+  }
+
+  if exposure.assess(site.machines, crew, site.limit) returns today {
+    at = block_with(today.blocks, crew.shift.length, minute)
+    prove today.blocks[at].scene == timeline.scene_at(site.machines, crew, minute)
+    prove if not today.blocks[at].scene.is_measured() { today.blocks[at].scene.is_loud(site.limit) }
+  }
+}
+
+spec fn block_with(blocks: [Block], length: Int, minute: Int) -> Int {
+  require timeline.covers(blocks, length), 0 <= minute < length
+  claim 0 <= result < blocks.size and blocks[result].start <= minute < blocks[result].end
+
+  last = blocks.size - 1
+  if blocks[last].start <= minute {
+    last
+  } else {
+    block_with(blocks[..last], blocks[last].start, minute)
   }
 }
 
@@ -167,32 +220,45 @@ spec fn is_weakest(
   site: Site,
   crew: Crew,
   periods: [Period],
+  floor: Decibels,
   among: [Protector],
 ) -> Bool {
   require are_apart_in(periods, crew.shift)
 
-  best = found
-    else return every protector in among { not is_enough(site, crew, protector, periods) }
+  best = found else return every protector in among {
+    protector.cut < floor or not is_enough(site, crew, protector, periods)
+  }
+
   best == propose(site, crew, best.protector, periods)
     and best.dose <= site.limit.allowance()
+    and best.protector.cut >= floor
     and any chosen, listed in among {
       listed == best.protector and every at, other in among {
         if other.cut < listed.cut or (other.cut == listed.cut and at < chosen) {
-          not is_enough(site, crew, other, periods)
+          other.cut < floor or not is_enough(site, crew, other, periods)
         }
       }
     }
 }
 
-// Finds the weakest protector that's enough if it's worn during `periods`. Ties go to the first.
-fn weakest(site: Site, crew: Crew, periods: [Period]) -> Proposal? {
+// Finds the weakest protector that cuts at least `floor`, and is enough if it's worn during
+// `periods`. Ties go to the first.
+fn weakest(site: Site, crew: Crew, periods: [Period], floor: Decibels = 0) -> Proposal? {
   proved require are_apart_in(periods, crew.shift)
-  claim is_weakest(result, site, crew, periods, site.protectors)
+  claim is_weakest(result, site, crew, periods, floor, site.protectors)
+  claim if result is some(found) {
+    found == propose(site, crew, found.protector, periods)
+      and found.periods == periods
+      and found.dose <= site.limit.allowance()
+      and found.protector.cut >= floor
+      and site.protectors.has(found.protector)
+  }
 
   var best: Proposal? = none
   for at, protector in site.protectors {
-    invariant is_weakest(best, site, crew, periods, site.protectors[..at])
+    invariant is_weakest(best, site, crew, periods, floor, site.protectors[..at])
 
+    if protector.cut < floor { continue }
     if best is some(found) and found.protector.cut <= protector.cut { continue }
     proposal = propose(site, crew, protector, periods)
     if proposal.dose <= site.limit.allowance() { best = proposal }

@@ -43,7 +43,7 @@ pub fn Scene.is_loud(self, limit: Limit) -> Bool {
   not @is_measured() or (@level() is some(level) and limit.is_reached_by(level))
 }
 
-fn Scene.cut(self) -> Decibels {
+pub fn Scene.cut(self) -> Decibels {
   if @protector is some(protector) { protector.cut } else { 0 }
 }
 
