@@ -692,3 +692,26 @@ test "the band is under the minutes of each protector, and names it where that f
     expect cells.size == spells.count(spell => spell[0].muff is not none)
   }
 }
+
+test "an unmeasured hour is hatched on top of the crew's tallest block" {
+  page = draw(Survey(site_file.parse("""
+    limit 85 dB for 8 h
+    exchange 3 dB
+    area Shop
+      background 88 dB
+    area Cabin
+      background 55 dB
+    machine Nail gun
+      runs 08:00-09:00
+    crew Joiners
+      shift 07:00-15:00
+      07:00-10:00 in Shop
+      10:00-15:00 in Cabin
+    """)))
+  card = between(page, "<g>", "</svg>")
+  hour = Rect { ..rects(card, "block")[1], x: 192.5, width: 92.5 }
+  expect rects(card, "block")[1] == hour and rects(card, "unmeasured") == [hour]
+
+  painted_later = between(card, "<rect class='unmeasured'", "</g>")
+  expect not rects(painted_later, "block").any(block => block.overlaps(hour))
+}
