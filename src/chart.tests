@@ -12,13 +12,19 @@ fn number_between(text: Str, before: Str, after: Str) -> F64 {
   between(text, before, after).replace(",", "").to_float() else panic("that's a number")
 }
 
-fn rects(markup: Str, class: Str) -> List<Rect> {
-  markup.lines().filter(line => line.starts_with("<rect class='{class}'")).map(line => Rect {
+fn read_rect(line: Str) -> Rect {
+  Rect {
     x: number_between(line, " x='", "'"),
     y: number_between(line, " y='", "'"),
     width: number_between(line, " width='", "'"),
     height: number_between(line, " height='", "'"),
-  })
+  }
+}
+
+fn rects(markup: Str, class: Str) -> List<Rect> {
+  markup.lines()
+    .filter(line => line.starts_with("<rect class='{class}'"))
+    .map(line => read_rect(line))
 }
 
 fn unescaped(text: Str) -> Text { text.replace("&lt;", "<").replace("&#39;", "'") }
@@ -714,4 +720,120 @@ test "an unmeasured hour is hatched on top of the crew's tallest block" {
 
   painted_later = between(card, "<rect class='unmeasured'", "</g>")
   expect not rects(painted_later, "block").any(block => block.overlaps(hour))
+}
+
+// Whatever is painted later leaves 30 pixels of each unmeasured minute's hatching in view, and the
+// run-out line crosses only a stretch that's wide enough to show beside it.
+fn expect_hatching_in_view(card: Str, pixels_per_minute: F64) {
+  lines = card.lines().filter(line => line.starts_with("<rect "))
+  shapes = lines.map(line => read_rect(line))
+  var stretches = List<Rect>()
+  for at, hatching in shapes {
+    if not lines[at].contains("class='unmeasured'") { continue }
+    covers = shapes[at + 1..].filter(shape => shape.overlaps(hatching))
+    var x = hatching.x + pixels_per_minute / 2.0
+    while x < hatching.right() {
+      hidden = covers
+        .filter(cover => cover.x < x < cover.right())
+        .map(cover => min(cover.bottom(), hatching.bottom()) - max(cover.y, hatching.y))
+      expect hatching.height - model.total(hidden) >= 30.0
+      x += pixels_per_minute
+    }
+
+    if stretches.last() is some(last) and last.right().is_near(hatching.x, 0.002) {
+      stretches[stretches.size - 1].width += hatching.width
+    } else {
+      stretches.push(hatching)
+    }
+  }
+
+  for stroke in run_out_strokes(card) {
+    expect stretches.all(stretch => stretch.width > 3.99 or not stroke.overlaps(stretch))
+  }
+}
+
+test "nothing hides the hatching of an unmeasured minute" (drawn: Plan, bursts: Bursts) {
+  // Here a machine that nobody has measured runs along with each burst, and at no other time.
+  var brief = with_bursts(drawn.filled_in(drawn.limit), bursts.first_items(2))
+  brief.tools.append(brief.tools.map(tool => model.Tool { ..tool, elsewhere: none }))
+  for plan in [drawn, brief] {
+    for card in crew_cards(draw(Survey(plan.site())), plan) {
+      expect_hatching_in_view(card, minute_width(plan))
+    }
+  }
+}
+
+test "the run-out line starts below an unmeasured minute, but crosses a wider stretch" {
+  (runs, is_crossed) = each(("12:00-12:01", false), ("11:58-12:00", false), ("11:59-12:02", true))
+  page = draw(Survey(site_with("""
+    machine Fan
+      runs 00:00-24:00
+      88 dB in Yard
+    machine Drill
+      runs {runs}
+    crew A
+      shift 08:00-16:00
+      08:00-12:00 in Yard
+      12:00-16:00 in Yard
+    """)))
+  card = between(page, "<g>", "</svg>")
+  expect_hatching_in_view(card, 740.0 / 480.0)
+  stroke = run_out_strokes(card)[0]
+  expect stroke.center() == 470.0 and stroke.overlaps(rects(card, "unmeasured")[0]) == is_crossed
+}
+
+test "labels don't pile up over an unmeasured stretch" {
+  // Each task is one label's height quieter than the last, so that all five could reach 09:00.
+  page = draw(Survey(site_file.parse("""
+    limit 85 dB for 8 h
+    exchange 3 dB
+    area Roof
+      background 85 dB
+    area Loft
+      background 83.9 dB
+    area Hall
+      background 82.4 dB
+    area Shop
+      background 80.2 dB
+    area Yard
+      background 75.4 dB
+    machine Drill
+      runs 08:58-09:02
+    crew A
+      shift 07:00-15:00
+      07:00-07:06 in Roof: Cutting and grinding kerbs
+      07:06-07:39 in Loft: Cutting and grinding kerbs
+      07:39-08:08 in Hall: Cutting and grinding
+      08:08-08:29 in Shop: Cutting
+      08:29-09:09 in Yard: Cutting kerbs
+    """)))
+  expect_hatching_in_view(between(page, "<g>", "</svg>"), 740.0 / 480.0)
+  expect rects(page, "backing").size == 4
+}
+
+// This is WCAG's measure, of a color such as "fff" or "35618f".
+fn luminance(color: Str) -> F64 {
+  digits = color.size / 3
+  var sum = 0.0
+  for at, weight in [0.2126, 0.7152, 0.0722] {
+    hex = color[at * digits..(at + 1) * digits].repeat(2 / digits)
+    part = F64(hex.parse_digits(16) else panic("a color is in hex")) / 255.0
+    sum += weight * if part <= 0.04045 { part / 12.92 } else { ((part + 0.055) / 1.055).pow(2.4) }
+  }
+
+  sum
+}
+
+test "the hatching has a solid stripe that stands out from each color under it" {
+  page = draw(Survey(site_file.parse(loud_minute)))
+  fill =
+    each(".card \{ fill: #", ".overdose \{ fill: #", ".block, .key \{ fill: #", ".saved \{ fill: #")
+  under = luminance(between(page, fill, " ").trim_suffix(";")) + 0.05
+  stripes = between(page, "<pattern ", "</pattern>").lines()[1..]
+
+  // WCAG asks for a contrast of 3 in a graphic.
+  expect stripes.any(stripe => {
+    over = luminance(between(stripe, `fill="#`, `"`)) + 0.05
+    max(over / under, under / over) >= 3.0 and not stripe.contains("opacity")
+  })
 }
