@@ -16,6 +16,7 @@
 13. Unless a plan is for all shift, it has no quarter hour without a loud minute.
 14. A plan changes nothing else: no crew's own dose, verdict, blocks or mark, and not the machine advice.
 15. Following a plan never leaves a crew with less protection than it has now in any unmeasured minute.
+16. Every unmeasured minute is visibly hatched, and no measured one is.
 
 ## Other rules
 - The machine that helps most is the one that leaves the least dose above the allowance, added over the crews. If that ties, it's the least dose in all, and then the first machine listed. Crews count equally, whatever their size. Each crew's own best machine is named too.
@@ -44,7 +45,8 @@
 - A job is said to outweigh quieter tasks only if those are fully measured, and together last at least twice as long.
 - All crews share one scale of time, each from the start of its own shift. Each has its own scale of height: its tallest block is 360 pixels high, or less if it's under two doublings above the limit, so that a quiet crew looks quiet. No block is enlarged to be seen.
 - A block that's under 4 pixels wide, and holds at least a twentieth of its crew's measured dose, has a pointer above it. A crew with no measured dose has none. A label moves up to clear a pointer.
-- Where the run-out line would paint over a pointer or its block, it's drawn only from below the blocks down to its flag.
+- Where the run-out line would paint over a pointer, its block, or an unmeasured stretch that's under 4 pixels wide, it's drawn only from below the blocks down to its flag.
+- Hatching has the plot's whole height and just its own minutes' width, and is drawn over the blocks. Labels leave at least 30 pixels of its height in view in every minute, and a task whose label can't is left to the table.
 - Wearing follows a task's rules for times, and can't overlap the crew's other wearing, even of the same protector. A protector's name may have any words in it, since the times follow the last `during`.
 - Tasks, blocks, the mark, the verdict and the advice all use the dose at the ear. "Protected for" counts every minute that a protector is worn, measured or not.
 - A plan's times are the clock's quarter hours that have a loud minute, as far as they're inside the shift. They're in shift order, and joined where they meet. The two ends of a 24-hour shift aren't joined.

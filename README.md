@@ -47,7 +47,7 @@ In a browser, point at a block to see its sources. A site file of `-` is standar
 - Indenting is optional, and a line that starts with `#` is a comment.
 - A comment whose first word is `area`, `machine`, `protector` or `crew` ends the section above it. So comment out a heading's lines along with it, or the file is refused. A heading that's deleted outright can't be noticed: its lines join the section above, if they fit there.
 
-**Whatever is left out is unmeasured, not quiet.** That goes for a gap in a crew's day, an area with no background, and a running machine with nothing said for the crew's area. That time is hatched, the crew's dose is only a lower bound, and its verdict is "Not fully measured", or "Over the limit" if the measured noise is already too much.
+**Whatever is left out is unmeasured, not quiet.** That goes for a gap in a crew's day, an area with no background, and a running machine with nothing said for the crew's area. That time is hatched, on top of any block, the crew's dose is only a lower bound, and its verdict is "Not fully measured", or "Over the limit" if the measured noise is already too much.
 
 ## Hearing protectors
 
@@ -110,7 +110,7 @@ These are only tested:
 - Reading the site file: that each line is taken to mean what it says, that a valid file is accepted, and that an hour of one digit is refused.
 - Adding levels as energy, taking a protector's cut off, turning a level into a dose, and the size of the allowance. These are compared with standard NIOSH and OSHA times, and with a separate minute-by-minute model on generated sites.
 - The text report, every line of which is compared with that model, apart from its spacing. This covers the rounding of percentages, the time that's protected, a plan's warning of unmeasured time, and the job that's said to outweigh quieter ones. To compare text exactly, the model takes the program's rounding of each minute's dose, after checking it against its own.
-- The picture. The blocks, each card's key, the pointers, the amber saving, the hatching, the band of protectors, the mark, both axes, the tables, the sentences and the tooltips are read from the finished SVG and compared with that model. No label or run-out line may overlap a pointer or its block, and no plan may be cut short. The colors and the rest of the layout, including whether the hatching can be seen, are only compared with the stored examples.
+- The picture. The blocks, each card's key, the pointers, the amber saving, the hatching, the band of protectors, the mark, both axes, the tables, the sentences and the tooltips are read from the finished SVG and compared with that model. No label or run-out line may overlap a pointer or its block, and no plan may be cut short. Nothing may hide an unmeasured minute's hatching, whose stripes have to stand out from each color under them. The other colors and the rest of the layout are only compared with the stored examples.
 - That a dose or a level given as "at least", or a saving given as "less than 1%", stays true whatever the unmeasured noise turns out to be.
 - That a Hebrew or Arabic name leaves the figures after it in order, and that `--out` is never saved over the site file.
 

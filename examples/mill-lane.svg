@@ -26,8 +26,9 @@ text { font-family: Arial, Helvetica, "Liberation Sans", sans-serif }
 .unmeasured { fill: url(#hatch) }
 </style>
 <defs>
-<pattern id="hatch" width="7" height="7" patternUnits="userSpaceOnUse" patternTransform="rotate(45)">
-<rect width="2" height="7" fill="#66529c" opacity="0.35"/>
+<pattern id="hatch" width="9" height="9" patternUnits="userSpaceOnUse" patternTransform="rotate(45)">
+<rect width="2" height="9" fill="#fff"/>
+<rect x="2" width="2" height="9" fill="#54418a"/>
 </pattern>
 </defs>
 <rect class='page' x='0' y='0' width='1280' height='2052'></rect>
@@ -393,12 +394,6 @@ Generator: 72 dB
 Background: 64 dB
 Together: 72.6 dB
 Dose: 1%</title></rect>
-<rect class='unmeasured' x='361.176' y='1527' width='87.059' height='360'><title>10:00-11:00 Pulling cable, in Basement
-Generator: 72 dB
-Sump pump: unmeasured
-Background: 64 dB
-Together: at least 72.6 dB
-Dose: unknown</title></rect>
 <rect class='block' x='361.176' y='1884.431' width='87.059' height='2.569'><title>10:00-11:00 Pulling cable, in Basement
 Generator: 72 dB
 Sump pump: unmeasured
@@ -430,8 +425,14 @@ Generator: 81 dB
 Background: 68 dB
 Together: 81.2 dB
 Dose: 1%</title></rect>
-<rect class='unmeasured' x='752.941' y='1527' width='87.059' height='360'><title>14:30-15:30 Place not given</title></rect>
 <rect class='block' x='752.941' y='1887' width='87.059' height='0'><title>14:30-15:30 Place not given</title></rect>
+<rect class='unmeasured' x='361.176' y='1527' width='87.059' height='360'><title>10:00-11:00 Pulling cable, in Basement
+Generator: 72 dB
+Sump pump: unmeasured
+Background: 64 dB
+Together: at least 72.6 dB
+Dose: unknown</title></rect>
+<rect class='unmeasured' x='752.941' y='1527' width='87.059' height='360'><title>14:30-15:30 Place not given</title></rect>
 <path class='limit' d='M100 1842.328L840 1842.328'/>
 <rect class='task' x='100' y='1890' width='130.588' height='22'><title>First fix</title></rect>
 <text class='ink middle' x='165.294' y='1905' font-size='12'>First fix</text>

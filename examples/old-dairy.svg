@@ -26,8 +26,9 @@ text { font-family: Arial, Helvetica, "Liberation Sans", sans-serif }
 .unmeasured { fill: url(#hatch) }
 </style>
 <defs>
-<pattern id="hatch" width="7" height="7" patternUnits="userSpaceOnUse" patternTransform="rotate(45)">
-<rect width="2" height="7" fill="#66529c" opacity="0.35"/>
+<pattern id="hatch" width="9" height="9" patternUnits="userSpaceOnUse" patternTransform="rotate(45)">
+<rect width="2" height="9" fill="#fff"/>
+<rect x="2" width="2" height="9" fill="#54418a"/>
 </pattern>
 </defs>
 <style>
@@ -506,8 +507,8 @@ Crusher: 72 dB
 Background: 66 dB
 Together: 77.8 dB
 Dose: 4%</title></rect>
-<rect class='unmeasured' x='747.5' y='1709' width='92.5' height='360'><title>14:30-15:30 Place not given</title></rect>
 <rect class='block' x='747.5' y='2069' width='92.5' height='0'><title>14:30-15:30 Place not given</title></rect>
+<rect class='unmeasured' x='747.5' y='1709' width='92.5' height='360'><title>14:30-15:30 Place not given</title></rect>
 <path class='limit' d='M100 2064.556L840 2064.556'/>
 <rect class='task' x='100' y='2072' width='185' height='22'><title>Marshalling</title></rect>
 <text class='ink middle' x='192.5' y='2087' font-size='12'>Marshalling</text>

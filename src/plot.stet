@@ -10,7 +10,10 @@ import ./wording
 
 const strip_height = 22.0
 const band_height = 18.0
+const label_height = 19.0
 const min_height = 110.0
+const min_hatching = 30.0  // Labels leave this much of an unmeasured minute's height in view.
+const thin_width = 4.0
 const run_out_width = 2.0  // This is the stroke's width in style.svg.
 
 pub type Plot { site: read Site, day: read Day, scale: Scale, frame: Rect }
@@ -38,7 +41,7 @@ fn Plot.block_rect(self, block: Block) -> Rect {
 pub fn thin_blocks(day: Day, scale: Scale) -> List<Block> {
   least_dose = max(day.exposure.dose.ceil_div(20), 1)
   day.exposure.blocks.filter(
-    block => scale.width(block.minutes()) < 4.0 and block.dose() >= least_dose
+    block => scale.width(block.minutes()) < thin_width and block.dose() >= least_dose
   )
 }
 
@@ -52,6 +55,15 @@ fn Plot.pointers(self) -> List<Rect> {
     shape = @block_rect(block)
     pointer_box(shape.center(), shape.y - 2.0)
   })
+}
+
+// Returns the column of each unmeasured stretch that's thin enough for a line to hide.
+fn Plot.thin_hatching(self) -> List<Rect> {
+  @day.exposure.blocks
+    .chunks_by(block => block.scene.is_measured())
+    .filter(run => not run[0].scene.is_measured())
+    .map(run => @column(run[0].start, run[run.size - 1].end))
+    .filter(column => column.width < thin_width)
 }
 
 fn Plot.strip_y(self) -> F64 { @frame.bottom() + 3.0 }
@@ -70,6 +82,7 @@ pub fn Plot.draw(self) -> Drawing {
     @overdose_tint(),
     @level_axis(),
     @blocks(),
+    @hatching(),
     svg.line("limit", @frame.x, limit_y, @frame.right(), limit_y),
     @task_strip(),
     @protector_band(),
@@ -87,13 +100,16 @@ fn Plot.overdose_tint(self) -> Html {
 }
 
 // Draws a line through the blocks, down to a flag at `flag_top`. Where it would paint over a
-// pointer or the thin block below one, it starts at the strip of tasks instead.
+// pointer, the thin block below one or a thin stretch of hatching, it starts at the strip of tasks
+// instead.
 fn Plot.run_out_mark(self, flag_top: F64, pointers: [Rect]) -> Drawing {
   :over(minute) = @day.exposure.verdict else return Drawing { markup: "", bottom: flag_top }
   x = @x(minute)
   words = "Allowance runs out {wording.run_out_time(@day, minute)}"
   flag = Rect { ..@label_box(words, x), y: flag_top }
-  is_in_the_way = pointers.any(box => (box.center() - x).abs() < (box.width + run_out_width) / 2.0)
+  is_in_the_way = (pointers + @thin_hatching()).any(
+    box => (box.center() - x).abs() < (box.width + run_out_width) / 2.0
+  )
   top = if is_in_the_way { @strip_y() } else { @frame.y }
   markup =
     Html.join([svg.line("run-out", x, top, x, flag.y), svg.label("over", "white", flag, words)])
@@ -104,24 +120,45 @@ fn Plot.run_out_mark(self, flag_top: F64, pointers: [Rect]) -> Drawing {
 fn Plot.label_box(self, words: Str, center: F64) -> Rect {
   width = Font.label.width(words) + 10.0
   x = (center - width / 2.0).clamp(@frame.x, @frame.x + scale.full_width - width)
-  Rect { x, y: @frame.y, width, height: 19.0 }
+  Rect { x, y: @frame.y, width, height: label_height }
 }
 
 // Labels each task that has a twentieth of the day's dose. Larger ones are placed first, and one
 // that finds no room is left to the table.
 fn Plot.task_labels(self, pointers: [Rect]) -> Html {
-  var markup: Html = "", taken = @day.exposure.blocks.map(block => @block_rect(block))
+  blocks = @day.exposure.blocks.map(block => @block_rect(block))
+  var markup: Html = "", labels = List<Rect>()
   for share in @day.shares.sorted_by(share => -share.dose) {
     if share.dose <= @day.exposure.dose / 20 { break }
     percent = wording.percent(share.dose, @site.limit, share.is_measured)
     words = "{wording.set_apart(Font.label.fit(share.name, 180.0))}: {percent}"
     places = @label_places(share, words).map(place => lifted_clear(place, pointers))
-    box = places.first_where(place => not taken.any(other => other.overlaps(place))) else continue
+    box = places.first_where(place => @has_room(place, blocks, labels)) else continue
     markup.add(svg.label("backing", "ink", box, words))
-    taken.push(box)
+    labels.push(box)
   }
 
   markup
+}
+
+// A label covers no block and no other label. It may cover hatching, as long as some of each
+// minute's stays in view.
+fn Plot.has_room(self, place: Rect, blocks: [Rect], labels: [Rect]) -> Bool {
+  if blocks.any(block => block.overlaps(place)) or labels.any(label => label.overlaps(place)) {
+    return false
+  }
+
+  for block in @day.exposure.blocks {
+    if block.scene.is_measured() { continue }
+    for minute in block.start..block.end {
+      column = @column(minute, minute + 1)
+      if not place.overlaps(column) { continue }
+      hidden = label_height * F64(1 + labels.count(label => label.overlaps(column)))
+      if column.height - hidden < min_hatching { return false }
+    }
+  }
+
+  true
 }
 
 // Lists where a task's label could go, best first: over its largest block, or else its tallest.
@@ -154,16 +191,25 @@ fn Plot.blocks(self) -> Html {
   var markup: Html = ""
   for at, block in @day.exposure.blocks {
     tooltip = wording.block_details(@site, @day, block)
-    if not block.scene.is_measured() {
-      markup.add(svg.rect("unmeasured", @column(block.start, block.end), tooltip))
-    }
-
     shape = @block_rect(block)
     markup.add(svg.rect("block", shape, tooltip))
     saved = block.rate - @day.silenced_rates[at]
     if saved > 0 {
       markup.add(svg.rect("saved", Rect { ..shape, height: @scale.height(saved) }, tooltip))
     }
+  }
+
+  markup
+}
+
+// This goes over the blocks, since one may fill its column. The pattern has a light stripe and a
+// dark one, so that it shows on any color.
+fn Plot.hatching(self) -> Html {
+  var markup: Html = ""
+  for block in @day.exposure.blocks {
+    if block.scene.is_measured() { continue }
+    tooltip = wording.block_details(@site, @day, block)
+    markup.add(svg.rect("unmeasured", @column(block.start, block.end), tooltip))
   }
 
   markup

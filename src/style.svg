@@ -24,7 +24,8 @@ text { font-family: Arial, Helvetica, "Liberation Sans", sans-serif }
 .unmeasured { fill: url(#hatch) }
 </style>
 <defs>
-<pattern id="hatch" width="7" height="7" patternUnits="userSpaceOnUse" patternTransform="rotate(45)">
-<rect width="2" height="7" fill="#66529c" opacity="0.35"/>
+<pattern id="hatch" width="9" height="9" patternUnits="userSpaceOnUse" patternTransform="rotate(45)">
+<rect width="2" height="9" fill="#fff"/>
+<rect x="2" width="2" height="9" fill="#54418a"/>
 </pattern>
 </defs>
