@@ -837,3 +837,33 @@ test "the hatching has a solid stripe that stands out from each color under it" 
     max(over / under, under / over) >= 3.0 and not stripe.contains("opacity")
   })
 }
+
+const unmeasured_breaker = """
+  limit 85 dB for 8 h
+  exchange 3 dB
+  area Yard
+    background 70 dB
+  area Cabin
+    background 55 dB
+  machine Mixer
+    runs 07:00-11:00
+    82 dB in Yard
+    not heard elsewhere
+  machine Breaker
+    runs 08:00-12:00
+    60 dB in Cabin
+  crew Groundworks
+    shift 07:00-15:00
+    07:00-11:00 in Yard
+    11:00-15:00 in Cabin
+  """
+
+fn machine_table(page: Str) -> List<Text> { side_table(between(page, "<g>", "</g>")) }
+
+test "the table of machines doesn't call an unmeasured breaker harmless" {
+  expect machine_table(draw(Survey(site_file.parse(unmeasured_breaker)))) == [
+    "Measured dose removed, all crews | above limit | in all",
+    "Mixer | none | 25%",
+    "Breaker | unknown | unknown",
+  ]
+}
