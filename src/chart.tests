@@ -179,12 +179,23 @@ test "the advice and the ranking table are the model's" (plan: Plan) {
     saved = found.today.excess - outcome.excess
     above_limit = if saved == 0 { "none" } else { found.rounded_percent(saved) }
     in_all = found.rounded_percent(found.today.total - outcome.total)
-    rows.push("{outcome.name()} | {above_limit} | {in_all}")
+    is_unmeasured = found.is_unmeasured(outcome)
+    cells = [above_limit, in_all].map(cell => if is_unmeasured and cell is "none" | "<1%" {
+      "unknown"
+    } else {
+      cell
+    })
+
+    rows.push("{outcome.name()} | {cells.join(" | ")}")
   }
 
-  if not rows.is_empty() {
-    rows.insert(0, "Dose removed, all crews added | above limit | in all")
+  heading = if found.days.all(day => day.is_measured()) {
+    "Dose removed, all crews added"
+  } else {
+    "Measured dose removed, all crews"
   }
+
+  if not rows.is_empty() { rows.insert(0, "{heading} | above limit | in all") }
 
   expect side_table(card) == rows
 }
@@ -866,4 +877,35 @@ test "the table of machines doesn't call an unmeasured breaker harmless" {
     "Mixer | none | 25%",
     "Breaker | unknown | unknown",
   ]
+}
+
+test "a machine is unmeasured for a crew only if it runs while the crew's level from it is unknown" {
+  (before, after, row) = each(
+    ("runs 08:00-12:00", "runs 11:00-12:00", "Breaker | none | <1%"),
+    ("runs 08:00-12:00", "runs 10:59-12:00", "Breaker | unknown | unknown"),
+    ("60 dB in Cabin", "85 dB in Cabin", "Breaker | unknown | 13%"),
+    ("60 dB in Cabin", "60 dB in Cabin\nnot heard in Yard", "Breaker | none | <1%"),
+    ("background 70 dB", "", "Mixer | none | 25%"),
+    ("07:00-11:00 in Yard", "07:00-08:00 in Yard", "Breaker | unknown | unknown"),
+    ("07:00-11:00 in Yard", "08:00-11:00 in Cabin", "Breaker | none | <1%"),
+  )
+  page = draw(Survey(site_file.parse(unmeasured_breaker.replace(before, after))))
+  expect machine_table(page).has(row)
+}
+
+test "a saving that the table calls small leaves out none of that machine's noise" (plan: Plan) {
+  // A generous limit makes many savings small.
+  generous = Plan { ..plan, limit: model.Loudness { whole: each(90, 110), hundredths: 0 } }
+  truth = generous.filled_in(model.Loudness { whole: 110, hundredths: 99 })
+  for row in machine_table(draw(Survey(generous.site()))) {
+    if not row.contains("none") and not row.contains("<1%") { continue }
+    machine = row.cut(' ').0
+    for crew in 0..plan.teams.size {
+      listed = generous.samples(crew)
+      for minute, sample in truth.samples(crew) {
+        reading = sample.readings.first_where(words => words.starts_with(machine)) else continue
+        expect listed[minute].readings.has(reading)
+      }
+    }
+  }
 }

@@ -98,6 +98,19 @@ pub fn Findings.helpful(self) -> List<Outcome> {
   @ranked.filter(outcome => outcome.total < @today.total)
 }
 
+// In some minute when the silenced machine runs, nobody knows how much of it a crew hears.
+pub fn Findings.is_unmeasured(self, outcome: Outcome) -> Bool {
+  tool = @plan.tools[outcome.silenced else panic("a machine is silenced")]
+  for day in @days {
+    for minute, sample in day.samples {
+      if sample.readings.has("{outcome.name()}: unmeasured") { return true }
+      if sample.missing.has("where the crew is") and tool.is_on(day.team.start() + minute) { return true }
+    }
+  }
+
+  false
+}
+
 pub fn Findings.rounded_percent(self, dose: Int) -> Text {
   whole = (200 * i128(dose) + @allowance()) / (2 * @allowance())
   if whole == 0 { "<1%" } else { "{Int(whole).with_commas()}%" }

@@ -223,13 +223,16 @@ pub data Sample {
   cut: Int = 0,
 }
 
+pub fn Tool.is_on(self, now: Int) -> Bool {
+  @runs.any(((start, minutes)) => (now - start).floor_mod(1440) < minutes)
+}
+
 fn Plan.sample(self, place: Place?, now: Int, silenced: Int?) -> Sample {
   here = place else return Sample { missing: ["where the crew is"] }
   var sample = Sample {}
   for at, tool in @tools {
-    is_on = tool.runs.any(((start, minutes)) => (now - start).floor_mod(1440) < minutes)
     heard = tool.hearing[here] else tool.elsewhere else :unknown
-    if not is_on or silenced == at or heard is :silent { continue }
+    if not tool.is_on(now) or silenced == at or heard is :silent { continue }
     sample.readings.push("M{at}: {heard.words()}")
     if heard is :level(level) {
       sample.levels.push(level.units())
