@@ -1,5 +1,8 @@
 # Notes
 
+## Open questions
+- **Is a machine "itself unmeasured" for a crew whose place isn't given?** The ticket doesn't say. The crew could be right beside it, so for rule 17's sake it counts: a machine that runs during a gap in any crew's day has "unknown" in place of "none" or "<1%". An unmeasured background, or another unmeasured machine, doesn't count.
+
 ## Rules that must always hold
 1. Each crew's blocks cover its shift minute for minute, with no overlaps.
 2. Machines running together are combined as sound energy.
@@ -17,6 +20,7 @@
 14. A plan changes nothing else: no crew's own dose, verdict, blocks or mark, and not the machine advice.
 15. Following a plan never leaves a crew with less protection than it has now in any unmeasured minute.
 16. Every unmeasured minute is visibly hatched, and no measured one is.
+17. The table of machines never passes off an unmeasured saving as small.
 
 ## Other rules
 - The machine that helps most is the one that leaves the least dose above the allowance, added over the crews. If that ties, it's the least dose in all, and then the first machine listed. Crews count equally, whatever their size. Each crew's own best machine is named too.

@@ -49,6 +49,8 @@ In a browser, point at a block to see its sources. A site file of `-` is standar
 
 **Whatever is left out is unmeasured, not quiet.** That goes for a gap in a crew's day, an area with no background, and a running machine with nothing said for the crew's area. That time is hatched, on top of any block, the crew's dose is only a lower bound, and its verdict is "Not fully measured", or "Over the limit" if the measured noise is already too much.
 
+The chart's table of machines is then headed "Measured dose removed, all crews". If a machine runs while some crew has no level for it, or no place, its row says "unknown" in place of "none" or "<1%".
+
 ## Hearing protectors
 
     protector Ear muffs
@@ -111,7 +113,7 @@ These are only tested:
 - Adding levels as energy, taking a protector's cut off, turning a level into a dose, and the size of the allowance. These are compared with standard NIOSH and OSHA times, and with a separate minute-by-minute model on generated sites.
 - The text report, every line of which is compared with that model, apart from its spacing. This covers the rounding of percentages, the time that's protected, a plan's warning of unmeasured time, and the job that's said to outweigh quieter ones. To compare text exactly, the model takes the program's rounding of each minute's dose, after checking it against its own.
 - The picture. The blocks, each card's key, the pointers, the amber saving, the hatching, the band of protectors, the mark, both axes, the tables, the sentences and the tooltips are read from the finished SVG and compared with that model. No label or run-out line may overlap a pointer or its block, and no plan may be cut short. Nothing may hide an unmeasured minute's hatching, whose stripes have to stand out from each color under them. The other colors and the rest of the layout are only compared with the stored examples.
-- That a dose or a level given as "at least", or a saving given as "less than 1%", stays true whatever the unmeasured noise turns out to be.
+- That a dose or a level given as "at least", or a saving given as "less than 1%", stays true whatever the unmeasured noise turns out to be. A "none" or "<1%" in the table of machines leaves out none of that machine's own noise, though other noise may be unmeasured.
 - That a Hebrew or Arabic name leaves the figures after it in order, and that `--out` is never saved over the site file.
 
 The generated sites have three areas, up to five machines, three protectors and four crews, and levels from 60 to 111 dB. Louder and larger sites have only a few hand-written cases.

@@ -54,7 +54,7 @@ text { font-family: Arial, Helvetica, "Liberation Sans", sans-serif }
 <text class='ink start' x='44' y='183' font-size='14'>Groundworks: 215% → 89%</text>
 <text class='ink start' x='44' y='203' font-size='14'>Joiners: 55% → 53%</text>
 <text class='muted start' x='44' y='223' font-size='14'>Some time is unmeasured, and measuring it could change this advice.</text>
-<text class='muted start' x='880' y='156' font-size='12'>Dose removed, all crews added</text>
+<text class='muted start' x='880' y='156' font-size='12'>Measured dose removed, all crews</text>
 <text class='muted end' x='1160' y='156' font-size='12'>above limit</text>
 <text class='muted end' x='1236' y='156' font-size='12'>in all</text>
 <path class='grid' d='M880 164L1236 164'/>

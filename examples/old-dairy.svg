@@ -64,7 +64,7 @@ text { font-family: Arial, Helvetica, "Liberation Sans", sans-serif }
 <text class='ink start' x='44' y='247' font-size='14'>Labourers: at least 770% → at least 261%</text>
 <text class='muted start' x='44' y='267' font-size='14'>2 crews would still be over the limit.</text>
 <text class='muted start' x='44' y='287' font-size='14'>Some time is unmeasured, and measuring it could change this advice.</text>
-<text class='muted start' x='880' y='180' font-size='12'>Dose removed, all crews added</text>
+<text class='muted start' x='880' y='180' font-size='12'>Measured dose removed, all crews</text>
 <text class='muted end' x='1160' y='180' font-size='12'>above limit</text>
 <text class='muted end' x='1236' y='180' font-size='12'>in all</text>
 <path class='grid' d='M880 188L1236 188'/>

@@ -133,18 +133,26 @@ fn ranking_table(survey: Survey, top: F64) -> Drawing {
   advice = survey.advice
   if advice.recommended() is none { return Drawing { markup: "", bottom: top } }
   excess_end = right - 76.0
+  heading = if survey.days.all(day => day.exposure.is_measured()) {
+    "Dose removed, all crews added"
+  } else {
+    "Measured dose removed, all crews"
+  }
+
   var y = top + 20.0
   var markup = Html.join([
-    Font.small.text("muted", side_column, top + 12.0, "Dose removed, all crews added"),
+    Font.small.text("muted", side_column, top + 12.0, heading),
     Font.small.text("muted", excess_end, top + 12.0, "above limit", :end),
     Font.small.text("muted", right, top + 12.0, "in all", :end),
   ])
   for rank, trial in advice.trials.first_items(3) {
     if not advice.helps(trial) { break }
     font: Font = if rank == 0 { :label } else { :small }
-    excess = wording.saving(advice.harm_today.0 - trial.harm.0, survey.site.limit)
-    total = wording.saving(advice.harm_today.1 - trial.harm.1, survey.site.limit)
-    name = font.fit(wording.machine_name(survey, trial), 200.0)
+    machine = survey.site.machines[trial.machine]
+    is_measured = not survey.site.crews.any(crew => machine.is_unmeasured_for(crew))
+    excess = wording.saving(advice.harm_today.0 - trial.harm.0, survey.site.limit, is_measured)
+    total = wording.saving(advice.harm_today.1 - trial.harm.1, survey.site.limit, is_measured)
+    name = font.fit(machine.name, 200.0)
     markup.add(svg.line("grid", side_column, y, right, y))
     markup.add(font.text("ink", side_column, y + 16.0, name))
     markup.add(font.text("ink", excess_end, y + 16.0, excess, :end))

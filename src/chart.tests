@@ -894,8 +894,10 @@ test "a machine is unmeasured for a crew only if it runs while the crew's level 
 }
 
 test "a saving that the table calls small leaves out none of that machine's noise" (plan: Plan) {
-  // A generous limit makes many savings small.
-  generous = Plan { ..plan, limit: model.Loudness { whole: each(90, 110), hundredths: 0 } }
+  // A generous limit makes many savings small. With less left out, more of them are called so.
+  var generous = if each(false, true) { plan.filled_in(plan.limit) } else { copy plan }
+  generous.limit = model.Loudness { whole: each(90, 110), hundredths: 0 }
+  for edit tool in generous.tools { tool.hearing[2] = model.Hearing.unknown }
   truth = generous.filled_in(model.Loudness { whole: 110, hundredths: 99 })
   for row in machine_table(draw(Survey(generous.site()))) {
     if not row.contains("none") and not row.contains("<1%") { continue }

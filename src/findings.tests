@@ -104,7 +104,9 @@ pub fn Findings.is_unmeasured(self, outcome: Outcome) -> Bool {
   for day in @days {
     for minute, sample in day.samples {
       if sample.readings.has("{outcome.name()}: unmeasured") { return true }
-      if sample.missing.has("where the crew is") and tool.is_on(day.team.start() + minute) { return true }
+      if sample.missing.has("where the crew is") and tool.is_on(day.team.start() + minute) {
+        return true
+      }
     }
   }
 

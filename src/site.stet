@@ -97,6 +97,19 @@ pub fn Machine.is_running(self, time: Time) -> Bool {
   @runs.any(run => run.has(time))
 }
 
+// In some minute when the machine runs, it has no level for the crew. If nobody has said where the
+// crew is, it could be right beside the machine.
+pub fn Machine.is_unmeasured_for(self, crew: Crew) -> Bool {
+  for minute in 0..crew.shift.length {
+    time = crew.shift.time_at(minute)
+    if not @is_running(time) { continue }
+    task = crew.tasks.first_where(listed => listed.period.has(time)) else return true
+    if @reach(task.area) is :unmeasured { return true }
+  }
+
+  false
+}
+
 pub fn Reach.level(self) -> Level? {
   claim if result is some(level) {
     self == :measured(level)

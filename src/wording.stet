@@ -34,11 +34,13 @@ pub fn percent(dose: Int, limit: Limit, is_measured: Bool) -> Text {
   if whole == 0 { "<1%" } else { "{whole.with_commas()}%" }
 }
 
-pub fn saving(dose: i128, limit: Limit) -> Text {
-  if dose == 0 { return "none" }
+// What silencing a machine would save is called small only if that machine is fully measured.
+pub fn saving(dose: i128, limit: Limit, is_measured: Bool) -> Text {
   one_percent = limit.allowance() / 100
   whole = (dose + one_percent / 2) / one_percent
-  if whole == 0 { "<1%" } else { "{whole.text().with_commas()}%" }
+  if whole != 0 { return "{whole.text().with_commas()}%" }
+  if not is_measured { return "unknown" }
+  if dose == 0 { "none" } else { "<1%" }
 }
 
 pub fn title(survey: Survey) -> Text {

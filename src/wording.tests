@@ -15,7 +15,7 @@ test "rounding never hides an overdose, or overstates a lower bound" {
 test "a saving that's added over many crews is shown in full" {
   one_minute = Limit { ..limit, minutes: 1 }
   loudest_day = i128(limit.rate(181.0)) * 1440
-  expect saving(15_000 * loudest_day, one_minute) == "9,277,129,359,360,000,000%"
+  expect saving(15_000 * loudest_day, one_minute, true) == "9,277,129,359,360,000,000%"
 }
 
 fn loud_day(tasks: Str) -> Survey {
