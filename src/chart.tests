@@ -911,3 +911,27 @@ test "a saving that the table calls small leaves out none of that machine's nois
     }
   }
 }
+
+const kerbs_and_trimming = """
+  limit 85 dB for 8 h
+  exchange 3 dB
+  area Yard
+    background 70 dB
+  machine Saw
+    runs 09:00-09:15, 09:25-09:27
+    100 dB in Yard
+  crew A
+    shift 07:00-15:00
+    07:00-09:00 in Yard
+    09:00-09:15 in Yard: Cutting kerbs
+    09:15-09:25 in Yard
+    09:25-09:27 in Yard: Trimming
+    09:27-15:00 in Yard
+  """
+
+test "a label moves aside from the pointer to the next task" {
+  card = between(draw(Survey(site_file.parse(kerbs_and_trimming))), "<g>", "</svg>")
+  (label, kerbs) = (rects(card, "backing")[0], rects(card, "block")[1])
+  expect card.contains(">Cutting kerbs: over 100%<")
+  expect kerbs.center() < label.right() <= path_boxes(card, "pointer")[0].x
+}
