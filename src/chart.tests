@@ -935,3 +935,77 @@ test "a label moves aside from the pointer to the next task" {
   expect card.contains(">Cutting kerbs: over 100%<")
   expect kerbs.center() < label.right() <= path_boxes(card, "pointer")[0].x
 }
+
+// Each label is over its own task, and if it's above another's pointer, 30 pixels lie between them.
+// The tasks' names have to differ.
+fn expect_labels_on_own_tasks(card: Str) {
+  (cells, names) = (rects(card, "task"), tooltips(card, "task"))
+  labels = texts(card).filter(words => words.class == "ink middle bold")
+  for at, box in rects(card, "backing") {
+    own = cells[names.find(labels[at].text.cut(':').0) else panic("a label names a task")]
+    expect own.x < box.right() and box.x < own.right()
+    for pointer in path_boxes(card, "pointer") {
+      if own.x < pointer.center() < own.right() or pointer.y < box.y { continue }
+      shared_width = min(box.right(), pointer.right()) - max(box.x, pointer.x)
+      expect shared_width < 0.002 or pointer.y - box.bottom() > 29.998
+    }
+  }
+}
+
+type JobLength = Int where 1 <= it <= 12
+type JobLevel = Int where 94 <= it <= 100
+data Job { pause: u8, minutes: JobLength, level: JobLevel }
+type Jobs = List<Job> where it.size <= 6
+
+test "no label reads as the caption of another task's pointer" (jobs: Jobs, start: model.Short) {
+  var areas = "", tasks = "", time = start - 1
+  for at, job in jobs {
+    time += Int(job.pause) % 40
+    areas.add("area A{at}\nbackground {job.level} dB\n")
+    tasks.add("{clock.Period { start: time, length: job.minutes }.text()} in A{at}: Job {at}\n")
+    time += job.minutes
+  }
+
+  shift = each("00:00-10:00", "00:00-24:00")
+  page = draw(Survey(site_with("{areas}crew A\nshift {shift}\n{tasks}")))
+  expect_labels_on_own_tasks(between(page, "<g>", "</svg>"))
+}
+
+// Returns the labels of a crew whose tasks are these. A minute is a pixel wide, and a block in the
+// Mill is 360 pixels high.
+fn labels_of(tasks: Str, shed_level: Str = "100") -> List<(Text, Rect)> {
+  page = draw(Survey(site_with("""
+    area Mill
+      background 100 dB
+    area Shed
+      background {shed_level} dB
+    crew A
+      shift 00:00-12:20
+      {tasks}
+    """)))
+  card = between(page, "<g>", "</svg>")
+  expect_labels_on_own_tasks(card)
+  boxes = rects(card, "backing")
+  labels = texts(card).filter(words => words.class == "ink middle bold")
+  List.filled_by(boxes.size, at => ("{labels[at].text.cut(':').0}", boxes[at]))
+}
+
+test "a label stays where it is if another task's pointer is 30 pixels below it" {
+  // These levels leave 30.5 and 29.8 pixels.
+  (level, is_centered) = each(("99.51", true), ("99.52", false))
+  (_, box) = labels_of("05:00-05:20 in Mill: Sawing\n05:30-05:33 in Shed: Trimming", level)[0]
+  expect box.center().is_near(410.0, 0.002) == is_centered
+}
+
+test "a label moves as far as it has to, while its words are over its own task" {
+  // The pointer reaches back over the end of the sawing.
+  (name, box) = labels_of("05:00-05:10 in Mill: Sawing\n05:10-05:12 in Shed: Trimming")[0]
+  expect name == "Sawing" and 405.0 < box.right() <= 406.5
+}
+
+test "a task between two others' pointers is left to the table, and each rests on its own" {
+  labels = labels_of(
+    "04:48-04:50 in Shed: Before\n05:00-05:10 in Mill: Sawing\n05:20-05:22 in Shed: After"
+  )
+  expect labels.map(label => label.0) == ["Before", "After"]
+}
