@@ -48,7 +48,8 @@
 - If two machines help a crew equally, its own best is the one that ranks higher for the whole site.
 - A job is said to outweigh quieter tasks only if those are fully measured, and together last at least twice as long.
 - All crews share one scale of time, each from the start of its own shift. Each has its own scale of height: its tallest block is 360 pixels high, or less if it's under two doublings above the limit, so that a quiet crew looks quiet. No block is enlarged to be seen.
-- A block that's under 4 pixels wide, and holds at least a twentieth of its crew's measured dose, has a pointer above it. A crew with no measured dose has none. A label moves up to clear a pointer.
+- A block that's under 4 pixels wide, and holds at least a twentieth of its crew's measured dose, has a pointer above it. A crew with no measured dose has none. A label moves up to clear its own task's pointers.
+- No part of a label is directly above another task's pointer, unless at least 30 pixels lie between them. It moves aside, with its words still over part of its own task. If there's no room, the task is left to the table.
 - Where the run-out line would paint over a pointer, its block, or an unmeasured stretch that's under 4 pixels wide, it's drawn only from below the blocks down to its flag.
 - Hatching has the plot's whole height and just its own minutes' width, and is drawn over the blocks. Labels leave at least 30 pixels of its height in view in every minute, and a task whose label can't is left to the table.
 - Wearing follows a task's rules for times, and can't overlap the crew's other wearing, even of the same protector. A protector's name may have any words in it, since the times follow the last `during`.

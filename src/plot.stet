@@ -11,6 +11,8 @@ import ./wording
 const strip_height = 22.0
 const band_height = 18.0
 const label_height = 19.0
+const label_padding = 5.0
+const pointer_clearance = 30.0  // A label that's any closer above a pointer reads as its caption.
 const min_height = 110.0
 const min_hatching = 30.0  // Labels leave this much of an unmeasured minute's height in view.
 const thin_width = 4.0
@@ -118,7 +120,7 @@ fn Plot.run_out_mark(self, flag_top: F64, pointers: [Rect]) -> Drawing {
 
 // Returns a box for `words`, as nearly centered on `center` as the page allows.
 fn Plot.label_box(self, words: Str, center: F64) -> Rect {
-  width = Font.label.width(words) + 10.0
+  width = Font.label.width(words) + 2.0 * label_padding
   x = (center - width / 2.0).clamp(@frame.x, @frame.x + scale.full_width - width)
   Rect { x, y: @frame.y, width, height: label_height }
 }
@@ -132,8 +134,15 @@ fn Plot.task_labels(self, pointers: [Rect]) -> Html {
     if share.dose <= @day.exposure.dose / 20 { break }
     percent = wording.percent(share.dose, @site.limit, share.is_measured)
     words = "{wording.set_apart(Font.label.fit(share.name, 180.0))}: {percent}"
-    places = @label_places(share, words).map(place => lifted_clear(place, pointers))
-    box = places.first_where(place => @has_room(place, blocks, labels)) else continue
+    reach = 0.4 * Font.label.width(words)
+    var places = @label_places(share, words, [0.0, -reach, reach], pointers)
+    if places.any(place => @misleads(place, share, pointers)) {
+      places.append(@label_places(share, words, every_offset(), pointers))
+    }
+
+    box = places.first_where(
+      place => not @misleads(place, share, pointers) and @has_room(place, blocks, labels)
+    ) else continue
     markup.add(svg.label("backing", "ink", box, words))
     labels.push(box)
   }
@@ -161,16 +170,42 @@ fn Plot.has_room(self, place: Rect, blocks: [Rect], labels: [Rect]) -> Bool {
   true
 }
 
-// Lists where a task's label could go, best first: over its largest block, or else its tallest.
-fn Plot.label_places(self, share: Share, words: Str) -> List<Rect> {
+// A label misleads if its words are beside its task, or it's just above another task's pointer.
+fn Plot.misleads(self, label: Rect, share: Share, pointers: [Rect]) -> Bool {
+  (start, end) = (@x(share.start), @x(share.end))
+  if label.right() - label_padding <= start or end <= label.x + label_padding { return true }
+  with_clearance = Rect { ..label, height: label.height + pointer_clearance }
+  pointers.any(pointer => not (start < pointer.center() < end) and pointer.overlaps(with_clearance))
+}
+
+// Lists each whole number of pixels that a label could move to either side, nearest first.
+fn every_offset() -> List<F64> {
+  var offsets = List<F64>(), distance = 0.0
+  while distance < scale.full_width {
+    offsets.extend([-distance, distance])
+    distance += 1.0
+  }
+
+  offsets
+}
+
+// Lists where a task's label could go, best first: at each offset from the middle of its largest
+// block, or else of its tallest.
+fn Plot.label_places(
+  self,
+  share: Share,
+  words: Str,
+  offsets: [F64],
+  pointers: [Rect],
+) -> List<Rect> {
   blocks = @day.exposure.blocks.filter(block => share.start <= block.start < share.end)
   largest = blocks.max_by(block => block.dose()) else panic("a share is made of blocks")
   tallest = blocks.max_by(block => block.rate) else panic("a share is made of blocks")
   var places = List<Rect>()
   for below in [@block_rect(largest), @block_rect(tallest)] {
-    for offset in [0.0, -0.4, 0.4] {
-      box = @label_box(words, below.center() + offset * Font.label.width(words))
-      places.push(Rect { ..box, y: below.y - box.height - 2.0 })
+    for offset in offsets {
+      box = @label_box(words, below.center() + offset)
+      places.push(lifted_clear(Rect { ..box, y: below.y - box.height - 2.0 }, pointers))
     }
   }
 
