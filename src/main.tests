@@ -888,3 +888,42 @@ test "a plan may be stronger than its floor, and keeps to it when it's for all s
 
     """)
 }
+
+fn expect_mistake(input: Str, message: Str) {
+  with_tool(() => {
+    expect run_command("- --text", input)
+      == CommandResult { exit_code: 1, stderr: "noisedose: {message}\n" }
+  })
+}
+
+test "an Arabic task's name doesn't turn around the times that overlap" with scenarios {
+  input = """
+    limit 85 dB for 8 h
+    exchange 3 dB
+    area Yard
+    crew A
+      shift 07:00-15:00
+      07:00-11:00 in Yard: قطع
+      10:00-12:00 in Yard
+    """
+  expect_mistake(input, "line 7: 10:00-12:00 overlaps `قطع\u{200e}`, 07:00-11:00")
+}
+
+test "an Arabic protector's name doesn't turn around the times that overlap" with scenarios {
+  input = """
+    limit 85 dB for 8 h
+    exchange 3 dB
+    area Yard
+    protector سدادات
+      cuts 10 dB
+    crew A
+      shift 07:00-15:00
+      07:00-15:00 in Yard
+      wears سدادات during 07:00-11:00
+      wears سدادات during 10:00-12:00
+    """
+  expect_mistake(
+    input,
+    "line 10: 10:00-12:00 overlaps the wearing of `سدادات\u{200e}`, 07:00-11:00",
+  )
+}
