@@ -103,10 +103,14 @@ fn expect_names_stand_alone(output: Str) {
   }
 }
 
+fn in_right_to_left(text: Str) -> Text {
+  var changed = copy text
+  for (latin, letter) in right_to_left { changed = changed.replace("{latin}", "{letter}") }
+  changed
+}
+
 test "a right-to-left name moves no figure, and no other name" (plan: Plan) {
-  var file = plan.file()
-  for (latin, letter) in right_to_left { file = file.replace("{latin}", "{letter}") }
-  survey = Survey(site_file.parse(file))
+  survey = Survey(site_file.parse(in_right_to_left(plan.file())))
   expect_names_stand_alone(chart.draw(survey))
   var text = report.write(survey)
   expect_names_stand_alone(text)
@@ -926,4 +930,48 @@ test "an Arabic protector's name doesn't turn around the times that overlap" wit
     input,
     "line 10: 10:00-12:00 overlaps the wearing of `سدادات\u{200e}`, 07:00-11:00",
   )
+}
+
+// A message is the same as with Latin names, but for a mark after each name that a figure follows.
+fn expect_names_set_apart(file: Str) {
+  _ = site_file.parse(file) catch _ {
+    var expected = "", rest = run_command("-", input: file).stderr
+    while rest.cut('`') is (before, some(after)) {
+      is_name = before.size == 2 and before[0] is 'A'..='Z' and before[1].is_digit()
+      expected.add(if is_name { in_right_to_left(before) } else { before.replace("in A", "in ح") })
+      if is_name and after.chars.any(c => c.is_digit()) { expected.add("\u{200e}") }
+      expected.add("`")
+      rest = after
+    }
+
+    expect run_command("-", input: in_right_to_left(file))
+      == CommandResult { exit_code: 1, stderr: expected + rest }
+    return
+  }
+}
+
+test "whichever line is left out or repeated, no name in the message moves a figure" (plan: Plan)
+    with scenarios {
+  lines = plan.file().lines().map(line => "{line}")
+  with_tool(() => {
+    for at in 0..lines.size {
+      expect_names_set_apart((lines[..at] + lines[at + 1..]).join("\n"))
+      expect_names_set_apart((lines[..=at] + lines[at..]).join("\n"))
+    }
+  })
+}
+
+test "the name of an area that's too loud is set apart from its level" with scenarios {
+  expect_mistake(
+    saw_site("13:00-14:00").replace("Yard", "חצר 2").replace("105", "190"),
+    "line 3: the sources in `חצר 2\u{200e}` add up to 190.0 dB, which halves the allowed time more "
+      + "than 32 times: check them, the limit and the exchange rate",
+  )
+}
+
+test "a direction mark that comes from the file is still shown escaped" with scenarios {
+  with_tool(() => {
+    expect run_command("-", input: kettle_site.replace("Kettle", "a\u{200e}b\u{202e}"))
+      == stray_line(11, `#machine a\xe2\x80\x8eb\xe2\x80\xae`)
+  })
 }
