@@ -37,7 +37,7 @@
 - A line ends at LF, CR LF, a lone CR, a vertical tab, a form feed, or Unicode's next-line, line or paragraph separator. Outside a comment, any other control character but a tab is refused, and so is a mark that changes the direction of text.
 - A comment is a commented-out heading if its first word, after any `#` signs and spaces, is exactly `area`, `machine`, `protector` or `crew`, so `# machines` and `# Crew` aren't. The next line that's neither blank nor a comment has to begin with `site`, `limit`, `exchange`, `area`, `machine`, `protector` or `crew`. If it doesn't, the message quotes the nearest such comment.
 - Names are matched exactly, apart from spacing, and an area's can't have a colon.
-- A name in Hebrew, Arabic or another right-to-left script never changes the order of the figures after it. For that, the chart and the report put an invisible left-to-right mark after it.
+- A name in Hebrew, Arabic or another right-to-left script never changes the order of the figures after it. For that, the chart and the report put an invisible left-to-right mark after it. So does an error message, if a figure comes anywhere after the name.
 - A level is from 0 to 194 dB, with at most two decimal places.
 - An area is refused if all its sources together would halve the allowed time more than 32 times (181 dB, with 85 dB and 3 dB), since its dose couldn't be counted. Protectors don't change that.
 - Each minute's dose is rounded to a millionth of a minute at the limit.

@@ -114,7 +114,7 @@ These are only tested:
 - The text report, every line of which is compared with that model, apart from its spacing. This covers the rounding of percentages, the time that's protected, a plan's warning of unmeasured time, and the job that's said to outweigh quieter ones. To compare text exactly, the model takes the program's rounding of each minute's dose, after checking it against its own.
 - The picture. The blocks, each card's key, the pointers, the amber saving, the hatching, the band of protectors, the mark, both axes, the tables, the sentences and the tooltips are read from the finished SVG and compared with that model. No label or run-out line may overlap a pointer or its block, no label may stand just above another task's pointer, and no plan may be cut short. Nothing may hide an unmeasured minute's hatching, whose stripes have to stand out from each color under them. The other colors and the rest of the layout are only compared with the stored examples.
 - That a dose or a level given as "at least", or a saving given as "less than 1%", stays true whatever the unmeasured noise turns out to be. A "none" or "<1%" in the table of machines leaves out none of that machine's own noise, though other noise may be unmeasured.
-- That a Hebrew or Arabic name leaves the figures after it in order, and that `--out` is never saved over the site file.
+- That a Hebrew or Arabic name leaves the figures after it in order, in error messages too, and that `--out` is never saved over the site file.
 
 The generated sites have three areas, up to five machines, three protectors and four crews, and levels from 60 to 111 dB. Louder and larger sites have only a few hand-written cases.
 

@@ -937,8 +937,8 @@ fn expect_names_set_apart(file: Str) {
   _ = site_file.parse(file) catch _ {
     var expected = "", rest = run_command("-", input: file).stderr
     while rest.cut('`') is (before, some(after)) {
-      is_name = before.size == 2 and before[0] is 'A'..='Z' and before[1].is_digit()
-      expected.add(if is_name { in_right_to_left(before) } else { before.replace("in A", "in ح") })
+      is_name = before.bytes.last_items(2) is ['A'..='Z', '0'..='9']
+      expected.add(if is_name { in_right_to_left(before) } else { before })
       if is_name and after.chars.any(c => c.is_digit()) { expected.add("\u{200e}") }
       expected.add("`")
       rest = after

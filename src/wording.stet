@@ -1,4 +1,4 @@
-// The phrases that the chart and the report share.
+// The phrases that the chart, the report and the messages share.
 import ./advice { Trial }
 import ./clock { Minutes }
 import ./site { Site }
@@ -14,11 +14,13 @@ fn is_right_to_left(c: Char) -> Bool {
     | 0x1e800..=0x1efff
 }
 
+pub const left_to_right_mark = "\u{200e}"
+
 // For a name that a figure or another name follows. A viewer would run those from right to left
 // too, and show "200% → 50%" as "50% → 200%", so such a name ends with an invisible left-to-right
 // mark.
 pub fn set_apart(name: Str) -> Text {
-  if name.chars.any(c => is_right_to_left(c)) { "{name}\u{200e}" } else { name }
+  if name.chars.any(c => is_right_to_left(c)) { name + left_to_right_mark } else { name }
 }
 
 // Rounds to a whole percent, but never so that an overdose reads as 100%, or some dose as none.
