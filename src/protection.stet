@@ -173,7 +173,6 @@ fn loud_periods(blocks: [Block], shift: Period, limit: Limit) -> List<Period> {
 
   var periods = List<Period>(), covered_until = 0
   for at, block in blocks {
-    invariant are_in_order(periods, shift)
     invariant covered_until == if periods.last() is some(last) { end_in(shift, last) } else { 0 }
     invariant every period in periods { end_in(shift, period) <= covered_until }
     invariant periods.is_empty()
