@@ -1009,3 +1009,8 @@ test "a task between two others' pointers is left to the table, and each rests o
   )
   expect labels.map(label => label.0) == ["Before", "After"]
 }
+
+test "a thin task at either end of the plot keeps its label" {
+  times = each("00:00-00:02", "12:18-12:20")
+  expect labels_of("{times} in Mill: Sawing").map(label => label.0) == ["Sawing"]
+}

@@ -11,8 +11,7 @@ import ./wording
 const strip_height = 22.0
 const band_height = 18.0
 const label_height = 19.0
-const label_padding = 5.0
-const pointer_clearance = 30.0  // A label that's any closer above a pointer reads as its caption.
+const pointer_clearance = 30.0
 const min_height = 110.0
 const min_hatching = 30.0  // Labels leave this much of an unmeasured minute's height in view.
 const thin_width = 4.0
@@ -120,7 +119,7 @@ fn Plot.run_out_mark(self, flag_top: F64, pointers: [Rect]) -> Drawing {
 
 // Returns a box for `words`, as nearly centered on `center` as the page allows.
 fn Plot.label_box(self, words: Str, center: F64) -> Rect {
-  width = Font.label.width(words) + 2.0 * label_padding
+  width = Font.label.width(words) + 10.0
   x = (center - width / 2.0).clamp(@frame.x, @frame.x + scale.full_width - width)
   Rect { x, y: @frame.y, width, height: label_height }
 }
@@ -136,7 +135,7 @@ fn Plot.task_labels(self, pointers: [Rect]) -> Html {
     words = "{wording.set_apart(Font.label.fit(share.name, 180.0))}: {percent}"
     reach = 0.4 * Font.label.width(words)
     var places = @label_places(share, words, [0.0, -reach, reach], pointers)
-    if places.any(place => @misleads(place, share, pointers)) {
+    if places.any(place => @misleads(place, share, pointers) and @has_room(place, blocks, labels)) {
       places.append(@label_places(share, words, every_offset(), pointers))
     }
 
@@ -170,10 +169,9 @@ fn Plot.has_room(self, place: Rect, blocks: [Rect], labels: [Rect]) -> Bool {
   true
 }
 
-// A label misleads if its words are beside its task, or it's just above another task's pointer.
+// A label that's just above another task's pointer reads as its caption.
 fn Plot.misleads(self, label: Rect, share: Share, pointers: [Rect]) -> Bool {
   (start, end) = (@x(share.start), @x(share.end))
-  if label.right() - label_padding <= start or end <= label.x + label_padding { return true }
   with_clearance = Rect { ..label, height: label.height + pointer_clearance }
   pointers.any(pointer => not (start < pointer.center() < end) and pointer.overlaps(with_clearance))
 }
@@ -190,7 +188,7 @@ fn every_offset() -> List<F64> {
 }
 
 // Lists where a task's label could go, best first: at each offset from the middle of its largest
-// block, or else of its tallest.
+// block, or else of its tallest, as long as its words are over the task.
 fn Plot.label_places(
   self,
   share: Share,
@@ -201,10 +199,13 @@ fn Plot.label_places(
   blocks = @day.exposure.blocks.filter(block => share.start <= block.start < share.end)
   largest = blocks.max_by(block => block.dose()) else panic("a share is made of blocks")
   tallest = blocks.max_by(block => block.rate) else panic("a share is made of blocks")
+  half_width = Font.label.width(words) / 2.0
   var places = List<Rect>()
   for below in [@block_rect(largest), @block_rect(tallest)] {
     for offset in offsets {
-      box = @label_box(words, below.center() + offset)
+      center = below.center() + offset
+      if not (@x(share.start) - half_width < center < @x(share.end) + half_width) { continue }
+      box = @label_box(words, center)
       places.push(lifted_clear(Rect { ..box, y: below.y - box.height - 2.0 }, pointers))
     }
   }
