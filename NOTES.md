@@ -1,8 +1,5 @@
 # Notes
 
-## Open questions
-- **Is a machine "itself unmeasured" for a crew whose place isn't given?** The ticket doesn't say. The crew could be right beside it, so for rule 17's sake it counts: a machine that runs during a gap in any crew's day has "unknown" in place of "none" or "<1%". An unmeasured background, or another unmeasured machine, doesn't count.
-
 ## Rules that must always hold
 1. Each crew's blocks cover its shift minute for minute, with no overlaps.
 2. Machines running together are combined as sound energy.
