@@ -1,4 +1,6 @@
 // Draws one crew's blocks. Width is time and height is dose per minute, so area is dose.
+part labels
+
 import markup
 import ./scale { Scale }
 import ./site { Site }
@@ -11,9 +13,7 @@ import ./wording
 const strip_height = 22.0
 const band_height = 18.0
 const label_height = 19.0
-const pointer_clearance = 30.0
 const min_height = 110.0
-const min_hatching = 30.0  // Labels leave this much of an unmeasured minute's height in view.
 const thin_width = 4.0
 const run_out_width = 2.0  // This is the stroke's width in style.svg.
 
@@ -38,7 +38,8 @@ fn Plot.block_rect(self, block: Block) -> Rect {
   Rect { ..@column(block.start, block.end), y: @y(block.rate), height: @scale.height(block.rate) }
 }
 
-// Returns the blocks that are too thin to notice, and yet hold a twentieth of the day's dose.
+// Returns the blocks that are too thin to notice, and yet hold at least a twentieth of the day's
+// dose. A label takes more than a twentieth.
 pub fn thin_blocks(day: Day, scale: Scale) -> List<Block> {
   least_dose = max(day.exposure.dose.ceil_div(20), 1)
   day.exposure.blocks.filter(
@@ -124,103 +125,10 @@ fn Plot.label_box(self, words: Str, center: F64) -> Rect {
   Rect { x, y: @frame.y, width, height: label_height }
 }
 
-// Labels each task that has a twentieth of the day's dose. Larger ones are placed first, and one
-// that finds no room is left to the table.
 fn Plot.task_labels(self, pointers: [Rect]) -> Html {
-  blocks = @day.exposure.blocks.map(block => @block_rect(block))
-  var markup: Html = "", labels = List<Rect>()
-  for share in @day.shares.sorted_by(share => -share.dose) {
-    if share.dose <= @day.exposure.dose / 20 { break }
-    percent = wording.percent(share.dose, @site.limit, share.is_measured)
-    words = "{wording.set_apart(Font.label.fit(share.name, 180.0))}: {percent}"
-    reach = 0.4 * Font.label.width(words)
-    var places = @label_places(share, words, [0.0, -reach, reach], pointers)
-    if places.any(place => @misleads(place, share, pointers) and @has_room(place, blocks, labels)) {
-      places.append(@label_places(share, words, every_offset(), pointers))
-    }
-
-    box = places.first_where(
-      place => not @misleads(place, share, pointers) and @has_room(place, blocks, labels)
-    ) else continue
-    markup.add(svg.label("backing", "ink", box, words))
-    labels.push(box)
-  }
-
-  markup
-}
-
-// A label covers no block and no other label. It may cover hatching, as long as some of each
-// minute's stays in view.
-fn Plot.has_room(self, place: Rect, blocks: [Rect], labels: [Rect]) -> Bool {
-  if blocks.any(block => block.overlaps(place)) or labels.any(label => label.overlaps(place)) {
-    return false
-  }
-
-  for block in @day.exposure.blocks {
-    if block.scene.is_measured() { continue }
-    for minute in block.start..block.end {
-      column = @column(minute, minute + 1)
-      if not place.overlaps(column) { continue }
-      hidden = label_height * F64(1 + labels.count(label => label.overlaps(column)))
-      if column.height - hidden < min_hatching { return false }
-    }
-  }
-
-  true
-}
-
-// A label that's just above another task's pointer reads as its caption.
-fn Plot.misleads(self, label: Rect, share: Share, pointers: [Rect]) -> Bool {
-  (start, end) = (@x(share.start), @x(share.end))
-  with_clearance = Rect { ..label, height: label.height + pointer_clearance }
-  pointers.any(pointer => not (start < pointer.center() < end) and pointer.overlaps(with_clearance))
-}
-
-// Lists each whole number of pixels that a label could move to either side, nearest first.
-fn every_offset() -> List<F64> {
-  var offsets = List<F64>(), distance = 0.0
-  while distance < scale.full_width {
-    offsets.extend([-distance, distance])
-    distance += 1.0
-  }
-
-  offsets
-}
-
-// Lists where a task's label could go, best first: at each offset from the middle of its largest
-// block, or else of its tallest, as long as its words are over the task.
-fn Plot.label_places(
-  self,
-  share: Share,
-  words: Str,
-  offsets: [F64],
-  pointers: [Rect],
-) -> List<Rect> {
-  blocks = @day.exposure.blocks.filter(block => share.start <= block.start < share.end)
-  largest = blocks.max_by(block => block.dose()) else panic("a share is made of blocks")
-  tallest = blocks.max_by(block => block.rate) else panic("a share is made of blocks")
-  half_width = Font.label.width(words) / 2.0
-  var places = List<Rect>()
-  for below in [@block_rect(largest), @block_rect(tallest)] {
-    for offset in offsets {
-      center = below.center() + offset
-      if not (@x(share.start) - half_width < center < @x(share.end) + half_width) { continue }
-      box = @label_box(words, center)
-      places.push(lifted_clear(Rect { ..box, y: below.y - box.height - 2.0 }, pointers))
-    }
-  }
-
-  places
-}
-
-// Raises a label until it covers no pointer. Taking the lowest first means that one pass will do.
-fn lifted_clear(label: Rect, pointers: [Rect]) -> Rect {
-  var box = label
-  for pointer in pointers.sorted_by(pointer => -pointer.y) {
-    if box.overlaps(pointer) { box.y = pointer.y - box.height - 1.0 }
-  }
-
-  box
+  Html.join(
+    @place_labels(pointers).map(label => svg.label("backing", "ink", label.box, label.words))
+  )
 }
 
 fn Plot.blocks(self) -> Html {
