@@ -1,7 +1,7 @@
 // These tests measure the shapes in the finished SVG.
 import ./findings { Findings }
 import ./fixtures { site_with }
-import ./model { Plan }
+import ./model { Sketch }
 import ./site_file
 
 fn between(text: Str, before: Str, after: Str) -> Str {
@@ -73,13 +73,13 @@ fn side_table(card: Str) -> List<Text> {
   cells.chunks_by(cell => cell.y).map(row => row.map(cell => cell.text).join(" | "))
 }
 
-fn crew_cards(page: Str, plan: Plan) -> List<Text> {
-  page.split_text("<g>").list().last_items(plan.teams.size).map(markup => "{markup}")
+fn crew_cards(page: Str, sketch: Sketch) -> List<Text> {
+  page.split_text("<g>").list().last_items(sketch.teams.size).map(markup => "{markup}")
 }
 
-fn minute_width(plan: Plan) -> F64 {
-  lengths = plan.teams.map(team => team.length())
-  740.0 / F64(lengths.max() else panic("a plan has a team"))
+fn minute_width(sketch: Sketch) -> F64 {
+  lengths = sketch.teams.map(team => team.length())
+  740.0 / F64(lengths.max() else panic("a sketch has a team"))
 }
 
 // Checks the shapes' area against the card's key. Coordinates have three decimal places.
@@ -91,18 +91,18 @@ fn expect_area(card: Str, shapes: [Rect], percent: F64) {
   expect area.is_near(expected, rounding + expected * 0.001 / key.width + 0.1)
 }
 
-test "the drawn blocks cover the shift, and each one's area is the model's dose" (plan: Plan) {
-  page = draw(Survey(plan.site()))
-  for crew, markup in crew_cards(page, plan) {
-    doses = plan.doses(crew)
-    pixels_per_minute = minute_width(plan)
+test "the drawn blocks cover the shift, and each one's area is the model's dose" (sketch: Sketch) {
+  page = draw(Survey(sketch.site()))
+  for crew, markup in crew_cards(page, sketch) {
+    doses = sketch.doses(crew)
+    pixels_per_minute = minute_width(sketch)
     var start = 0
     for block in rects(markup, "block") {
       minutes = (block.width / pixels_per_minute).round().to_int() else panic("a width is finite")
       expect block.x.is_near(100.0 + F64(start) * pixels_per_minute, 0.001)
       expect block.width.is_near(F64(minutes) * pixels_per_minute, 0.001)
       dose = model.total(doses[start..start + minutes])
-      expect_area(markup, [block], 100.0 * dose / F64(plan.allowed_minutes))
+      expect_area(markup, [block], 100.0 * dose / F64(sketch.allowed_minutes))
       start += minutes
     }
 
@@ -110,24 +110,24 @@ test "the drawn blocks cover the shift, and each one's area is the model's dose"
   }
 }
 
-test "unmeasured time is hatched, and its crew has no sign of being safe" (plan: Plan) {
-  page = draw(Survey(plan.site()))
-  for crew, markup in crew_cards(page, plan) {
-    minutes = plan.unmeasured_minutes(crew)
+test "unmeasured time is hatched, and its crew has no sign of being safe" (sketch: Sketch) {
+  page = draw(Survey(sketch.site()))
+  for crew, markup in crew_cards(page, sketch) {
+    minutes = sketch.unmeasured_minutes(crew)
     hatched = model.total(rects(markup, "unmeasured").map(shape => shape.width))
-    expect (hatched / minute_width(plan)).round() == F64(minutes)
+    expect (hatched / minute_width(sketch)).round() == F64(minutes)
     if minutes > 0 { expect not markup.lower_ascii().contains("within") }
   }
 }
 
-test "the mark stands where the model's dose passes the allowance" (plan: Plan) {
-  page = draw(Survey(plan.site()))
-  allowed = F64(plan.allowed_minutes)
-  for crew, markup in crew_cards(page, plan) {
-    doses = plan.doses(crew)
+test "the mark stands where the model's dose passes the allowance" (sketch: Sketch) {
+  page = draw(Survey(sketch.site()))
+  allowed = F64(sketch.allowed_minutes)
+  for crew, markup in crew_cards(page, sketch) {
+    doses = sketch.doses(crew)
     if markup.contains("class='run-out'") {
       x = number_between(markup, "class='run-out' d='M", " ")
-      minute = ((x - 100.0) / minute_width(plan)).round().to_int() else panic("x is finite")
+      minute = ((x - 100.0) / minute_width(sketch)).round().to_int() else panic("x is finite")
       expect model.total(doses[..minute]) <= allowed + 0.001
       expect model.total(doses[..minute + 1]) >= allowed - 0.001
     } else {
@@ -149,17 +149,17 @@ test "a night shift's flag has the clock time, and its loud job is labeled" {
   expect page.contains(">Allowance runs out at 00:10<") and page.contains(">Cutting: 200%<")
 }
 
-test "the amber area is what the model saves without the named machine" (plan: Plan) {
-  page = draw(Survey(plan.site()))
+test "the amber area is what the model saves without the named machine" (sketch: Sketch) {
+  page = draw(Survey(sketch.site()))
   named = if page.contains("Silence first") {
     between(page, "Silence first: M", "<").to_int()
   } else {
     none
   }
 
-  for crew, markup in crew_cards(page, plan) {
-    saved = model.total(plan.doses(crew)) - model.total(plan.doses(crew, silenced: named))
-    expect_area(markup, rects(markup, "saved"), 100.0 * saved / F64(plan.allowed_minutes))
+  for crew, markup in crew_cards(page, sketch) {
+    saved = model.total(sketch.doses(crew)) - model.total(sketch.doses(crew, silenced: named))
+    expect_area(markup, rects(markup, "saved"), 100.0 * saved / F64(sketch.allowed_minutes))
   }
 }
 
@@ -169,9 +169,9 @@ test "a name can't add markup" {
   expect page.contains("&lt;b&gt;A &amp; B") and not page.contains("<b>")
 }
 
-test "the advice and the ranking table are the model's" (plan: Plan) {
-  found = Findings(plan)
-  card = between(draw(Survey(plan.site())), "<g>", "</g>")
+test "the advice and the ranking table are the model's" (sketch: Sketch) {
+  found = Findings(sketch)
+  card = between(draw(Survey(sketch.site())), "<g>", "</g>")
   expect prose(card) == found.advice().join(" ")
 
   var rows = List<Text>()
@@ -200,16 +200,16 @@ test "the advice and the ranking table are the model's" (plan: Plan) {
   expect side_table(card) == rows
 }
 
-test "a crew's verdict, sentences and table are the model's" (plan: Plan) {
-  expect_cards_as_modeled(plan)
-  expect_cards_as_modeled(plan.on_the_edge())
+test "a crew's verdict, sentences and table are the model's" (sketch: Sketch) {
+  expect_cards_as_modeled(sketch)
+  expect_cards_as_modeled(sketch.on_the_edge())
 }
 
-fn expect_cards_as_modeled(plan: Plan) {
-  found = Findings(plan)
-  page = draw(Survey(plan.site()))
+fn expect_cards_as_modeled(sketch: Sketch) {
+  found = Findings(sketch)
+  page = draw(Survey(sketch.site()))
   expect page.contains(">{found.limit_sentence()}<")
-  for crew, card in crew_cards(page, plan) {
+  for crew, card in crew_cards(page, sketch) {
     day = found.days[crew]
     expect prose(card) == "C{crew} {found.dose_sentence(day)} {found.notes(crew).join(" ")}".trim()
 
@@ -258,21 +258,21 @@ test "a huge dose is shown in full, and a task's name gives way to it" {
 }
 
 // Returns the height that the card's key gives a block with this dose in each minute.
-fn height_by_key(card: Str, plan: Plan, dose: F64) -> F64 {
+fn height_by_key(card: Str, sketch: Sketch, dose: F64) -> F64 {
   key = rects(card, "key")[0]
   one_percent = key.width * key.height / number_between(card, "This area is ", "%")
-  one_percent * 100.0 * dose / F64(plan.allowed_minutes) / minute_width(plan)
+  one_percent * 100.0 * dose / F64(sketch.allowed_minutes) / minute_width(sketch)
 }
 
 // Allows for three decimal places, in the coordinates and in the side of the key.
-fn expect_height(card: Str, plan: Plan, height: F64, dose: F64) {
-  expected = height_by_key(card, plan, dose)
+fn expect_height(card: Str, sketch: Sketch, height: F64, dose: F64) {
+  expected = height_by_key(card, sketch, dose)
   expect height.is_near(expected, 0.002 + expected * 0.001 / rects(card, "key")[0].width)
 }
 
-test "each decibel label is as high as a block of that level would be" (plan: Plan) {
-  page = draw(Survey(plan.site()))
-  for card in crew_cards(page, plan) {
+test "each decibel label is as high as a block of that level would be" (sketch: Sketch) {
+  page = draw(Survey(sketch.site()))
+  for card in crew_cards(page, sketch) {
     blocks = rects(card, "block")
     floor = blocks[0].bottom()
     expect blocks.all(block => block.bottom().is_near(floor, 0.002))
@@ -282,105 +282,107 @@ test "each decibel label is as high as a block of that level would be" (plan: Pl
     expect labels.size == grid.size
     for at, label in labels {
       level = label.text.trim_suffix(" dB").to_float() else panic("a label is a level")
-      expect_height(card, plan, floor - grid[at].1, plan.dose_at(level))
+      expect_height(card, sketch, floor - grid[at].1, sketch.dose_at(level))
       expect label.y.is_near(grid[at].1 + 4.0, 0.001)
       if at > 0 { expect labels[at - 1].y - label.y >= 12.0 }
     }
 
     // The labels start at the limit, and go on to within one doubling of any tall block.
-    expect labels[0].text == model.decibel_text(plan.limit.units())
+    expect labels[0].text == model.decibel_text(sketch.limit.units())
     expect line_starts(card, "limit") == [grid[0]]
     top = floor - grid[grid.size - 1].1
     expect blocks.all(block => block.height <= max(2.0 * top, 60.0) + 0.01)
   }
 }
 
-fn minute_x(plan: Plan, minute: Int) -> F64 { 100.0 + F64(minute) * minute_width(plan) }
+fn minute_x(sketch: Sketch, minute: Int) -> F64 { 100.0 + F64(minute) * minute_width(sketch) }
 
 // Returns the minute of the shift that starts at `x`.
-fn minute_at(plan: Plan, x: F64) -> Int {
-  minute = ((x - 100.0) / minute_width(plan)).round().to_int() else panic("x is finite")
-  expect x.is_near(minute_x(plan, minute), 0.002)
+fn minute_at(sketch: Sketch, x: F64) -> Int {
+  minute = ((x - 100.0) / minute_width(sketch)).round().to_int() else panic("x is finite")
+  expect x.is_near(minute_x(sketch, minute), 0.002)
   minute
 }
 
-test "each time label gives the clock time at its tick" (plan: Plan) {
-  found = Findings(plan)
-  for crew, card in crew_cards(draw(Survey(plan.site())), plan) {
+test "each time label gives the clock time at its tick" (sketch: Sketch) {
+  found = Findings(sketch)
+  for crew, card in crew_cards(draw(Survey(sketch.site())), sketch) {
     day = found.days[crew]
     ticks = line_starts(card, "tick").map(point => point.0)
     labels = texts(card).filter(words => words.class == "muted middle")
     expect labels.map(label => label.x) == ticks
     for at, label in labels {
-      expect label.text == day.time(minute_at(plan, label.x))
+      expect label.text == day.time(minute_at(sketch, label.x))
 
       // Labels don't touch, and are at most half the plot apart, unless one minute is wider.
       if at > 0 {
-        expect 37.99 <= label.x - ticks[at - 1] <= max(370.0, minute_width(plan))
+        expect 37.99 <= label.x - ticks[at - 1] <= max(370.0, minute_width(sketch))
       }
     }
 
     // Both ends are labeled, unless the shift is too narrow for two labels.
     expect ticks[0] == 100.0
-    if F64(day.team.length()) * minute_width(plan) > 38.01 {
-      expect minute_at(plan, ticks[ticks.size - 1]) == day.team.length()
+    if F64(day.team.length()) * minute_width(sketch) > 38.01 {
+      expect minute_at(sketch, ticks[ticks.size - 1]) == day.team.length()
     }
   }
 }
 
 // Returns the minutes of the shift that the shapes stand over.
-fn minutes_under(plan: Plan, shapes: [Rect]) -> List<Int> {
+fn minutes_under(sketch: Sketch, shapes: [Rect]) -> List<Int> {
   shapes.flat_map(shape => {
-    start = minute_at(plan, shape.x)
-    List.filled_by(minute_at(plan, shape.right()) - start, offset => start + offset)
+    start = minute_at(sketch, shape.x)
+    List.filled_by(minute_at(sketch, shape.right()) - start, offset => start + offset)
   })
 }
 
-test "the hatching, the tint and the mark are on the model's minutes" (plan: Plan) {
-  found = Findings(plan)
-  for crew, card in crew_cards(draw(Survey(plan.site())), plan) {
+test "the hatching, the tint and the mark are on the model's minutes" (sketch: Sketch) {
+  found = Findings(sketch)
+  for crew, card in crew_cards(draw(Survey(sketch.site())), sketch) {
     day = found.days[crew]
     minutes = List.filled_by(day.team.length(), minute => Int(minute))
-    expect minutes_under(plan, rects(card, "unmeasured"))
+    expect minutes_under(sketch, rects(card, "unmeasured"))
       == minutes.filter(minute => not day.is_measured(minute, minute + 1))
 
     late = minutes[(found.run_out(day) else minutes.size)..]
-    expect minutes_under(plan, rects(card, "overdose")) == late
-    expect line_starts(card, "run-out").map(((x, _)) => minute_at(plan, x)) == late.first_items(1)
+    expect minutes_under(sketch, rects(card, "overdose")) == late
+    expect line_starts(card, "run-out").map(((x, _)) => minute_at(sketch, x)) == late.first_items(1)
     flag = texts(card).first_where(words => words.text.starts_with("Allowance runs out"))
     expect flag?.text == found.run_out_words(day).map(words => "Allowance runs out {words}")
   }
 }
 
-test "in each minute, the blue below the amber is the dose without the named machine" (plan: Plan) {
-  silenced = Findings(plan).helpful().first()?.silenced
-  page = draw(Survey(plan.site()))
+test "in each minute, the blue below the amber is the dose without the named machine" (
+  sketch: Sketch,
+) {
+  silenced = Findings(sketch).helpful().first()?.silenced
+  page = draw(Survey(sketch.site()))
   expect page.contains(">Dose that silencing ") == (silenced is not none)
   if silenced is some(machine) {
     expect page.contains(">Dose that silencing M{machine} would remove<")
   }
 
-  for crew, card in crew_cards(page, plan) {
-    doses = plan.doses(crew, silenced)
+  for crew, card in crew_cards(page, sketch) {
+    doses = sketch.doses(crew, silenced)
     ambers = rects(card, "saved")
     for block in rects(card, "block") {
       amber = ambers.first_where(
         shape => (shape.x, shape.y, shape.width) == (block.x, block.y, block.width)
       )
       blue = block.height - (amber?.height else 0.0)
-      var under = minutes_under(plan, [block]).map(minute => doses[minute])
+      var under = minutes_under(sketch, [block]).map(minute => doses[minute])
       under.dedup()
-      for dose in under { expect_height(card, plan, blue, dose) }
+      for dose in under { expect_height(card, sketch, blue, dose) }
     }
   }
 }
 
-test "a task's cell spans its minutes, and its label has its dose" (plan: Plan) {
-  found = Findings(plan)
-  for crew, card in crew_cards(draw(Survey(plan.site())), plan) {
+test "a task's cell spans its minutes, and its label has its dose" (sketch: Sketch) {
+  found = Findings(sketch)
+  for crew, card in crew_cards(draw(Survey(sketch.site())), sketch) {
     rows = found.days[crew].rows()
     cells = rects(card, "task")
-    expect cells.map(cell => (minute_at(plan, cell.x), minute_at(plan, cell.right())))
+    expect cells.map(cell => (minute_at(sketch, cell.x), minute_at(sketch, cell.right())))
       == rows.map(row => (row.start, row.end))
     expect tooltips(card, "task") == rows.map(row => row.name)
 
@@ -390,8 +392,8 @@ test "a task's cell spans its minutes, and its label has its dose" (plan: Plan) 
       ) else panic("a label has a backing")
       expect rows.any(
         row => label.text == "{row.name}: {found.percent(row.dose, row.is_measured)}"
-          and minute_x(plan, row.start) <= box.right()
-          and box.x <= minute_x(plan, row.end)
+          and minute_x(sketch, row.start) <= box.right()
+          and box.x <= minute_x(sketch, row.end)
       )
     }
   }
@@ -408,13 +410,13 @@ fn expect_level(line: Str, label: Str, level: F64, sample: model.Sample) {
   }
 }
 
-test "a block's tooltip lists the model's sources for each of its minutes" (plan: Plan) {
-  found = Findings(plan)
-  for crew, card in crew_cards(draw(Survey(plan.site())), plan) {
+test "a block's tooltip lists the model's sources for each of its minutes" (sketch: Sketch) {
+  found = Findings(sketch)
+  for crew, card in crew_cards(draw(Survey(sketch.site())), sketch) {
     day = found.days[crew]
     blocks = rects(card, "block")
     for at, tooltip in tooltips(card, "block") {
-      (start, end) = (minute_at(plan, blocks[at].x), minute_at(plan, blocks[at].right()))
+      (start, end) = (minute_at(sketch, blocks[at].x), minute_at(sketch, blocks[at].right()))
       part =
         day.team.parts().first_where(listed => start < listed.end) else panic("it's in the shift")
       sample = day.samples[start]
@@ -465,8 +467,8 @@ test "a task is labeled if it has more than a twentieth of the day's dose" {
   expect labels.map(label => label.text).join("; ") == "Middle: 90%; First: 5%"
 }
 
-test "the legend explains just the colors that the crews' cards use" (plan: Plan) {
-  (top, some(cards)) = draw(Survey(plan.site())).cut_text("<g>") else panic("a chart has cards")
+test "the legend explains just the colors that the crews' cards use" (sketch: Sketch) {
+  (top, some(cards)) = draw(Survey(sketch.site())).cut_text("<g>") else panic("a chart has cards")
   for color in ["block", "saved", "overdose", "unmeasured", "worn"] {
     expect rects(top, color).is_empty() == rects(cards, color).is_empty()
   }
@@ -502,24 +504,24 @@ test "one crew's loud minute doesn't flatten another crew, and a quiet crew look
   expect tallest_blocks(loud_minute.replace("92 dB", "82 dB")) == [360.0, 45.0]
 }
 
-test "a crew's blocks are as high as they'd be if it were the only crew" (plan: Plan) {
-  for crew, card in crew_cards(draw(Survey(plan.site())), plan) {
-    alone = Plan { ..plan, teams: [plan.teams[crew]] }
+test "a crew's blocks are as high as they'd be if it were the only crew" (sketch: Sketch) {
+  for crew, card in crew_cards(draw(Survey(sketch.site())), sketch) {
+    alone = Sketch { ..sketch, teams: [sketch.teams[crew]] }
     heights = rects(card, "block").map(block => block.height)
     only_card = crew_cards(draw(Survey(alone.site())), alone)[0]
     expect heights == rects(only_card, "block").map(block => block.height)
 
     // The loudest minute fills the plot, unless it's less than two doublings above the limit.
-    loudest = plan.doses(crew).max_by(dose => dose) else panic("a shift has a minute")
+    loudest = sketch.doses(crew).max_by(dose => dose) else panic("a shift has a minute")
     tallest = heights.max_by(height => height) else panic("a shift has a block")
     expect tallest.is_near(min(360.0, 90.0 * loudest), 0.001)
   }
 }
 
-test "each crew's card has one key, and the page says that heights differ" (plan: Plan) {
-  page = draw(Survey(plan.site()))
-  expect rects(page, "key").size == plan.teams.size
-  expect crew_cards(page, plan).all(card => rects(card, "key").size == 1)
+test "each crew's card has one key, and the page says that heights differ" (sketch: Sketch) {
+  page = draw(Survey(sketch.site()))
+  expect rects(page, "key").size == sketch.teams.size
+  expect crew_cards(page, sketch).all(card => rects(card, "key").size == 1)
   expect page.contains(">Heights differ from crew to crew") and not page.contains("alike")
 }
 
@@ -553,25 +555,25 @@ type BurstLength = Int where 1 <= it <= 8
 data Burst { into_shift: model.Start, minutes: BurstLength, level: model.Loudness }
 type Bursts = List<Burst> where it.size <= 5
 
-// Swaps the plan's machines for short jobs in its first crew's shift, which are heard everywhere.
-fn with_bursts(plan: Plan, bursts: Bursts) -> Plan {
-  team = plan.teams[0]
+// Swaps the sketch's machines for short jobs in its first crew's shift, which are heard everywhere.
+fn with_bursts(sketch: Sketch, bursts: Bursts) -> Sketch {
+  team = sketch.teams[0]
   tools = bursts.map(burst => model.Tool {
     runs: [((team.start() + burst.into_shift % team.length()) % 1440, burst.minutes)],
     hearing: [none; 3],
     elsewhere: model.Hearing.level(burst.level),
   })
 
-  Plan { ..plan, tools }
+  Sketch { ..sketch, tools }
 }
 
-fn expect_thin_blocks_stand_out(plan: Plan) {
-  found = Findings(plan)
-  page = draw(Survey(plan.site()))
-  for crew, card in crew_cards(page, plan) {
+fn expect_thin_blocks_stand_out(sketch: Sketch) {
+  found = Findings(sketch)
+  page = draw(Survey(sketch.site()))
+  for crew, card in crew_cards(page, sketch) {
     rates = found.days[crew].rates
     thin = rects(card, "block").filter(block => {
-      dose = rates[minute_at(plan, block.x)..minute_at(plan, block.right())].sum()
+      dose = rates[minute_at(sketch, block.x)..minute_at(sketch, block.right())].sum()
       block.width < 4.0 and dose > 0 and 20 * i128(dose) >= rates.sum()
     })
 
@@ -596,11 +598,11 @@ fn expect_thin_blocks_stand_out(plan: Plan) {
 }
 
 test "just the thin blocks that matter have a pointer, and nothing covers either" (
-  plan: Plan,
+  sketch: Sketch,
   bursts: Bursts,
 ) {
-  expect_thin_blocks_stand_out(plan)
-  expect_thin_blocks_stand_out(with_bursts(plan, bursts))
+  expect_thin_blocks_stand_out(sketch)
+  expect_thin_blocks_stand_out(with_bursts(sketch, bursts))
 }
 
 // Counts the pointers of a crew that's at the limit's level for its first minute, and then for
@@ -682,17 +684,19 @@ test "a long plan is wrapped inside its card, and none of it is left out" {
   }
 }
 
-test "the band is under the minutes of each protector, and names it where that fits" (plan: Plan) {
-  found = Findings(plan)
-  page = draw(Survey(plan.site()))
+test "the band is under the minutes of each protector, and names it where that fits" (
+  sketch: Sketch,
+) {
+  found = Findings(sketch)
+  page = draw(Survey(sketch.site()))
   expect page.contains(".worn \{") == not rects(page, "worn").is_empty()
-  for crew, card in crew_cards(page, plan) {
+  for crew, card in crew_cards(page, sketch) {
     samples = found.days[crew].samples
     cells = rects(card, "worn")
     names = tooltips(card, "worn")
     var shown = List<Text>.filled(samples.size, "")
     for at, cell in cells {
-      for minute in minutes_under(plan, [cell]) { shown[minute].add(names[at]) }
+      for minute in minutes_under(sketch, [cell]) { shown[minute].add(names[at]) }
       expect rects(card, "task")[0].bottom() <= cell.y
       expect cell.bottom() <= line_starts(card, "tick")[0].1
 
@@ -763,13 +767,13 @@ fn expect_hatching_in_view(card: Str, pixels_per_minute: F64) {
   }
 }
 
-test "nothing hides the hatching of an unmeasured minute" (drawn: Plan, bursts: Bursts) {
+test "nothing hides the hatching of an unmeasured minute" (sketch: Sketch, bursts: Bursts) {
   // Here a machine that nobody has measured runs along with each burst, and at no other time.
-  var brief = with_bursts(drawn.filled_in(drawn.limit), bursts.first_items(2))
+  var brief = with_bursts(sketch.filled_in(sketch.limit), bursts.first_items(2))
   brief.tools.append(brief.tools.map(tool => model.Tool { ..tool, elsewhere: none }))
-  for plan in [drawn, brief] {
-    for card in crew_cards(draw(Survey(plan.site())), plan) {
-      expect_hatching_in_view(card, minute_width(plan))
+  for tried in [sketch, brief] {
+    for card in crew_cards(draw(Survey(tried.site())), tried) {
+      expect_hatching_in_view(card, minute_width(tried))
     }
   }
 }
@@ -893,16 +897,18 @@ test "a machine is unmeasured for a crew only if it runs while the crew's level 
   expect machine_table(page).has(row)
 }
 
-test "a saving that the table calls small leaves out none of that machine's noise" (plan: Plan) {
+test "a saving that the table calls small leaves out none of that machine's noise" (
+  sketch: Sketch,
+) {
   // A generous limit makes many savings small. With less left out, more of them are called so.
-  var generous = if each(false, true) { plan.filled_in(plan.limit) } else { copy plan }
+  var generous = if each(false, true) { sketch.filled_in(sketch.limit) } else { copy sketch }
   generous.limit = model.Loudness { whole: each(90, 110), hundredths: 0 }
   for edit tool in generous.tools { tool.hearing[2] = model.Hearing.unknown }
   truth = generous.filled_in(model.Loudness { whole: 110, hundredths: 99 })
   for row in machine_table(draw(Survey(generous.site()))) {
     if not row.contains("none") and not row.contains("<1%") { continue }
     machine = row.cut(' ').0
-    for crew in 0..plan.teams.size {
+    for crew in 0..sketch.teams.size {
       listed = generous.samples(crew)
       for minute, sample in truth.samples(crew) {
         reading = sample.readings.first_where(words => words.starts_with(machine)) else continue

@@ -1,6 +1,6 @@
-// What the chart and the report should say about a plan, worked out a minute at a time from the
+// What the chart and the report should say about a sketch, worked out a minute at a time from the
 // rules in NOTES.md. It counts in whole numbers, so that texts can be compared exactly.
-import ./model { Plan, Sample, Team }
+import ./model { Sketch, Sample, Team }
 import ./sound { Decibels, Level, Limit }
 
 // A row of a crew's table. Gaps that touch make one row.
@@ -13,49 +13,51 @@ pub data CrewDay { team: Team, samples: List<Sample>, rates: List<Int>, bare_rat
 pub data Outcome { silenced: Int?, doses: List<Int>, excess: Int, total: Int }
 
 // `ranked` has an outcome for each machine, with the best first.
-pub data Findings { plan: Plan, days: List<CrewDay>, today: Outcome, ranked: List<Outcome> }
+pub data Findings { sketch: Sketch, days: List<CrewDay>, today: Outcome, ranked: List<Outcome> }
 
 fn level_of(units: Int) -> Level { Decibels.units(units) }
 
 // Two ways of working out a float may round it to different millionths. So this takes the program's
 // rounding of the model's levels, once it has checked that against the model's own formula.
-fn rounded_rate(plan: Plan, sample: Sample) -> Int {
+fn rounded_rate(sketch: Sketch, sample: Sample) -> Int {
   level = sound.combine(sample.levels.map(units => level_of(units)), Decibels.units(sample.cut))
     else return 0
   rate = Limit {
-    level: level_of(plan.limit.units()),
-    minutes: plan.allowed_minutes,
-    exchange_rate: level_of(plan.exchange.units()),
+    level: level_of(sketch.limit.units()),
+    minutes: sketch.allowed_minutes,
+    exchange_rate: level_of(sketch.exchange.units()),
   }.rate(level)
 
-  exact = 1e6 * plan.dose_at(sample.level_at_ear())
+  exact = 1e6 * sketch.dose_at(sample.level_at_ear())
   expect F64(rate).is_near(exact, 0.5 + exact * 1e-11)
   rate
 }
 
-fn rates_of(plan: Plan, samples: [Sample]) -> List<Int> {
+fn rates_of(sketch: Sketch, samples: [Sample]) -> List<Int> {
   samples
     .chunks_by(sample => sample)
-    .flat_map(same => List.filled(same.size, rounded_rate(plan, same[0])))
+    .flat_map(same => List.filled(same.size, rounded_rate(sketch, same[0])))
 }
 
-fn outcome_of(plan: Plan, silenced: Int?) -> Outcome {
-  doses =
-    List.filled_by(plan.teams.size, crew => rates_of(plan, plan.samples(crew, silenced)).sum())
-  excess = doses.sum(dose => max(dose - plan.allowed_minutes * 1_000_000, 0))
+fn outcome_of(sketch: Sketch, silenced: Int?) -> Outcome {
+  doses = List.filled_by(
+    sketch.teams.size,
+    crew => rates_of(sketch, sketch.samples(crew, silenced)).sum(),
+  )
+  excess = doses.sum(dose => max(dose - sketch.allowed_minutes * 1_000_000, 0))
   Outcome { silenced, doses, excess, total: doses.sum() }
 }
 
-pub fn Findings.new(plan: Plan) -> Findings {
-  days = List.filled_by(plan.teams.size, crew => {
-    samples = plan.samples(crew)
-    bare_rates = rates_of(plan, samples.map(sample => Sample { ..sample, cut: 0 }))
-    CrewDay { team: plan.teams[crew], rates: rates_of(plan, samples), bare_rates, samples }
+pub fn Findings.new(sketch: Sketch) -> Findings {
+  days = List.filled_by(sketch.teams.size, crew => {
+    samples = sketch.samples(crew)
+    bare_rates = rates_of(sketch, samples.map(sample => Sample { ..sample, cut: 0 }))
+    CrewDay { team: sketch.teams[crew], rates: rates_of(sketch, samples), bare_rates, samples }
   })
 
-  var ranked = List.filled_by(plan.tools.size, machine => outcome_of(plan, machine))
+  var ranked = List.filled_by(sketch.tools.size, machine => outcome_of(sketch, machine))
   ranked.sort_by(outcome => (outcome.excess, outcome.total, outcome.silenced else 0))
-  Findings { plan, days, today: outcome_of(plan, none), ranked }
+  Findings { sketch, days, today: outcome_of(sketch, none), ranked }
 }
 
 pub fn duration(minutes: Int) -> Text {
@@ -91,7 +93,7 @@ pub fn CrewDay.rows(self) -> List<Row> {
 
 pub fn Outcome.name(self) -> Text { "M{@silenced else panic("a machine is silenced")}" }
 
-pub fn Findings.allowance(self) -> Int { @plan.allowed_minutes * 1_000_000 }
+pub fn Findings.allowance(self) -> Int { @sketch.allowed_minutes * 1_000_000 }
 
 // The machines whose silence would lower a dose, with the best first.
 pub fn Findings.helpful(self) -> List<Outcome> {
@@ -100,7 +102,7 @@ pub fn Findings.helpful(self) -> List<Outcome> {
 
 // In some minute when the silenced machine runs, nobody knows how much of it a crew hears.
 pub fn Findings.is_unmeasured(self, outcome: Outcome) -> Bool {
-  tool = @plan.tools[outcome.silenced else panic("a machine is silenced")]
+  tool = @sketch.tools[outcome.silenced else panic("a machine is silenced")]
   for day in @days {
     for minute, sample in day.samples {
       if sample.readings.has("{outcome.name()}: unmeasured") { return true }
@@ -132,8 +134,8 @@ pub fn Findings.percent(self, dose: Int, is_measured: Bool) -> Text {
 }
 
 pub fn Findings.limit_sentence(self) -> Text {
-  "100% is {model.decibel_text(@plan.limit.units())} for {duration(@plan.allowed_minutes)}. "
-    + "Every extra {model.decibel_text(@plan.exchange.units())} halves the allowed time."
+  "100% is {model.decibel_text(@sketch.limit.units())} for {duration(@sketch.allowed_minutes)}. "
+    + "Every extra {model.decibel_text(@sketch.exchange.units())} halves the allowed time."
 }
 
 pub fn Findings.run_out(self, day: CrewDay) -> Int? {
@@ -219,7 +221,7 @@ fn Findings.dose_with(self, day: CrewDay, chosen: [Bool], cut: Int) -> Int {
     samples[minute].cut = if is_chosen { cut } else { 0 }
   }
 
-  rates_of(@plan, samples).sum()
+  rates_of(@sketch, samples).sum()
 }
 
 fn CrewDay.spans(self, chosen: [Bool]) -> Text {
@@ -241,12 +243,12 @@ fn CrewDay.whole_quarters(self, chosen: [Bool]) -> List<Bool> {
 }
 
 pub fn Findings.plan_note(self, day: CrewDay) -> Text? {
-  if @plan.muffs.is_empty() or @verdict(day) != "Over the limit" { return none }
+  if @sketch.muffs.is_empty() or @verdict(day) != "Over the limit" { return none }
   caution = if day.is_measured() { "" } else { " Unmeasured time may need more." }
-  limit = F64(@plan.limit.units()) / 100.0
+  limit = F64(@sketch.limit.units()) / 100.0
   loud = day.samples.map(sample => not sample.missing.is_empty() or sample.level() > limit - 1e-11)
   all_shift = day.samples.map(_ => true)
-  cuts = @plan.muffs.map(muff => muff.units())
+  cuts = @sketch.muffs.map(muff => muff.units())
   unmeasured = day.samples.filter(sample => not sample.missing.is_empty())
   for chosen in [day.whole_quarters(loud), all_shift] {
     for muff in List.filled_by(cuts.size, at => at).sorted_by(at => (cuts[at], at)) {

@@ -1,6 +1,6 @@
 // These tests run the real main on a simulated machine.
 import server/scenarios { CommandResult, read_file, run_command, write_file }
-import ./model { Plan }
+import ./model { Sketch }
 
 const example: Str = embed "../examples/mill-lane.txt"
 const example_report: Str = embed "../examples/mill-lane-report.txt"
@@ -76,7 +76,7 @@ test "a damaged file is refused or reported on, without a panic" (position: u16,
   expect chart.draw(survey).ends_with("</svg>\n")
 }
 
-// Hebrew and Arabic letters to stand for those that a plan's names begin with.
+// Hebrew and Arabic letters to stand for those that a sketch's names begin with.
 const right_to_left: List<(Char, Char)> = [
   ('A', 'ح'),
   ('M', 'מ'),
@@ -109,15 +109,15 @@ fn in_right_to_left(text: Str) -> Text {
   changed
 }
 
-test "a right-to-left name moves no figure, and no other name" (plan: Plan) {
-  survey = Survey(site_file.parse(in_right_to_left(plan.file())))
+test "a right-to-left name moves no figure, and no other name" (sketch: Sketch) {
+  survey = Survey(site_file.parse(in_right_to_left(sketch.file())))
   expect_names_stand_alone(chart.draw(survey))
   var text = report.write(survey)
   expect_names_stand_alone(text)
 
   // Nothing else about the report changes.
   for (latin, letter) in right_to_left { text = text.replace("{letter}", "{latin}") }
-  expect text.replace("\u{200e}", "") == report.write(Survey(plan.site()))
+  expect text.replace("\u{200e}", "") == report.write(Survey(sketch.site()))
 }
 
 // A saw that runs at `times`, beside a crew that works from 07:00 to 15:00.
@@ -950,9 +950,10 @@ fn expect_names_set_apart(file: Str) {
   }
 }
 
-test "whichever line is left out or repeated, no name in the message moves a figure" (plan: Plan)
-    with scenarios {
-  lines = plan.file().lines().map(line => "{line}")
+test "whichever line is left out or repeated, no name in the message moves a figure" (
+  sketch: Sketch,
+) with scenarios {
+  lines = sketch.file().lines().map(line => "{line}")
   with_tool(() => {
     for at in 0..lines.size {
       expect_names_set_apart((lines[..at] + lines[at + 1..]).join("\n"))

@@ -1,5 +1,5 @@
 // Small sites for generated tests, with a slow model of their doses that's written from the spec.
-// Only `site` calls the program, to read the file that a plan describes.
+// Only `site` calls the program, to read the file that a sketch describes.
 import ./site { Site }
 import ./site_file
 
@@ -31,7 +31,7 @@ pub data Stay { minutes: Short, place: Place?, is_named: Bool, line: u8 }
 pub type Stays = List<Stay> where 1 <= it.size <= 5
 
 // Spells follow one another from the start of the shift, as far as it lasts. In each, the crew
-// wears one of the plan's protectors or none.
+// wears one of the sketch's protectors or none.
 pub data Spell { minutes: Short, muff: Place?, line: u8 }
 pub type Spells = List<Spell> where it.size <= 5
 
@@ -40,7 +40,8 @@ pub type Shift = starting(Start) | all_day
 pub data Team { shift: Shift, stays: Stays, spells: Spells }
 pub type Teams = List<Team> where 1 <= it.size <= 4
 
-pub data Plan {
+// A generated site, from which both its file and the model's doses are worked out.
+pub data Sketch {
   limit: Loudness,
   allowed_minutes: Span,
   exchange: Exchange,
@@ -158,8 +159,8 @@ fn Team.lines(self, muffs: Muffs) -> Text {
   "shift {span_text(@start(), @length())}\n{lines.map(line => line.1).join("")}"
 }
 
-// The plan's site file. Each name in it is A, M, P, C or T, and then a digit.
-pub fn Plan.file(self) -> Text {
+// The sketch's site file. Each name in it is A, M, P, C or T, and then a digit.
+pub fn Sketch.file(self) -> Text {
   var areas = "", machines = "", protectors = "", crews = ""
   for place, background in @backgrounds {
     areas.add("area A{place}\n")
@@ -181,35 +182,35 @@ pub fn Plan.file(self) -> Text {
   }
 }
 
-pub fn Plan.site(self) -> Site {
-  site_file.parse(@file()) catch mistake { panic("a plan has a mistake: {mistake.message}") }
+pub fn Sketch.site(self) -> Site {
+  site_file.parse(@file()) catch mistake { panic("a sketch has a mistake: {mistake.message}") }
 }
 
-// Returns the plan as it might turn out once all of it is measured: `level` wherever one was
+// Returns the sketch as it might turn out once all of it is measured: `level` wherever one was
 // missing, and the first area for each gap.
-pub fn Plan.filled_in(self, level: Loudness) -> Plan {
-  var plan = copy self
-  for edit background in plan.backgrounds { background = background else level }
-  for edit tool in plan.tools {
+pub fn Sketch.filled_in(self, level: Loudness) -> Sketch {
+  var sketch = copy self
+  for edit background in sketch.backgrounds { background = background else level }
+  for edit tool in sketch.tools {
     for edit hearing in tool.hearing {
       if (hearing else tool.elsewhere else :unknown) is :unknown { hearing = Hearing.level(level) }
     }
   }
 
-  for edit team in plan.teams {
+  for edit team in sketch.teams {
     for edit stay in team.stays { stay.place = stay.place else 0 }
   }
 
-  plan
+  sketch
 }
 
-// Returns the plan fully measured, and with an allowance that's half of the first crew's dose
+// Returns the sketch fully measured, and with an allowance that's half of the first crew's dose
 // without protectors, as far as the limit's time can make it so. Protectors then tend to decide its
 // verdict.
-pub fn Plan.on_the_edge(self) -> Plan {
-  plan = @filled_in(@limit)
-  bare_dose = total(plan.samples(0).map(sample => plan.dose_at(sample.level())))
-  Plan { ..plan, allowed_minutes: (bare_dose / 2.0).to_int_clamped(1, 1440) }
+pub fn Sketch.on_the_edge(self) -> Sketch {
+  sketch = @filled_in(@limit)
+  bare_dose = total(sketch.samples(0).map(sample => sketch.dose_at(sample.level())))
+  Sketch { ..sketch, allowed_minutes: (bare_dose / 2.0).to_int_clamped(1, 1440) }
 }
 
 // One minute. `levels` are the measured ones, in hundredths of a decibel. `readings` names each
@@ -227,7 +228,7 @@ pub fn Tool.is_on(self, now: Int) -> Bool {
   @runs.any(((start, minutes)) => (now - start).floor_mod(1440) < minutes)
 }
 
-fn Plan.sample(self, place: Place?, now: Int, silenced: Int?) -> Sample {
+fn Sketch.sample(self, place: Place?, now: Int, silenced: Int?) -> Sample {
   here = place else return Sample { missing: ["where the crew is"] }
   var sample = Sample {}
   for at, tool in @tools {
@@ -252,7 +253,7 @@ fn Plan.sample(self, place: Place?, now: Int, silenced: Int?) -> Sample {
   sample
 }
 
-pub fn Plan.samples(self, crew: Int, silenced: Int? = none) -> List<Sample> {
+pub fn Sketch.samples(self, crew: Int, silenced: Int? = none) -> List<Sample> {
   team = @teams[crew]
   var samples = List<Sample>()
   for part in team.parts() {
@@ -278,15 +279,15 @@ pub fn Sample.level(self) -> F64 {
 pub fn Sample.level_at_ear(self) -> F64 { @level() - F64(@cut) / 100.0 }
 
 // Returns the dose of one minute, as minutes at the limit.
-pub fn Plan.dose_at(self, level: F64) -> F64 {
+pub fn Sketch.dose_at(self, level: F64) -> F64 {
   2.0.pow((100.0 * level - F64(@limit.units())) / F64(@exchange.units()))
 }
 
-pub fn Plan.doses(self, crew: Int, silenced: Int? = none) -> List<F64> {
+pub fn Sketch.doses(self, crew: Int, silenced: Int? = none) -> List<F64> {
   @samples(crew, silenced).map(sample => @dose_at(sample.level_at_ear()))
 }
 
-pub fn Plan.unmeasured_minutes(self, crew: Int) -> Int {
+pub fn Sketch.unmeasured_minutes(self, crew: Int) -> Int {
   @samples(crew).count(sample => not sample.missing.is_empty())
 }
 

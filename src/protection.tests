@@ -1,6 +1,6 @@
 import ./findings { Findings }
 import ./fixtures { site_with }
-import ./model
+import ./model { Sketch }
 import ./site_file
 import ./survey { Survey }
 import ./wording
@@ -108,9 +108,9 @@ test "a cut that's enough for the measured noise isn't said to be enough for the
       + "Unmeasured time may need more."
 }
 
-test "a plan's line is accepted, and gives the promised dose" (drawn: model.Plan) {
-  described = if each(false, true) { drawn.on_the_edge() } else { drawn }
-  site = described.site()
+test "a plan's line is accepted, and gives the promised dose" (generated: Sketch) {
+  sketch = if each(false, true) { generated.on_the_edge() } else { generated }
+  site = sketch.site()
   for crew, day in Survey(site).days {
     some(:wear(proposal)) = day.plan else continue
     sentence = wording.plan_sentence(day, site.limit) else panic("a plan has a sentence")
@@ -118,29 +118,29 @@ test "a plan's line is accepted, and gives the promised dose" (drawn: model.Plan
       else panic("a plan promises a dose")
 
     // The crew is listed last, so that the line joins its section.
-    team = model.Team { ..described.teams[crew], spells: [] }
-    file = model.Plan { ..described, teams: [team], lists_crews_first: false }.file()
+    team = model.Team { ..sketch.teams[crew], spells: [] }
+    file = Sketch { ..sketch, teams: [team], lists_crews_first: false }.file()
     followed = Survey(site_file.parse(file + line)).days[0]
     expect followed.exposure.dose == proposal.dose
     expect wording.dose_sentence(followed, site.limit) == "Dose: {rest.cut(')').0}."
 
-    is_measured = described.unmeasured_minutes(crew) == 0
+    is_measured = sketch.unmeasured_minutes(crew) == 0
     expect followed.exposure.verdict == if is_measured { :only_if_protected } else { :unknown }
     expect sentence.ends_with(" Unmeasured time may need more.") == not is_measured
   }
 }
 
 test "a plan is the model's, whichever protector the crew wears at first" (
-  drawn: model.Plan,
+  generated: Sketch,
   minutes: model.Short,
 ) {
   spells: model.Spells = [model.Spell { minutes, muff: each(0, 1, 2), line: 0 }]
-  described = model.Plan {
-    ..drawn,
+  sketch = Sketch {
+    ..generated,
     muffs: [:fives(4), :fives(8), :fives(6)],
-    teams: [model.Team { ..drawn.teams[0], spells }],
+    teams: [model.Team { ..generated.teams[0], spells }],
   }
 
-  found = Findings(described)
-  expect sentence_for(described.site()) == found.plan_note(found.days[0])
+  found = Findings(sketch)
+  expect sentence_for(sketch.site()) == found.plan_note(found.days[0])
 }

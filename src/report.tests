@@ -1,5 +1,5 @@
 import ./findings { Findings }
-import ./model { Plan }
+import ./model { Sketch }
 
 fn expected_lines(found: Findings) -> List<Text> {
   var lines: List<Text> = ["Daily noise dose", found.limit_sentence(), ""]
@@ -19,12 +19,12 @@ fn expected_lines(found: Findings) -> List<Text> {
   lines
 }
 
-fn expect_as_modeled(plan: Plan) {
-  lines = write(Survey(plan.site())).lines().map(line => line.words().list().join(" "))
-  expect lines == expected_lines(Findings(plan))
+fn expect_as_modeled(sketch: Sketch) {
+  lines = write(Survey(sketch.site())).lines().map(line => line.words().list().join(" "))
+  expect lines == expected_lines(Findings(sketch))
 }
 
-test "the whole report is the model's, apart from its spacing" (plan: Plan) {
-  expect_as_modeled(plan)
-  expect_as_modeled(plan.on_the_edge())
+test "the whole report is the model's, apart from its spacing" (sketch: Sketch) {
+  expect_as_modeled(sketch)
+  expect_as_modeled(sketch.on_the_edge())
 }

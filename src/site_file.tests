@@ -1,4 +1,4 @@
-import ./model { Plan }
+import ./model { Sketch }
 
 const sample = """
   site Mill Lane
@@ -187,8 +187,8 @@ test "a line that isn't understood is never skipped" {
   expect_mistake("Mill", "\u{1b}[2J", 1, "control character")
 }
 
-test "a file is read only if every time in it has both digits of its hour" (plan: Plan) {
-  file = plan.file()
+test "a file is read only if every time in it has both digits of its hour" (sketch: Sketch) {
+  file = sketch.file()
   expect parse(file) succeeds
   for at, byte in file.bytes {
     if byte != ':' or not file[at + 1].is_digit() { continue }
@@ -214,11 +214,11 @@ fn starts_with_any(line: Str, words: [Str]) -> Bool {
 const keywords: List<Str> = ["site", "limit", "exchange", "area", "machine", "protector", "crew"]
 
 test "a commented-out section is gone, or its first live line is refused" (
-  plan: Plan,
+  sketch: Sketch,
   indent: List<Padding>,
   padding: List<Padding>,
 ) {
-  original = plan.file().lines().map(line => "{line}")
+  original = sketch.file().lines().map(line => "{line}")
   mark = "{padding_text(indent)}#{padding_text(padding)}"
   for start, heading in original {
     if not starts_with_any(heading, ["area", "machine", "protector", "crew"]) { continue }
@@ -238,10 +238,10 @@ test "a commented-out section is gone, or its first live line is refused" (
   }
 }
 
-test "any other comment, or a blank line, may stand between any two lines" (plan: Plan) {
+test "any other comment, or a blank line, may stand between any two lines" (sketch: Sketch) {
   others = "\n\n#\n# machines\n# Crew A\n# area: B\n# crew#\n# a machine\n# site\n# limit 1\n  "
     + "# protectors\n"
-  expect parse(plan.file().replace("\n", others)) == plan.site()
+  expect parse(sketch.file().replace("\n", others)) == sketch.site()
 }
 
 test "any heading may follow a commented-out one, and nothing else, however far below" {

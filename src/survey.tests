@@ -1,5 +1,5 @@
 import ./fixtures { site_with }
-import ./model { Plan }
+import ./model { Sketch }
 
 test "a day is summed by task, and a short loud job is set against the quiet ones" {
   day = Survey(site_with("""
@@ -68,13 +68,13 @@ fn expect_near(dose: Int, by_minute: [F64]) {
   expect (F64(dose) / 1e6).is_near(exact, F64(by_minute.size) * 0.5e-6 + exact * 1e-11)
 }
 
-test "a site file gives the model's doses, verdicts and trials" (plan: Plan) {
-  survey = Survey(plan.site())
-  allowed = F64(plan.allowed_minutes)
+test "a site file gives the model's doses, verdicts and trials" (sketch: Sketch) {
+  survey = Survey(sketch.site())
+  allowed = F64(sketch.allowed_minutes)
   for crew, day in survey.days {
-    doses = plan.doses(crew)
+    doses = sketch.doses(crew)
     expect_near(day.exposure.dose, doses)
-    bare_doses = plan.samples(crew).map(sample => plan.dose_at(sample.level()))
+    bare_doses = sketch.samples(crew).map(sample => sketch.dose_at(sample.level()))
     expect_near(day.exposure.unprotected_dose, bare_doses)
     if day.exposure.verdict is :within { expect model.total(bare_doses) <= allowed + 0.001 }
     if day.exposure.verdict is :only_if_protected {
@@ -83,18 +83,18 @@ test "a site file gives the model's doses, verdicts and trials" (plan: Plan) {
 
     for share in day.shares { expect_near(share.dose, doses[share.start..share.end]) }
     expect day.shares.sum(share => share.minutes()) == doses.size
-    expect day.exposure.unmeasured_minutes == plan.unmeasured_minutes(crew)
+    expect day.exposure.unmeasured_minutes == sketch.unmeasured_minutes(crew)
     if day.exposure.verdict is :over(minute) {
       expect model.total(doses[..minute]) <= allowed + 0.001
       expect model.total(doses[..minute + 1]) >= allowed - 0.001
     } else {
       expect model.total(doses) <= allowed + 0.001
       expect (day.exposure.verdict is :within | :only_if_protected)
-        == (plan.unmeasured_minutes(crew) == 0)
+        == (sketch.unmeasured_minutes(crew) == 0)
     }
 
     for trial in survey.advice.trials {
-      expect_near(trial.doses[crew], plan.doses(crew, silenced: trial.machine))
+      expect_near(trial.doses[crew], sketch.doses(crew, silenced: trial.machine))
     }
   }
 }
@@ -104,17 +104,17 @@ fn rates_by_minute(day: Day) -> List<Rate> {
 }
 
 test "taking off a crew's protectors changes only its own dose, in the minutes it wore them" (
-  plan: Plan,
+  sketch: Sketch,
 ) {
-  var bare = copy plan
+  var bare = copy sketch
   bare.teams[0].spells = []
-  (days, bare_days) = (Survey(plan.site()).days, Survey(bare.site()).days)
+  (days, bare_days) = (Survey(sketch.site()).days, Survey(bare.site()).days)
   for crew in 1..days.size { expect days[crew].exposure == bare_days[crew].exposure }
 
   expect days[0].exposure.unprotected_dose == bare_days[0].exposure.dose
   expect days[0].exposure.unmeasured_minutes == bare_days[0].exposure.unmeasured_minutes
   (rates, bare_rates) = (rates_by_minute(days[0]), rates_by_minute(bare_days[0]))
-  for minute, sample in plan.samples(0) {
+  for minute, sample in sketch.samples(0) {
     expect rates[minute] <= bare_rates[minute]
     if sample.muff is none { expect rates[minute] == bare_rates[minute] }
   }

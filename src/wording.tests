@@ -1,5 +1,5 @@
 import ./fixtures { site_with }
-import ./model { Loudness, Plan }
+import ./model { Loudness, Sketch }
 
 const limit = Limit { level: 85, minutes: 480, exchange_rate: 3 }
 
@@ -110,14 +110,14 @@ fn lower_bound(words: Str, unit: Str) -> F64 {
 // Each minute's dose is rounded to a millionth.
 fn rounding(dose: F64) -> F64 { 0.002 + dose * 1e-11 }
 
-test "each lower bound is true even if all that's unmeasured is silent" (plan: Plan) {
-  survey = Survey(plan.site())
+test "each lower bound is true even if all that's unmeasured is silent" (sketch: Sketch) {
+  survey = Survey(sketch.site())
   for crew, day in survey.days {
-    dose = model.total(plan.doses(crew))
+    dose = model.total(sketch.doses(crew))
     bound = lower_bound(dose_sentence(day, survey.site.limit), "%")
-    expect bound * F64(plan.allowed_minutes) / 100.0 <= dose + rounding(dose)
+    expect bound * F64(sketch.allowed_minutes) / 100.0 <= dose + rounding(dose)
 
-    samples = plan.samples(crew)
+    samples = sketch.samples(crew)
     for block in day.exposure.blocks {
       lines = block_details(survey.site, day, block).lines()
       together = lines.first_where(line => line.starts_with("Together")) else continue
@@ -126,16 +126,18 @@ test "each lower bound is true even if all that's unmeasured is silent" (plan: P
   }
 }
 
-test "a saving that's called small is small even if all that's unmeasured is loud" (plan: Plan) {
+test "a saving that's called small is small even if all that's unmeasured is loud" (
+  sketch: Sketch,
+) {
   // A generous limit makes many savings small.
-  generous = Plan { ..plan, limit: Loudness { whole: each(90, 100, 110), hundredths: 0 } }
+  generous = Sketch { ..sketch, limit: Loudness { whole: each(90, 100, 110), hundredths: 0 } }
   survey = Survey(generous.site())
   truth = generous.filled_in(Loudness { whole: 110, hundredths: 99 })
-  for crew in 0..plan.teams.size {
+  for crew in 0..sketch.teams.size {
     expect truth.unmeasured_minutes(crew) == 0
     if not advice_effects(survey).has("C{crew}: lower by less than 1%") { continue }
     dose = model.total(truth.doses(crew))
     saved = dose - model.total(truth.doses(crew, survey.advice.recommended()?.machine))
-    expect saved < F64(plan.allowed_minutes) / 100.0 + rounding(dose)
+    expect saved < F64(sketch.allowed_minutes) / 100.0 + rounding(dose)
   }
 }
