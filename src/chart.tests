@@ -1,86 +1,12 @@
 // These tests measure the shapes in the finished SVG.
+import ./chart_reader {
+  between, chart_of, label_texts, minute_at, minute_width, minute_x, minutes_under, number_between,
+  path_boxes, prose, read_rect, rects, run_out_strokes, side_table, texts, tooltips,
+}
 import ./findings { Findings }
 import ./fixtures { site_with }
 import ./model { Sketch }
 import ./site_file
-
-fn between(text: Str, before: Str, after: Str) -> Str {
-  (text.cut_text(before).1 else panic("the chart has that markup")).cut_text(after).0
-}
-
-fn number_between(text: Str, before: Str, after: Str) -> F64 {
-  between(text, before, after).replace(",", "").to_float() else panic("that's a number")
-}
-
-fn read_rect(line: Str) -> Rect {
-  Rect {
-    x: number_between(line, " x='", "'"),
-    y: number_between(line, " y='", "'"),
-    width: number_between(line, " width='", "'"),
-    height: number_between(line, " height='", "'"),
-  }
-}
-
-fn rects(markup: Str, class: Str) -> List<Rect> {
-  markup.lines()
-    .filter(line => line.starts_with("<rect class='{class}'"))
-    .map(line => read_rect(line))
-}
-
-fn unescaped(text: Str) -> Text { text.replace("&lt;", "<").replace("&#39;", "'") }
-
-data Words { class: Text, x: F64, y: F64, text: Text }
-
-fn texts(markup: Str) -> List<Words> {
-  markup.lines().filter(line => line.starts_with("<text ")).map(line => Words {
-    class: between(line, "class='", "'"),
-    x: number_between(line, " x='", "'"),
-    y: number_between(line, " y='", "'"),
-    text: unescaped(between(line, ">", "<")),
-  })
-}
-
-// Returns where each line of this class starts.
-fn line_starts(markup: Str, class: Str) -> List<(F64, F64)> {
-  markup.lines().filter(line => line.starts_with("<path class='{class}'")).map(line => {
-    point = between(line, " d='", "L")
-    (number_between(point, "M", " "), number_between(point, " ", "L"))
-  })
-}
-
-fn tooltips(markup: Str, class: Str) -> List<Text> {
-  markup.split_text("<rect class='{class}'")
-    .list()[1..]
-    .map(rest => unescaped(between(rest, "<title>", "</title>")))
-}
-
-// Reads a card's heading and sentences, from the top.
-fn prose(card: Str) -> Text {
-  texts(card)
-    .filter(words => words.x == 44.0)
-    .sorted_by(words => words.y)
-    .map(words => words.text)
-    .join(" ")
-}
-
-// Reads the table at the side of a card, by rows from the top and cells from the left. The
-// words beside a key aren't part of it.
-fn side_table(card: Str) -> List<Text> {
-  keys = rects(card, "key")
-  cells = texts(card)
-    .filter(words => words.x >= 880.0 and not keys.any(key => key.y < words.y < key.bottom()))
-    .sorted_by(words => (words.y, words.x))
-  cells.chunks_by(cell => cell.y).map(row => row.map(cell => cell.text).join(" | "))
-}
-
-fn crew_cards(page: Str, sketch: Sketch) -> List<Text> {
-  page.split_text("<g>").list().last_items(sketch.teams.size).map(markup => "{markup}")
-}
-
-fn minute_width(sketch: Sketch) -> F64 {
-  lengths = sketch.teams.map(team => team.length())
-  740.0 / F64(lengths.max() else panic("a sketch has a team"))
-}
 
 // Checks the shapes' area against the card's key. Coordinates have three decimal places.
 fn expect_area(card: Str, shapes: [Rect], percent: F64) {
@@ -92,17 +18,16 @@ fn expect_area(card: Str, shapes: [Rect], percent: F64) {
 }
 
 test "the drawn blocks cover the shift, and each one's area is the model's dose" (sketch: Sketch) {
-  page = draw(Survey(sketch.site()))
-  for crew, markup in crew_cards(page, sketch) {
+  for crew, card in chart_of(sketch.site()).crews {
     doses = sketch.doses(crew)
     pixels_per_minute = minute_width(sketch)
     var start = 0
-    for block in rects(markup, "block") {
+    for block in rects(card, "block") {
       minutes = (block.width / pixels_per_minute).round().to_int() else panic("a width is finite")
       expect block.x.is_near(100.0 + F64(start) * pixels_per_minute, 0.001)
       expect block.width.is_near(F64(minutes) * pixels_per_minute, 0.001)
       dose = model.total(doses[start..start + minutes])
-      expect_area(markup, [block], 100.0 * dose / F64(sketch.allowed_minutes))
+      expect_area(card, [block], 100.0 * dose / F64(sketch.allowed_minutes))
       start += minutes
     }
 
@@ -111,22 +36,20 @@ test "the drawn blocks cover the shift, and each one's area is the model's dose"
 }
 
 test "unmeasured time is hatched, and its crew has no sign of being safe" (sketch: Sketch) {
-  page = draw(Survey(sketch.site()))
-  for crew, markup in crew_cards(page, sketch) {
+  for crew, card in chart_of(sketch.site()).crews {
     minutes = sketch.unmeasured_minutes(crew)
-    hatched = model.total(rects(markup, "unmeasured").map(shape => shape.width))
+    hatched = model.total(rects(card, "unmeasured").map(shape => shape.width))
     expect (hatched / minute_width(sketch)).round() == F64(minutes)
-    if minutes > 0 { expect not markup.lower_ascii().contains("within") }
+    if minutes > 0 { expect not card.lower_ascii().contains("within") }
   }
 }
 
 test "the mark stands where the model's dose passes the allowance" (sketch: Sketch) {
-  page = draw(Survey(sketch.site()))
   allowed = F64(sketch.allowed_minutes)
-  for crew, markup in crew_cards(page, sketch) {
+  for crew, card in chart_of(sketch.site()).crews {
     doses = sketch.doses(crew)
-    if markup.contains("class='run-out'") {
-      x = number_between(markup, "class='run-out' d='M", " ")
+    if card.contains("class='run-out'") {
+      x = number_between(card, "class='run-out' d='M", " ")
       minute = ((x - 100.0) / minute_width(sketch)).round().to_int() else panic("x is finite")
       expect model.total(doses[..minute]) <= allowed + 0.001
       expect model.total(doses[..minute + 1]) >= allowed - 0.001
@@ -137,7 +60,7 @@ test "the mark stands where the model's dose passes the allowance" (sketch: Sket
 }
 
 test "a night shift's flag has the clock time, and its loud job is labeled" {
-  page = draw(Survey(site_with("""
+  page = chart_of(site_with("""
     machine Saw
       runs 23:55-00:25
       100 dB in Yard
@@ -145,33 +68,33 @@ test "a night shift's flag has the clock time, and its loud job is labeled" {
       shift 22:00-06:00
       22:00-23:55 in Yard
       23:55-00:25 in Yard: Cutting
-    """)))
+    """)).page
   expect page.contains(">Allowance runs out at 00:10<") and page.contains(">Cutting: 200%<")
 }
 
 test "the amber area is what the model saves without the named machine" (sketch: Sketch) {
-  page = draw(Survey(sketch.site()))
-  named = if page.contains("Silence first") {
-    between(page, "Silence first: M", "<").to_int()
+  drawn = chart_of(sketch.site())
+  named = if drawn.advice.contains("Silence first") {
+    between(drawn.advice, "Silence first: M", "<").to_int()
   } else {
     none
   }
 
-  for crew, markup in crew_cards(page, sketch) {
+  for crew, card in drawn.crews {
     saved = model.total(sketch.doses(crew)) - model.total(sketch.doses(crew, silenced: named))
-    expect_area(markup, rects(markup, "saved"), 100.0 * saved / F64(sketch.allowed_minutes))
+    expect_area(card, rects(card, "saved"), 100.0 * saved / F64(sketch.allowed_minutes))
   }
 }
 
 test "a name can't add markup" {
   page =
-    draw(Survey(site_with("crew <b>A & B\nshift 08:00-09:00\n08:00-09:00 in Yard: </title><b>")))
+    chart_of(site_with("crew <b>A & B\nshift 08:00-09:00\n08:00-09:00 in Yard: </title><b>")).page
   expect page.contains("&lt;b&gt;A &amp; B") and not page.contains("<b>")
 }
 
 test "the advice and the ranking table are the model's" (sketch: Sketch) {
   found = Findings(sketch)
-  card = between(draw(Survey(sketch.site())), "<g>", "</g>")
+  card = chart_of(sketch.site()).advice
   expect prose(card) == found.advice().join(" ")
 
   var rows = List<Text>()
@@ -207,9 +130,9 @@ test "a crew's verdict, sentences and table are the model's" (sketch: Sketch) {
 
 fn expect_cards_as_modeled(sketch: Sketch) {
   found = Findings(sketch)
-  page = draw(Survey(sketch.site()))
-  expect page.contains(">{found.limit_sentence()}<")
-  for crew, card in crew_cards(page, sketch) {
+  drawn = chart_of(sketch.site())
+  expect drawn.page.contains(">{found.limit_sentence()}<")
+  for crew, card in drawn.crews {
     day = found.days[crew]
     expect prose(card) == "C{crew} {found.dose_sentence(day)} {found.notes(crew).join(" ")}".trim()
 
@@ -243,7 +166,7 @@ fn expect_cards_as_modeled(sketch: Sketch) {
 }
 
 test "a huge dose is shown in full, and a task's name gives way to it" {
-  page = draw(Survey(site_file.parse("""
+  page = chart_of(site_file.parse("""
     limit 60 dB for 1 min
     exchange 2 dB
     area Pit
@@ -253,7 +176,7 @@ test "a huge dose is shown in full, and a task's name gives way to it" {
     crew A
       shift 00:00-24:00
       00:00-00:01 in Pit
-    """)))
+    """)).page
   expect page.contains(">at least 1,186,328,320%<") and page.contains(">Place not gi…<")
 }
 
@@ -271,44 +194,34 @@ fn expect_height(card: Str, sketch: Sketch, height: F64, dose: F64) {
 }
 
 test "each decibel label is as high as a block of that level would be" (sketch: Sketch) {
-  page = draw(Survey(sketch.site()))
-  for card in crew_cards(page, sketch) {
+  for card in chart_of(sketch.site()).crews {
     blocks = rects(card, "block")
     floor = blocks[0].bottom()
     expect blocks.all(block => block.bottom().is_near(floor, 0.002))
 
     labels = texts(card).filter(words => words.x == 92.0)
-    grid = line_starts(card, "grid").filter(((x, _)) => x == 100.0)
+    grid = path_boxes(card, "grid").filter(line => line.x == 100.0)
     expect labels.size == grid.size
     for at, label in labels {
       level = label.text.trim_suffix(" dB").to_float() else panic("a label is a level")
-      expect_height(card, sketch, floor - grid[at].1, sketch.dose_at(level))
-      expect label.y.is_near(grid[at].1 + 4.0, 0.001)
+      expect_height(card, sketch, floor - grid[at].y, sketch.dose_at(level))
+      expect label.y.is_near(grid[at].y + 4.0, 0.001)
       if at > 0 { expect labels[at - 1].y - label.y >= 12.0 }
     }
 
     // The labels start at the limit, and go on to within one doubling of any tall block.
     expect labels[0].text == model.decibel_text(sketch.limit.units())
-    expect line_starts(card, "limit") == [grid[0]]
-    top = floor - grid[grid.size - 1].1
+    expect path_boxes(card, "limit") == [grid[0]]
+    top = floor - grid[grid.size - 1].y
     expect blocks.all(block => block.height <= max(2.0 * top, 60.0) + 0.01)
   }
 }
 
-fn minute_x(sketch: Sketch, minute: Int) -> F64 { 100.0 + F64(minute) * minute_width(sketch) }
-
-// Returns the minute of the shift that starts at `x`.
-fn minute_at(sketch: Sketch, x: F64) -> Int {
-  minute = ((x - 100.0) / minute_width(sketch)).round().to_int() else panic("x is finite")
-  expect x.is_near(minute_x(sketch, minute), 0.002)
-  minute
-}
-
 test "each time label gives the clock time at its tick" (sketch: Sketch) {
   found = Findings(sketch)
-  for crew, card in crew_cards(draw(Survey(sketch.site())), sketch) {
+  for crew, card in chart_of(sketch.site()).crews {
     day = found.days[crew]
-    ticks = line_starts(card, "tick").map(point => point.0)
+    ticks = path_boxes(card, "tick").map(tick => tick.x)
     labels = texts(card).filter(words => words.class == "muted middle")
     expect labels.map(label => label.x) == ticks
     for at, label in labels {
@@ -328,17 +241,9 @@ test "each time label gives the clock time at its tick" (sketch: Sketch) {
   }
 }
 
-// Returns the minutes of the shift that the shapes stand over.
-fn minutes_under(sketch: Sketch, shapes: [Rect]) -> List<Int> {
-  shapes.flat_map(shape => {
-    start = minute_at(sketch, shape.x)
-    List.filled_by(minute_at(sketch, shape.right()) - start, offset => start + offset)
-  })
-}
-
 test "the hatching, the tint and the mark are on the model's minutes" (sketch: Sketch) {
   found = Findings(sketch)
-  for crew, card in crew_cards(draw(Survey(sketch.site())), sketch) {
+  for crew, card in chart_of(sketch.site()).crews {
     day = found.days[crew]
     minutes = List.filled_by(day.team.length(), minute => Int(minute))
     expect minutes_under(sketch, rects(card, "unmeasured"))
@@ -346,7 +251,7 @@ test "the hatching, the tint and the mark are on the model's minutes" (sketch: S
 
     late = minutes[(found.run_out(day) else minutes.size)..]
     expect minutes_under(sketch, rects(card, "overdose")) == late
-    expect line_starts(card, "run-out").map(((x, _)) => minute_at(sketch, x)) == late.first_items(1)
+    expect path_boxes(card, "run-out").map(line => minute_at(sketch, line.x)) == late.first_items(1)
     flag = texts(card).first_where(words => words.text.starts_with("Allowance runs out"))
     expect flag?.text == found.run_out_words(day).map(words => "Allowance runs out {words}")
   }
@@ -356,13 +261,13 @@ test "in each minute, the blue below the amber is the dose without the named mac
   sketch: Sketch,
 ) {
   silenced = Findings(sketch).helpful().first()?.silenced
-  page = draw(Survey(sketch.site()))
-  expect page.contains(">Dose that silencing ") == (silenced is not none)
+  drawn = chart_of(sketch.site())
+  expect drawn.page.contains(">Dose that silencing ") == (silenced is not none)
   if silenced is some(machine) {
-    expect page.contains(">Dose that silencing M{machine} would remove<")
+    expect drawn.page.contains(">Dose that silencing M{machine} would remove<")
   }
 
-  for crew, card in crew_cards(page, sketch) {
+  for crew, card in drawn.crews {
     doses = sketch.doses(crew, silenced)
     ambers = rects(card, "saved")
     for block in rects(card, "block") {
@@ -379,14 +284,14 @@ test "in each minute, the blue below the amber is the dose without the named mac
 
 test "a task's cell spans its minutes, and its label has its dose" (sketch: Sketch) {
   found = Findings(sketch)
-  for crew, card in crew_cards(draw(Survey(sketch.site())), sketch) {
+  for crew, card in chart_of(sketch.site()).crews {
     rows = found.days[crew].rows()
     cells = rects(card, "task")
     expect cells.map(cell => (minute_at(sketch, cell.x), minute_at(sketch, cell.right())))
       == rows.map(row => (row.start, row.end))
     expect tooltips(card, "task") == rows.map(row => row.name)
 
-    for label in texts(card).filter(words => words.class == "ink middle bold") {
+    for label in label_texts(card) {
       box = rects(card, "backing").first_where(
         shape => shape.center().is_near(label.x, 0.002) and shape.y < label.y < shape.bottom()
       ) else panic("a label has a backing")
@@ -412,7 +317,7 @@ fn expect_level(line: Str, label: Str, level: F64, sample: model.Sample) {
 
 test "a block's tooltip lists the model's sources for each of its minutes" (sketch: Sketch) {
   found = Findings(sketch)
-  for crew, card in crew_cards(draw(Survey(sketch.site())), sketch) {
+  for crew, card in chart_of(sketch.site()).crews {
     day = found.days[crew]
     blocks = rects(card, "block")
     for at, tooltip in tooltips(card, "block") {
@@ -453,7 +358,7 @@ test "a block's tooltip lists the model's sources for each of its minutes" (sket
 }
 
 test "a task is labeled if it has more than a twentieth of the day's dose" {
-  page = draw(Survey(site_with("""
+  page = chart_of(site_with("""
     machine Fan
       runs 00:00-24:00
       85 dB in Yard
@@ -462,15 +367,15 @@ test "a task is labeled if it has more than a twentieth of the day's dose" {
       08:00-08:25 in Yard: First
       08:25-15:36 in Yard: Middle
       15:36-16:00 in Yard: Last
-    """)))
-  labels = texts(page).filter(words => words.class == "ink middle bold")
-  expect labels.map(label => label.text).join("; ") == "Middle: 90%; First: 5%"
+    """)).page
+  expect label_texts(page).map(label => label.text).join("; ") == "Middle: 90%; First: 5%"
 }
 
 test "the legend explains just the colors that the crews' cards use" (sketch: Sketch) {
-  (top, some(cards)) = draw(Survey(sketch.site())).cut_text("<g>") else panic("a chart has cards")
+  drawn = chart_of(sketch.site())
   for color in ["block", "saved", "overdose", "unmeasured", "worn"] {
-    expect rects(top, color).is_empty() == rects(cards, color).is_empty()
+    expect rects(drawn.header, color).is_empty()
+      == drawn.crews.all(card => rects(card, color).is_empty())
   }
 }
 
@@ -495,7 +400,7 @@ const loud_minute = """
   """
 
 fn tallest_blocks(file: Str) -> List<F64?> {
-  cards = draw(Survey(site_file.parse(file))).split_text("<g>").list()[2..].map(card => "{card}")
+  cards = chart_of(site_file.parse(file)).crews
   cards.map(card => rects(card, "block").map(block => block.height).max_by(height => height))
 }
 
@@ -505,10 +410,10 @@ test "one crew's loud minute doesn't flatten another crew, and a quiet crew look
 }
 
 test "a crew's blocks are as high as they'd be if it were the only crew" (sketch: Sketch) {
-  for crew, card in crew_cards(draw(Survey(sketch.site())), sketch) {
+  for crew, card in chart_of(sketch.site()).crews {
     alone = Sketch { ..sketch, teams: [sketch.teams[crew]] }
     heights = rects(card, "block").map(block => block.height)
-    only_card = crew_cards(draw(Survey(alone.site())), alone)[0]
+    only_card = chart_of(alone.site()).crews[0]
     expect heights == rects(only_card, "block").map(block => block.height)
 
     // The loudest minute fills the plot, unless it's less than two doublings above the limit.
@@ -519,36 +424,24 @@ test "a crew's blocks are as high as they'd be if it were the only crew" (sketch
 }
 
 test "each crew's card has one key, and the page says that heights differ" (sketch: Sketch) {
-  page = draw(Survey(sketch.site()))
-  expect rects(page, "key").size == sketch.teams.size
-  expect crew_cards(page, sketch).all(card => rects(card, "key").size == 1)
-  expect page.contains(">Heights differ from crew to crew") and not page.contains("alike")
-}
-
-// Returns the box around each path of this class.
-fn path_boxes(markup: Str, class: Str) -> List<Rect> {
-  markup.lines().filter(line => line.starts_with("<path class='{class}'")).map(line => {
-    points = between(line, " d='M", "'").trim_suffix("Z").split('L').map(point => "({point})")
-    xs = points.map(point => number_between(point, "(", " ")).sorted_by(x => x)
-    ys = points.map(point => number_between(point, " ", ")")).sorted_by(y => y)
-    Rect { x: xs[0], y: ys[0], width: xs[xs.size - 1] - xs[0], height: ys[ys.size - 1] - ys[0] }
-  })
-}
-
-// The run-out line is 2 pixels wide.
-fn run_out_strokes(card: Str) -> List<Rect> {
-  path_boxes(card, "run-out").map(line => Rect { ..line, x: line.x - 1.0, width: 2.0 })
+  drawn = chart_of(sketch.site())
+  expect rects(drawn.page, "key").size == sketch.teams.size
+  expect drawn.crews.all(card => rects(card, "key").size == 1)
+  expect drawn.page.contains(">Heights differ from crew to crew")
+    and not drawn.page.contains("alike")
 }
 
 test "a loud minute has a pointer and a label, and the run-out line leaves it in view" {
-  cards = between(draw(Survey(site_file.parse(loud_minute))), "<g>", "</svg>")
-  minute = rects(cards, "block")[1]
+  drawn = chart_of(site_file.parse(loud_minute))
+  card = drawn.crews[0]
+  minute = rects(card, "block")[1]
   expect minute.x == 377.5 and minute.width == 1.542
-  expect not run_out_strokes(cards)[0].overlaps(minute)
+  expect not run_out_strokes(card)[0].overlaps(minute)
 
-  pointers = path_boxes(cards, "pointer")
+  pointers = path_boxes(card, "pointer")
   expect pointers.size == 1 and pointers[0].center().is_near(minute.center(), 0.002)
-  expect cards.contains(">Yard: 216%<") and rects(cards, "backing")[0].bottom() <= pointers[0].y
+  expect card.contains(">Yard: 216%<") and rects(card, "backing")[0].bottom() <= pointers[0].y
+  expect path_boxes(drawn.crews[1], "pointer").is_empty()
 }
 
 type BurstLength = Int where 1 <= it <= 8
@@ -569,8 +462,8 @@ fn with_bursts(sketch: Sketch, bursts: Bursts) -> Sketch {
 
 fn expect_thin_blocks_stand_out(sketch: Sketch) {
   found = Findings(sketch)
-  page = draw(Survey(sketch.site()))
-  for crew, card in crew_cards(page, sketch) {
+  drawn = chart_of(sketch.site())
+  for crew, card in drawn.crews {
     rates = found.days[crew].rates
     thin = rects(card, "block").filter(block => {
       dose = rates[minute_at(sketch, block.x)..minute_at(sketch, block.right())].sum()
@@ -593,8 +486,8 @@ fn expect_thin_blocks_stand_out(sketch: Sketch) {
     expect (pointers + rects(card, "backing")).all(shape => shape.y >= sentence.y + 4.0)
   }
 
-  (top, some(cards)) = page.cut_text("<g>") else panic("a chart has cards")
-  expect path_boxes(top, "pointer").is_empty() == path_boxes(cards, "pointer").is_empty()
+  expect path_boxes(drawn.header, "pointer").is_empty()
+    == drawn.crews.all(card => path_boxes(card, "pointer").is_empty())
 }
 
 test "just the thin blocks that matter have a pointer, and nothing covers either" (
@@ -608,7 +501,7 @@ test "just the thin blocks that matter have a pointer, and nothing covers either
 // Counts the pointers of a crew that's at the limit's level for its first minute, and then for
 // `later`. The rest of its shift is unmeasured.
 fn pointer_count(shift: Str, later: Str) -> Int {
-  page = draw(Survey(site_with("""
+  drawn = chart_of(site_with("""
     machine Fan
       runs 00:00-24:00
       85 dB in Yard
@@ -616,8 +509,8 @@ fn pointer_count(shift: Str, later: Str) -> Int {
       shift {shift}
       08:00-08:01 in Yard
       {later} in Yard
-    """)))
-  path_boxes(between(page, "<g>", "</svg>"), "pointer").size
+    """))
+  path_boxes(drawn.crews[0], "pointer").size
 }
 
 test "a pointer needs a block under 4 pixels wide, with at least a twentieth of the dose" {
@@ -628,29 +521,29 @@ test "a pointer needs a block under 4 pixels wide, with at least a twentieth of 
 }
 
 test "a crew with no measured dose has no pointer" {
-  page = draw(Survey(site_with("crew A\nshift 08:00-16:00\n08:00-08:01 in Pit")))
+  page = chart_of(site_with("crew A\nshift 08:00-16:00\n08:00-08:01 in Pit")).page
   expect path_boxes(page, "pointer").is_empty()
 }
 
 test "the run-out line keeps its full height away from a pointer" {
-  page = draw(Survey(site_file.parse(loud_minute.replace("70 dB", "90 dB"))))
-  expect path_boxes(between(page, "<g>", "</svg>"), "pointer").size == 1
-  expect run_out_strokes(page)[0].y == rects(page, "block")[2].y
+  drawn = chart_of(site_file.parse(loud_minute.replace("70 dB", "90 dB")))
+  expect drawn.crews.map(card => path_boxes(card, "pointer").size) == [1, 0]
+  expect run_out_strokes(drawn.crews[0])[0].y == rects(drawn.crews[0], "block")[1].y
 }
 
 test "a full legend goes on to a second row, above the first card" {
   file = loud_minute.replace("Gun", "Gun ".repeat(20)).replace("15:00 in Shop", "14:00 in Shop")
-  page = draw(Survey(site_file.parse(file)))
-  words = texts(page).first_where(words => words.text.starts_with("A thin block"))
+  drawn = chart_of(site_file.parse(file))
+  words = texts(drawn.page).first_where(words => words.text.starts_with("A thin block"))
     else panic("the legend explains the pointer")
-  expect words.x == 52.0 and words.y < rects(between(page, "<g>", "</g>"), "card")[0].y
+  expect words.x == 52.0 and words.y < rects(drawn.advice, "card")[0].y
 }
 
 test "the badge of a crew that depends on protectors has its own color, and fits its words" {
   file = loud_minute
     .replace("15:00 in Yard", "15:00 in Yard\nwears Muffs during 10:00-10:01")
     .replace("Fixers", "Fixers ".repeat(30))
-  page = draw(Survey(site_file.parse("{file}\nprotector Muffs\ncuts 20 dB")))
+  page = chart_of(site_file.parse("{file}\nprotector Muffs\ncuts 20 dB")).page
   badge = rects(page, "if-protected")[0]
   expect badge.width > Font.label.width("Within the limit only if protected")
   expect badge.right().is_near(1236.0, 0.002)
@@ -665,7 +558,7 @@ test "the badge of a crew that depends on protectors has its own color, and fits
 test "a long plan is wrapped inside its card, and none of it is left out" {
   name = each("Muffs", "Very big muffs ".repeat(20).trim(), "W".repeat(200), "耳".repeat(200))
   runs = List.filled_by(48, at => clock.Period { start: 30 * at, length: 15 }.text()).join(", ")
-  page = draw(Survey(site_with("""
+  page = chart_of(site_with("""
     machine Saw
       runs {runs}
       94 dB in Yard
@@ -674,7 +567,7 @@ test "a long plan is wrapped inside its card, and none of it is left out" {
     crew A
       shift 00:00-24:00
       00:00-24:00 in Yard
-    """)))
+    """)).page
   plan = "Plan: wears {name} during {runs} (dose with it: 75%)."
   expect prose(page).replace(" ", "").ends_with(plan.replace(" ", ""))
 
@@ -688,9 +581,9 @@ test "the band is under the minutes of each protector, and names it where that f
   sketch: Sketch,
 ) {
   found = Findings(sketch)
-  page = draw(Survey(sketch.site()))
-  expect page.contains(".worn \{") == not rects(page, "worn").is_empty()
-  for crew, card in crew_cards(page, sketch) {
+  drawn = chart_of(sketch.site())
+  expect drawn.page.contains(".worn \{") == not rects(drawn.page, "worn").is_empty()
+  for crew, card in drawn.crews {
     samples = found.days[crew].samples
     cells = rects(card, "worn")
     names = tooltips(card, "worn")
@@ -698,7 +591,7 @@ test "the band is under the minutes of each protector, and names it where that f
     for at, cell in cells {
       for minute in minutes_under(sketch, [cell]) { shown[minute].add(names[at]) }
       expect rects(card, "task")[0].bottom() <= cell.y
-      expect cell.bottom() <= line_starts(card, "tick")[0].1
+      expect cell.bottom() <= path_boxes(card, "tick")[0].y
 
       label = texts(card)
         .first_where(words => words.class == "worn-name middle" and cell.x < words.x < cell.right())
@@ -715,7 +608,7 @@ test "the band is under the minutes of each protector, and names it where that f
 }
 
 test "an unmeasured hour is hatched on top of the crew's tallest block" {
-  page = draw(Survey(site_file.parse("""
+  card = chart_of(site_file.parse("""
     limit 85 dB for 8 h
     exchange 3 dB
     area Shop
@@ -728,12 +621,11 @@ test "an unmeasured hour is hatched on top of the crew's tallest block" {
       shift 07:00-15:00
       07:00-10:00 in Shop
       10:00-15:00 in Cabin
-    """)))
-  card = between(page, "<g>", "</svg>")
+    """)).crews[0]
   hour = Rect { ..rects(card, "block")[1], x: 192.5, width: 92.5 }
   expect rects(card, "block")[1] == hour and rects(card, "unmeasured") == [hour]
 
-  painted_later = between(card, "<rect class='unmeasured'", "</g>")
+  painted_later = card.cut_text("<rect class='unmeasured'").1 else panic("the hour is hatched")
   expect not rects(painted_later, "block").any(block => block.overlaps(hour))
 }
 
@@ -772,15 +664,13 @@ test "nothing hides the hatching of an unmeasured minute" (sketch: Sketch, burst
   var brief = with_bursts(sketch.filled_in(sketch.limit), bursts.first_items(2))
   brief.tools.append(brief.tools.map(tool => model.Tool { ..tool, elsewhere: none }))
   for tried in [sketch, brief] {
-    for card in crew_cards(draw(Survey(tried.site())), tried) {
-      expect_hatching_in_view(card, minute_width(tried))
-    }
+    for card in chart_of(tried.site()).crews { expect_hatching_in_view(card, minute_width(tried)) }
   }
 }
 
 test "the run-out line starts below an unmeasured minute, but crosses a wider stretch" {
   (runs, is_crossed) = each(("12:00-12:01", false), ("11:58-12:00", false), ("11:59-12:02", true))
-  page = draw(Survey(site_with("""
+  card = chart_of(site_with("""
     machine Fan
       runs 00:00-24:00
       88 dB in Yard
@@ -790,8 +680,7 @@ test "the run-out line starts below an unmeasured minute, but crosses a wider st
       shift 08:00-16:00
       08:00-12:00 in Yard
       12:00-16:00 in Yard
-    """)))
-  card = between(page, "<g>", "</svg>")
+    """)).crews[0]
   expect_hatching_in_view(card, 740.0 / 480.0)
   stroke = run_out_strokes(card)[0]
   expect stroke.center() == 470.0 and stroke.overlaps(rects(card, "unmeasured")[0]) == is_crossed
@@ -799,7 +688,7 @@ test "the run-out line starts below an unmeasured minute, but crosses a wider st
 
 test "labels don't pile up over an unmeasured stretch" {
   // Each task is one label's height quieter than the last, so that all five could reach 09:00.
-  page = draw(Survey(site_file.parse("""
+  card = chart_of(site_file.parse("""
     limit 85 dB for 8 h
     exchange 3 dB
     area Roof
@@ -821,9 +710,9 @@ test "labels don't pile up over an unmeasured stretch" {
       07:39-08:08 in Hall: Cutting and grinding
       08:08-08:29 in Shop: Cutting
       08:29-09:09 in Yard: Cutting kerbs
-    """)))
-  expect_hatching_in_view(between(page, "<g>", "</svg>"), 740.0 / 480.0)
-  expect rects(page, "backing").size == 4
+    """)).crews[0]
+  expect_hatching_in_view(card, 740.0 / 480.0)
+  expect rects(card, "backing").size == 4
 }
 
 // This is WCAG's measure, of a color such as "fff" or "35618f".
@@ -840,7 +729,7 @@ fn luminance(color: Str) -> F64 {
 }
 
 test "the hatching has a solid stripe that stands out from each color under it" {
-  page = draw(Survey(site_file.parse(loud_minute)))
+  page = chart_of(site_file.parse(loud_minute)).page
   fill =
     each(".card \{ fill: #", ".overdose \{ fill: #", ".block, .key \{ fill: #", ".saved \{ fill: #")
   under = luminance(between(page, fill, " ").trim_suffix(";")) + 0.05
@@ -873,10 +762,8 @@ const unmeasured_breaker = """
     11:00-15:00 in Cabin
   """
 
-fn machine_table(page: Str) -> List<Text> { side_table(between(page, "<g>", "</g>")) }
-
 test "the table of machines doesn't call an unmeasured breaker harmless" {
-  expect machine_table(draw(Survey(site_file.parse(unmeasured_breaker)))) == [
+  expect side_table(chart_of(site_file.parse(unmeasured_breaker)).advice) == [
     "Measured dose removed, all crews | above limit | in all",
     "Mixer | none | 25%",
     "Breaker | unknown | unknown",
@@ -893,8 +780,8 @@ test "a machine is unmeasured for a crew only if it runs while the crew's level 
     ("07:00-11:00 in Yard", "07:00-08:00 in Yard", "Breaker | unknown | unknown"),
     ("07:00-11:00 in Yard", "08:00-11:00 in Cabin", "Breaker | none | <1%"),
   )
-  page = draw(Survey(site_file.parse(unmeasured_breaker.replace(before, after))))
-  expect machine_table(page).has(row)
+  drawn = chart_of(site_file.parse(unmeasured_breaker.replace(before, after)))
+  expect side_table(drawn.advice).has(row)
 }
 
 test "a saving that the table calls small leaves out none of that machine's noise" (
@@ -905,7 +792,7 @@ test "a saving that the table calls small leaves out none of that machine's nois
   generous.limit = model.Loudness { whole: each(90, 110), hundredths: 0 }
   for edit tool in generous.tools { tool.hearing[2] = model.Hearing.unknown }
   truth = generous.filled_in(model.Loudness { whole: 110, hundredths: 99 })
-  for row in machine_table(draw(Survey(generous.site()))) {
+  for row in side_table(chart_of(generous.site()).advice) {
     if not row.contains("none") and not row.contains("<1%") { continue }
     machine = row.cut(' ').0
     for crew in 0..sketch.teams.size {
@@ -936,7 +823,7 @@ const kerbs_and_trimming = """
   """
 
 test "a label moves aside from the pointer to the next task" {
-  card = between(draw(Survey(site_file.parse(kerbs_and_trimming))), "<g>", "</svg>")
+  card = chart_of(site_file.parse(kerbs_and_trimming)).crews[0]
   (label, kerbs) = (rects(card, "backing")[0], rects(card, "block")[1])
   expect card.contains(">Cutting kerbs: over 100%<")
   expect kerbs.center() < label.right() <= path_boxes(card, "pointer")[0].x
@@ -946,7 +833,7 @@ test "a label moves aside from the pointer to the next task" {
 // The tasks' names have to differ.
 fn expect_labels_on_own_tasks(card: Str) {
   (cells, names) = (rects(card, "task"), tooltips(card, "task"))
-  labels = texts(card).filter(words => words.class == "ink middle bold")
+  labels = label_texts(card)
   for at, box in rects(card, "backing") {
     own = cells[names.find(labels[at].text.cut(':').0) else panic("a label names a task")]
     expect own.x < box.right() and box.x < own.right()
@@ -973,14 +860,14 @@ test "no label reads as the caption of another task's pointer" (jobs: Jobs, star
   }
 
   shift = each("00:00-10:00", "00:00-24:00")
-  page = draw(Survey(site_with("{areas}crew A\nshift {shift}\n{tasks}")))
-  expect_labels_on_own_tasks(between(page, "<g>", "</svg>"))
+  drawn = chart_of(site_with("{areas}crew A\nshift {shift}\n{tasks}"))
+  expect_labels_on_own_tasks(drawn.crews[0])
 }
 
 // Returns the labels of a crew whose tasks are these. A minute is a pixel wide, and a block in the
 // Mill is 360 pixels high.
 fn labels_of(tasks: Str, shed_level: Str = "100") -> List<(Text, Rect)> {
-  page = draw(Survey(site_with("""
+  card = chart_of(site_with("""
     area Mill
       background 100 dB
     area Shed
@@ -988,11 +875,10 @@ fn labels_of(tasks: Str, shed_level: Str = "100") -> List<(Text, Rect)> {
     crew A
       shift 00:00-12:20
       {tasks}
-    """)))
-  card = between(page, "<g>", "</svg>")
+    """)).crews[0]
   expect_labels_on_own_tasks(card)
   boxes = rects(card, "backing")
-  labels = texts(card).filter(words => words.class == "ink middle bold")
+  labels = label_texts(card)
   List.filled_by(boxes.size, at => ("{labels[at].text.cut(':').0}", boxes[at]))
 }
 
