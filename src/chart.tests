@@ -35,30 +35,6 @@ test "the drawn blocks cover the shift, and each one's area is the model's dose"
   }
 }
 
-test "unmeasured time is hatched, and its crew has no sign of being safe" (sketch: Sketch) {
-  for crew, card in chart_of(sketch.site()).crews {
-    minutes = sketch.unmeasured_minutes(crew)
-    hatched = model.total(rects(card, "unmeasured").map(shape => shape.width))
-    expect (hatched / minute_width(sketch)).round() == F64(minutes)
-    if minutes > 0 { expect not card.lower_ascii().contains("within") }
-  }
-}
-
-test "the mark stands where the model's dose passes the allowance" (sketch: Sketch) {
-  allowed = F64(sketch.allowed_minutes)
-  for crew, card in chart_of(sketch.site()).crews {
-    doses = sketch.doses(crew)
-    if card.contains("class='run-out'") {
-      x = number_between(card, "class='run-out' d='M", " ")
-      minute = ((x - 100.0) / minute_width(sketch)).round().to_int() else panic("x is finite")
-      expect model.total(doses[..minute]) <= allowed + 0.001
-      expect model.total(doses[..minute + 1]) >= allowed - 0.001
-    } else {
-      expect model.total(doses) <= allowed + 0.001
-    }
-  }
-}
-
 test "a night shift's flag has the clock time, and its loud job is labeled" {
   page = chart_of(site_with("""
     machine Saw
@@ -248,6 +224,9 @@ test "the hatching, the tint and the mark are on the model's minutes" (sketch: S
     minutes = List.filled_by(day.team.length(), minute => Int(minute))
     expect minutes_under(sketch, rects(card, "unmeasured"))
       == minutes.filter(minute => not day.is_measured(minute, minute + 1))
+
+    // A crew with any hatching has no sign of being safe.
+    if not day.is_measured() { expect not card.lower_ascii().contains("within") }
 
     late = minutes[(found.run_out(day) else minutes.size)..]
     expect minutes_under(sketch, rects(card, "overdose")) == late
