@@ -1,19 +1,38 @@
 import ./site { Site }
 import ./site_file
 
+// Returns a site file with the usual limit in its first two lines, and then these.
+pub fn file_with(lines: Str) -> Text { "limit 85 dB for 8 h\nexchange 3 dB\n{lines}" }
+
 // Returns a site with these lines, the usual limit, and three areas. Only Pit is unmeasured, and
 // the other two are so quiet that doses come out round.
 pub fn site_with(lines: Str) -> Site {
-  site_file.parse("""
-    limit 85 dB for 8 h
-    exchange 3 dB
+  site_file.parse(file_with("""
     area Yard
       background 0 dB
     area Shop
       background 0 dB
     area Pit
     {lines}
-    """) catch mistake {
+    """)) catch mistake {
     panic("a test's site has a mistake: {mistake.message}")
   }
 }
+
+// The Fixers hear one very loud minute, and the Joiners a steady noise that's worse over the day.
+pub const loud_minute = file_with("""
+  area Yard
+    background 70 dB
+  area Shop
+    background 92 dB
+  machine Gun
+    runs 10:00-10:01
+    115 dB in Yard
+    not heard elsewhere
+  crew Fixers
+    shift 07:00-15:00
+    07:00-15:00 in Yard
+  crew Joiners
+    shift 07:00-15:00
+    07:00-15:00 in Shop
+  """)

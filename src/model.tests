@@ -213,6 +213,22 @@ pub fn Sketch.on_the_edge(self) -> Sketch {
   Sketch { ..sketch, allowed_minutes: (bare_dose / 2.0).to_int_clamped(1, 1440) }
 }
 
+pub type BurstLength = Int where 1 <= it <= 8
+pub data Burst { into_shift: Start, minutes: BurstLength, level: Loudness }
+pub type Bursts = List<Burst> where it.size <= 5
+
+// Swaps the sketch's machines for short jobs in its first crew's shift, which are heard everywhere.
+pub fn Sketch.with_bursts(self, bursts: Bursts) -> Sketch {
+  team = @teams[0]
+  tools = bursts.map(burst => Tool {
+    runs: [((team.start() + burst.into_shift % team.length()) % 1440, burst.minutes)],
+    hearing: [none; 3],
+    elsewhere: Hearing.level(burst.level),
+  })
+
+  Sketch { ..self, tools }
+}
+
 // One minute. `levels` are the measured ones, in hundredths of a decibel. `readings` names each
 // source with its level, and `missing` names what isn't measured. `muff` is the protector
 // that's worn, and `cut` the hundredths that it takes off.
