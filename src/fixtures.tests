@@ -36,3 +36,42 @@ pub const loud_minute = file_with("""
     shift 07:00-15:00
     07:00-15:00 in Shop
   """)
+
+// The site that many tests vary: one crew in a yard, beside one machine. `protectors` has lines of
+// the file, and so does `day`, which follows the crew's shift. With no `day`, it stays in the Yard.
+pub data Yard {
+  background: Text = "70 dB",
+  machine: Text = "Saw",
+  runs: Text = "13:00-14:00",
+  level: Text = "105 dB",
+  protectors: Text? = none,
+  crew: Text = "Cutters",
+  shift: Text = "07:00-15:00",
+  day: Text? = none,
+}
+
+pub fn Yard.file(self) -> Text {
+  file_with("""
+    area Yard
+      background {@background}
+    machine {@machine}
+      runs {@runs}
+      {@level} in Yard
+    {@protectors.map(lines => "{lines}\n") else ""}crew {@crew}
+      shift {@shift}
+      {@day else "{@shift} in Yard"}
+    """)
+}
+
+// Returns the Yard's file with three protectors to choose from. `wearing` starts at line 17.
+pub fn cutters_wearing(wearing: Str) -> Text {
+  protectors = """
+    protector Helmet
+      cuts 30 dB
+    protector Plugs
+      cuts 10 dB
+    protector Ear muffs
+      cuts 20 dB
+    """
+  Yard { protectors, day: "07:00-15:00 in Yard\n{wearing}" }.file()
+}

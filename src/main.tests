@@ -1,5 +1,6 @@
 // These tests run the real main on a simulated machine.
 import server/scenarios { CommandResult, read_file, run_command, write_file }
+import ./fixtures { Yard, cutters_wearing, file_with }
 import ./model { Sketch }
 
 const example: Str = embed "../examples/mill-lane.txt"
@@ -11,6 +12,25 @@ const protected_chart: Str = embed "../examples/old-dairy.svg"
 
 fn with_tool(scene: fn()) {
   scenarios.run(main, autostart: false, files: [("site", example)], scene)
+}
+
+const usual_heading =
+  "Daily noise dose\n100% is 85 dB for 8 h. Every extra 3 dB halves the allowed time."
+
+// Checks the whole text report of a site file.
+fn expect_report(input: Str, findings: Str, heading: Str = usual_heading) {
+  with_tool(() => {
+    expect run_command("- --text", input) == CommandResult { stdout: "{heading}\n\n{findings}\n" }
+  })
+}
+
+// Checks that a site file gives just this message, in place of either the chart or the report.
+fn expect_mistake(input: Str, message: Str) {
+  refusal = CommandResult { exit_code: 1, stderr: "noisedose: {message}\n" }
+  with_tool(() => {
+    expect run_command("-", input) == refusal
+    expect run_command("- --text", input) == refusal
+  })
 }
 
 test "the report is printed or saved, from a file or standard input" with scenarios {
@@ -120,53 +140,25 @@ test "a right-to-left name moves no figure, and no other name" (sketch: Sketch) 
   expect text.replace("\u{200e}", "") == report.write(Survey(sketch.site()))
 }
 
-// A saw that runs at `times`, beside a crew that works from 07:00 to 15:00.
-fn saw_site(times: Str) -> Text {
-  """
-    limit 85 dB for 8 h
-    exchange 3 dB
-    area Yard
-      background 70 dB
-    machine Saw
-      runs {times}
-      105 dB in Yard
-    crew Cutters
-      shift 07:00-15:00
-      07:00-15:00 in Yard
-    """
-}
-
 test "an afternoon that's written as 1:00 is refused, and as 13:00 is counted" with scenarios {
   advice = "needs two digits for each hour, on the 24-hour clock: 1 pm is `13:00`, and 1 am `01:00`"
-  with_tool(() => {
-    expect run_command("- --text", input: saw_site("1:00-2:00"))
-      == CommandResult { exit_code: 1, stderr: "noisedose: line 6: `1:00-2:00` {advice}\n" }
+  expect_mistake(Yard { runs: "1:00-2:00" }.file(), "line 6: `1:00-2:00` {advice}")
 
-    short_shift = saw_site("13:00-14:00").replace("shift 07:00-15:00", "shift 07:00-3:00")
-    expect run_command("- --text", input: short_shift)
-      == CommandResult { exit_code: 1, stderr: "noisedose: line 9: `07:00-3:00` {advice}\n" }
+  short_shift = Yard { shift: "07:00-3:00", day: "07:00-15:00 in Yard" }
+  expect_mistake(short_shift.file(), "line 9: `07:00-3:00` {advice}")
 
-    expect run_command("- --text", input: saw_site("13:00-14:00")) == CommandResult {
-      stdout: """
-        Daily noise dose
-        100% is 85 dB for 8 h. Every extra 3 dB halves the allowed time.
+  expect_report(Yard { runs: "13:00-14:00" }.file(), """
+    Silence first: Saw
+      Cutters: 1,273% → 3%
 
-        Silence first: Saw
-          Cutters: 1,273% → 3%
-
-        Cutters, 07:00-15:00: Over the limit
-          Dose: 1,273%. The allowance runs out at 13:04.
-          Best to silence for this crew: Saw (dose without it: 3%).
-            07:00-15:00  Yard  8 h  1,273%
-
-        """,
-    }
-  })
+    Cutters, 07:00-15:00: Over the limit
+      Dose: 1,273%. The allowance runs out at 13:04.
+      Best to silence for this crew: Saw (dose without it: 3%).
+        07:00-15:00  Yard  8 h  1,273%
+    """)
 }
 
-const kettle_site = """
-  limit 85 dB for 8 h
-  exchange 3 dB
+const kettle_site = file_with("""
   area Yard
     background 70 dB
   area Cabin
@@ -180,35 +172,28 @@ const kettle_site = """
   crew Office
     shift 07:00-15:00
     07:00-15:00 in Cabin
-  """
+  """)
 
-fn stray_line(line_number: Int, comment: Str) -> CommandResult {
-  CommandResult {
-    exit_code: 1,
-    stderr: "noisedose: line {line_number}: this line is under `{comment}`, which reads as a "
-      + "commented-out heading: comment out its lines too, or reword the comment\n",
-  }
+fn stray_line(line_number: Int, comment: Str) -> Text {
+  "line {line_number}: this line is under `{comment}`, which reads as a commented-out heading: "
+    + "comment out its lines too, or reword the comment"
 }
 
 test "the lines of a commented-out heading don't join the section above" with scenarios {
-  with_tool(() => {
-    expect run_command("- --text", input: kettle_site) == stray_line(11, "#machine Kettle")
-    expect run_command("- --text", input: """
-      limit 85 dB for 8 h
-      exchange 3 dB
-      area Yard
-      # area Cabin
-        background 55 dB
-      crew Cutters
-        shift 07:00-15:00
-        07:00-15:00 in Yard
-      """)
-      == stray_line(5, "# area Cabin")
+  expect_mistake(kettle_site, stray_line(11, "#machine Kettle"))
 
-    // A comment may hold anything, so it's quoted in a way that's safe for a terminal.
-    expect run_command("-", input: kettle_site.replace("Kettle", "\u{1b}[2J"))
-      == stray_line(11, `#machine \x1b[2J`)
-  })
+  no_cabin = file_with("""
+    area Yard
+    # area Cabin
+      background 55 dB
+    crew Cutters
+      shift 07:00-15:00
+      07:00-15:00 in Yard
+    """)
+  expect_mistake(no_cabin, stray_line(5, "# area Cabin"))
+
+  // A comment may hold anything, so it's quoted in a way that's safe for a terminal.
+  expect_mistake(kettle_site.replace("Kettle", "\u{1b}[2J"), stray_line(11, `#machine \x1b[2J`))
 }
 
 test "a whole section can be commented out, and other comments stand anywhere" with scenarios {
@@ -216,60 +201,23 @@ test "a whole section can be commented out, and other comments stand anywhere" w
     .replace("  105 dB", "  # machines like this one were measured on Monday\n\n  105 dB")
     .replace("  runs 10:00", "#  runs 10:00")
     .replace("  not heard", "#  not heard")
-  with_tool(() => {
-    expect run_command("- --text", input: "{input}\n# crew Visitors\n") == CommandResult {
-      stdout: """
-        Daily noise dose
-        100% is 85 dB for 8 h. Every extra 3 dB halves the allowed time.
-
-        Silencing a machine wouldn't lower a measured dose
-          Some time is unmeasured, and measuring it could change this advice.
-
-        Office, 07:00-15:00: Not fully measured
-          Dose: unknown.
-          Unmeasured for 4 h: Breaker in Cabin.
-            07:00-15:00  Cabin  8 h  unknown
-
-        """,
-    }
-  })
-}
-
-// The Cutters beside a saw, with three protectors to choose from. `wearing` starts at line 17.
-fn cutters_site(wearing: Str) -> Text {
-  """
-    limit 85 dB for 8 h
-    exchange 3 dB
-    area Yard
-      background 70 dB
-    machine Saw
-      runs 13:00-14:00
-      105 dB in Yard
-    protector Helmet
-      cuts 30 dB
-    protector Plugs
-      cuts 10 dB
-    protector Ear muffs
-      cuts 20 dB
-    crew Cutters
-      shift 07:00-15:00
-      07:00-15:00 in Yard
-    {wearing}
+  expect_report(
+    "{input}\n# crew Visitors\n",
     """
-}
+      Silencing a machine wouldn't lower a measured dose
+        Some time is unmeasured, and measuring it could change this advice.
 
-fn expect_report(input: Str, stdout: Str) {
-  with_tool(() => {
-    expect run_command("- --text", input) == CommandResult { stdout }
-  })
+      Office, 07:00-15:00: Not fully measured
+        Dose: unknown.
+        Unmeasured for 4 h: Breaker in Cabin.
+          07:00-15:00  Cabin  8 h  unknown
+      """,
+  )
 }
 
 test "a crew that needs its protector is within the limit only if protected" with scenarios {
-  input = cutters_site("wears Ear muffs during 13:00-14:00")
+  input = cutters_wearing("wears Ear muffs during 13:00-14:00")
   expect_report(input, """
-    Daily noise dose
-    100% is 85 dB for 8 h. Every extra 3 dB halves the allowed time.
-
     Silence first: Saw
       Cutters: 15% → 3%
 
@@ -278,16 +226,12 @@ test "a crew that needs its protector is within the limit only if protected" wit
       Protected for 1 h. Dose without protectors: 1,273%.
       Best to silence for this crew: Saw (dose without it: 3%).
         07:00-15:00  Yard  8 h  15%
-
     """)
 }
 
 test "a protector that goes on late leaves the crew over, and the plan replaces it" with scenarios {
-  input = cutters_site("wears Helmet during 13:05-14:00")
+  input = cutters_wearing("wears Helmet during 13:05-14:00")
   expect_report(input, """
-    Daily noise dose
-    100% is 85 dB for 8 h. Every extra 3 dB halves the allowed time.
-
     Silence first: Saw
       Cutters: 110% → 3%
 
@@ -297,14 +241,11 @@ test "a protector that goes on late leaves the crew over, and the plan replaces 
       Best to silence for this crew: Saw (dose without it: 3%).
       Plan: wears Ear muffs during 13:00-14:00 (dose with it: 15%).
         07:00-15:00  Yard  8 h  110%
-
     """)
 }
 
 test "a plan covers unmeasured time, and no protector makes it look safe" with scenarios {
-  input = """
-    limit 85 dB for 8 h
-    exchange 3 dB
+  input = file_with("""
     area Track
       background 72 dB
     area Cabin
@@ -328,11 +269,8 @@ test "a plan covers unmeasured time, and no protector makes it look safe" with s
       cuts 10 dB
     protector Bands
       cuts 10 dB
-    """
+    """)
   expect_report(input, """
-    Daily noise dose
-    100% is 85 dB for 8 h. Every extra 3 dB halves the allowed time.
-
     Silence first: Grinder
       Night gang: at least 537% → at least 4%
       Lookout: at least 53% → unknown
@@ -354,14 +292,11 @@ test "a plan covers unmeasured time, and no protector makes it look safe" with s
       Unmeasured for 30 min: Pump in Track.
       Best to silence for this crew: Grinder (dose without it: unknown).
         22:00-06:00  Track  8 h  at least 53%
-
     """)
 }
 
 test "a plan may take all shift, or more than any protector cuts" with scenarios {
-  input = """
-    limit 85 dB for 8 h
-    exchange 3 dB
+  input = file_with("""
     area Hall
       background 84 dB
     area Pit
@@ -383,11 +318,8 @@ test "a plan may take all shift, or more than any protector cuts" with scenarios
       07:00-12:00 in Shop
       12:00-13:00 in Cabin
       13:00-17:00 in Shop
-    """
+    """)
   expect_report(input, """
-    Daily noise dose
-    100% is 85 dB for 8 h. Every extra 3 dB halves the allowed time.
-
     Silencing a machine wouldn't lower a measured dose
 
     Packers, 06:00-18:00: Over the limit
@@ -406,31 +338,22 @@ test "a plan may take all shift, or more than any protector cuts" with scenarios
         07:00-12:00  Shop   5 h  63%
         12:00-13:00  Cabin  1 h  <1%
         13:00-17:00  Shop   4 h  50%
-
     """)
 }
 
-test "a two-minute job gets its whole quarter hour" with scenarios {
-  input = """
-    limit 85 dB for 8 h
-    exchange 3 dB
-    area Yard
-      background 78 dB
-    machine Cartridge gun
-      runs 13:10-13:12
-      118 dB in Yard
-    protector Foam plugs
-      cuts 10 dB
-    protector Ear muffs
-      cuts 20 dB
-    crew Fixers
-      shift 07:00-15:00
-      07:00-15:00 in Yard
-    """
-  expect_report(input, """
-    Daily noise dose
-    100% is 85 dB for 8 h. Every extra 3 dB halves the allowed time.
+const plugs_and_muffs = "protector Foam plugs\ncuts 10 dB\nprotector Ear muffs\ncuts 20 dB"
 
+test "a two-minute job gets its whole quarter hour" with scenarios {
+  yard = Yard {
+    background: "78 dB",
+    machine: "Cartridge gun",
+    runs: "13:10-13:12",
+    level: "118 dB",
+    protectors: plugs_and_muffs,
+    crew: "Fixers",
+  }
+
+  expect_report(yard.file(), """
     Silence first: Cartridge gun
       Fixers: 873% → 20%
 
@@ -439,32 +362,21 @@ test "a two-minute job gets its whole quarter hour" with scenarios {
       Best to silence for this crew: Cartridge gun (dose without it: 20%).
       Plan: wears Ear muffs during 13:00-13:15 (dose with it: 28%).
         07:00-15:00  Yard  8 h  873%
-
     """)
 }
 
 test "a rig that starts and stops gets one stretch" with scenarios {
-  input = """
-    limit 85 dB for 8 h
-    exchange 3 dB
-    area Yard
-      background 70 dB
-    machine Piler
-      runs 08:00-08:03, 08:07-08:10, 08:14-08:17, 08:21-08:24, 08:28-08:31, 08:35-08:38
-      runs 08:42-08:45, 08:49-08:52, 08:56-08:59, 09:03-09:06, 09:10-09:13, 09:17-09:20
-      105 dB in Yard
-    protector Foam plugs
-      cuts 10 dB
-    protector Ear muffs
-      cuts 20 dB
-    crew Pilers
-      shift 07:30-16:00
-      07:30-16:00 in Yard: Piling
-    """
-  expect_report(input, """
-    Daily noise dose
-    100% is 85 dB for 8 h. Every extra 3 dB halves the allowed time.
+  yard = Yard {
+    machine: "Piler",
+    runs: "08:00-08:03, 08:07-08:10, 08:14-08:17, 08:21-08:24, 08:28-08:31, 08:35-08:38\n"
+      + "runs 08:42-08:45, 08:49-08:52, 08:56-08:59, 09:03-09:06, 09:10-09:13, 09:17-09:20",
+    protectors: plugs_and_muffs,
+    crew: "Pilers",
+    shift: "07:30-16:00",
+    day: "07:30-16:00 in Yard: Piling",
+  }
 
+  expect_report(yard.file(), """
     Silence first: Piler
       Pilers: 765% → 3%
 
@@ -473,31 +385,18 @@ test "a rig that starts and stops gets one stretch" with scenarios {
       Best to silence for this crew: Piler (dose without it: 3%).
       Plan: wears Foam plugs during 08:00-09:30 (dose with it: 78%).
         07:30-16:00  Piling  8 h 30 min  765%
-
     """)
 }
 
 test "a time that's on a quarter hour stays, and stretches that meet are joined" with scenarios {
-  input = """
-    limit 85 dB for 8 h
-    exchange 3 dB
-    area Yard
-      background 76 dB
-    machine Saw
-      runs 09:00-09:15, 10:14-10:16, 10:45-10:46, 11:14-11:15
-      105 dB in Yard
-    protector Foam plugs
-      cuts 10 dB
-    protector Ear muffs
-      cuts 20 dB
-    crew Fixers
-      shift 07:00-15:00
-      07:00-15:00 in Yard
-    """
-  expect_report(input, """
-    Daily noise dose
-    100% is 85 dB for 8 h. Every extra 3 dB halves the allowed time.
+  yard = Yard {
+    background: "76 dB",
+    runs: "09:00-09:15, 10:14-10:16, 10:45-10:46, 11:14-11:15",
+    protectors: plugs_and_muffs,
+    crew: "Fixers",
+  }
 
+  expect_report(yard.file(), """
     Silence first: Saw
       Fixers: 415% → 13%
 
@@ -506,31 +405,19 @@ test "a time that's on a quarter hour stays, and stretches that meet are joined"
       Best to silence for this crew: Saw (dose without it: 13%).
       Plan: wears Foam plugs during 09:00-09:15, 10:00-10:30, 10:45-11:15 (dose with it: 51%).
         07:00-15:00  Yard  8 h  415%
-
     """)
 }
 
 test "a weaker protector may be enough for whole quarter hours" with scenarios {
-  input = """
-    limit 85 dB for 8 h
-    exchange 3 dB
-    area Yard
-      background 84.7 dB
-    machine Saw
-      runs 08:05-08:10, 10:05-10:10, 12:05-12:10, 14:05-14:10
-      100 dB in Yard
-    protector Foam plugs
-      cuts 10 dB
-    protector Ear muffs
-      cuts 20 dB
-    crew Fixers
-      shift 07:00-15:00
-      07:00-15:00 in Yard
-    """
-  expect_report(input, """
-    Daily noise dose
-    100% is 85 dB for 8 h. Every extra 3 dB halves the allowed time.
+  yard = Yard {
+    background: "84.7 dB",
+    runs: "08:05-08:10, 10:05-10:10, 12:05-12:10, 14:05-14:10",
+    level: "100 dB",
+    protectors: plugs_and_muffs,
+    crew: "Fixers",
+  }
 
+  expect_report(yard.file(), """
     Silence first: Saw
       Fixers: 227% → 93%
 
@@ -539,31 +426,22 @@ test "a weaker protector may be enough for whole quarter hours" with scenarios {
       Best to silence for this crew: Saw (dose without it: 93%).
       Plan: wears Foam plugs during 08:00-08:15, 10:00-10:15, 12:00-12:15, 14:00-14:15 (dose with it: 96%).
         07:00-15:00  Yard  8 h  227%
-
     """)
 }
 
 test "a plan's quarter hours may cross midnight" with scenarios {
-  input = """
-    limit 85 dB for 8 h
-    exchange 3 dB
-    area Yard
-      background 72 dB
-    machine Grinder
-      runs 23:50-00:05, 03:01-03:20
-      102 dB in Yard
-    protector Foam plugs
-      cuts 10 dB
-    protector Ear muffs
-      cuts 20 dB
-    crew Night gang
-      shift 22:00-06:00
-      22:00-06:00 in Yard: Grinding
-    """
-  expect_report(input, """
-    Daily noise dose
-    100% is 85 dB for 8 h. Every extra 3 dB halves the allowed time.
+  yard = Yard {
+    background: "72 dB",
+    machine: "Grinder",
+    runs: "23:50-00:05, 03:01-03:20",
+    level: "102 dB",
+    protectors: plugs_and_muffs,
+    crew: "Night gang",
+    shift: "22:00-06:00",
+    day: "22:00-06:00 in Yard: Grinding",
+  }
 
+  expect_report(yard.file(), """
     Silence first: Grinder
       Night gang: 365% → 5%
 
@@ -572,34 +450,23 @@ test "a plan's quarter hours may cross midnight" with scenarios {
       Best to silence for this crew: Grinder (dose without it: 5%).
       Plan: wears Foam plugs during 23:45-00:15, 03:00-03:30 (dose with it: 40%).
         22:00-06:00  Grinding  8 h  365%
-
     """)
 }
 
 test "unmeasured minutes get their quarter hours, and a crew's own wearing goes by the minute"
     with scenarios {
-  input = """
-    limit 85 dB for 8 h
-    exchange 3 dB
-    area Yard
-      background 70 dB
-    machine Saw
-      runs 13:05-13:50
-      105 dB in Yard
-    protector Foam plugs
-      cuts 10 dB
-    protector Ear muffs
-      cuts 20 dB
-    crew Fixers
-      shift 07:00-15:00
+  yard = Yard {
+    runs: "13:05-13:50",
+    protectors: plugs_and_muffs,
+    crew: "Fixers",
+    day: """
       07:00-10:20 in Yard: Fixing
       10:25-15:00 in Yard: Cutting
       wears Ear muffs during 13:07-13:22
-    """
-  expect_report(input, """
-    Daily noise dose
-    100% is 85 dB for 8 h. Every extra 3 dB halves the allowed time.
+      """,
+  }
 
+  expect_report(yard.file(), """
     Silence first: Saw
       Fixers: at least 641% → at least 2%
       Some time is unmeasured, and measuring it could change this advice.
@@ -613,14 +480,11 @@ test "unmeasured minutes get their quarter hours, and a crew's own wearing goes 
         07:00-10:20  Fixing           3 h 20 min       1%
         10:20-10:25  Place not given       5 min  unknown
         10:25-15:00  Cutting          4 h 35 min     640%
-
     """)
 }
 
 test "the report warns of unmeasured time when no protector is enough" with scenarios {
-  input = """
-    limit 85 dB for 8 h
-    exchange 3 dB
+  input = file_with("""
     area Pit
       background 102 dB
     protector Foam plugs
@@ -628,11 +492,8 @@ test "the report warns of unmeasured time when no protector is enough" with scen
     crew Drillers
       shift 07:00-15:00
       07:00-14:20 in Pit
-    """
+    """)
   expect_report(input, """
-    Daily noise dose
-    100% is 85 dB for 8 h. Every extra 3 dB halves the allowed time.
-
     Silencing a machine wouldn't lower a measured dose
       Some time is unmeasured, and measuring it could change this advice.
 
@@ -642,14 +503,11 @@ test "the report warns of unmeasured time when no protector is enough" with scen
       No listed protector is enough: it takes at least 17 dB, worn all shift. Unmeasured time may need more.
         07:00-14:20  Pit              7 h 20 min   4,656%
         14:20-15:00  Place not given      40 min  unknown
-
     """)
 }
 
 test "the advice follows the doses at the ear" with scenarios {
-  input = """
-    limit 85 dB for 8 h
-    exchange 3 dB
+  input = file_with("""
     area Yard
       background 70 dB
     area Shop
@@ -675,11 +533,8 @@ test "the advice follows the doses at the ear" with scenarios {
       07:00-15:00 in Shop
       wears Plugs during 08:00-08:30
       wears Ear muffs during 08:30-09:00
-    """
+    """)
   expect_report(input, """
-    Daily noise dose
-    100% is 85 dB for 8 h. Every extra 3 dB halves the allowed time.
-
     Silence first: Planer
       Joiners: 29% → 3%
 
@@ -694,34 +549,26 @@ test "the advice follows the doses at the ear" with scenarios {
       Protected for 1 h. Dose without protectors: 53%.
       Best to silence for this crew: Planer (dose without it: 3%).
         07:00-15:00  Shop  8 h  29%
-
     """)
 }
 
 test "a mistake about a protector names its line" with scenarios {
-  with_tool(() => {
-    both = cutters_site("wears Plugs during 13:00-14:00\nwears Ear muffs during 13:59-15:00")
-    expect run_command("- --text", input: both) == CommandResult {
-      exit_code: 1,
-      stderr: "noisedose: line 18: 13:59-15:00 overlaps the wearing of `Plugs`, 13:00-14:00\n",
-    }
+  expect_mistake(
+    cutters_wearing("wears Plugs during 13:00-14:00\nwears Ear muffs during 13:59-15:00"),
+    "line 18: 13:59-15:00 overlaps the wearing of `Plugs`, 13:00-14:00",
+  )
+  expect_mistake(
+    cutters_wearing("wears Foam during 13:00-14:00"),
+    "line 17: no protector is named `Foam`",
+  )
 
-    expect run_command("- --text", input: cutters_site("wears Foam during 13:00-14:00"))
-      == CommandResult {
-        exit_code: 1,
-        stderr: "noisedose: line 17: no protector is named `Foam`\n",
-      }
-
-    commented = cutters_site("wears Plugs during 13:00-14:00")
-      .replace("protector Helmet", "protector Bands\n# protector Helmet")
-    expect run_command("- --text", input: commented) == stray_line(10, "# protector Helmet")
-  })
+  commented = cutters_wearing("wears Plugs during 13:00-14:00")
+    .replace("protector Helmet", "protector Bands\n# protector Helmet")
+  expect_mistake(commented, stray_line(10, "# protector Helmet"))
 }
 
 test "a plan keeps the muffs that are worn beside an unmeasured rig" with scenarios {
-  input = """
-    limit 85 dB for 8 h
-    exchange 3 dB
+  input = file_with("""
     area Yard
       background 70 dB
     machine Piling rig
@@ -737,11 +584,8 @@ test "a plan keeps the muffs that are worn beside an unmeasured rig" with scenar
       shift 07:00-15:00
       07:00-15:00 in Yard
       wears Muffs during 08:00-12:00
-    """
+    """)
   expect_report(input, """
-    Daily noise dose
-    100% is 85 dB for 8 h. Every extra 3 dB halves the allowed time.
-
     Silence first: Saw
       Pilers: at least 127% → at least 1%
       Some time is unmeasured, and measuring it could change this advice.
@@ -753,15 +597,12 @@ test "a plan keeps the muffs that are worn beside an unmeasured rig" with scenar
       Best to silence for this crew: Saw (dose without it: at least 1%).
       Plan: wears Muffs during 08:00-12:00, 13:00-14:00 (dose with it: at least 1%). Unmeasured time may need more.
         07:00-15:00  Yard  8 h  at least 127%
-
     """)
 }
 
 test "only what's worn in an unmeasured minute sets a floor, and the first of equals is taken"
     with scenarios {
-  input = """
-    limit 85 dB for 8 h
-    exchange 3 dB
+  input = file_with("""
     area Yard
       background 70 dB
     machine Saw
@@ -792,11 +633,8 @@ test "only what's worn in an unmeasured minute sets a floor, and the first of eq
       10:30-15:00 in Yard
       wears Muffs during 10:00-10:30
       wears Helmet during 10:30-11:00
-    """
+    """)
   expect_report(input, """
-    Daily noise dose
-    100% is 85 dB for 8 h. Every extra 3 dB halves the allowed time.
-
     Silence first: Saw
       Up to the gap: at least 128% → at least 2%
       One minute in: at least 128% → at least 2%
@@ -832,15 +670,12 @@ test "only what's worn in an unmeasured minute sets a floor, and the first of eq
         07:00-10:00  Yard                    3 h       1%
         10:00-10:30  Place not given      30 min  unknown
         10:30-15:00  Yard             4 h 30 min     128%
-
     """)
 }
 
 test "a plan may be stronger than its floor, and keeps to it when it's for all shift"
     with scenarios {
-  input = """
-    limit 85 dB for 8 h
-    exchange 3 dB
+  input = file_with("""
     area Yard
       background 70 dB
     area Shop
@@ -865,11 +700,8 @@ test "a plan may be stronger than its floor, and keeps to it when it's for all s
       shift 06:00-18:00
       06:00-18:00 in Shop
       wears Bands during 08:00-08:10
-    """
+    """)
   expect_report(input, """
-    Daily noise dose
-    100% is 85 dB for 8 h. Every extra 3 dB halves the allowed time.
-
     Silence first: Saw
       Cutters: at least 2,542% → at least 3%
       1 crew would still be over the limit.
@@ -889,34 +721,22 @@ test "a plan may be stronger than its floor, and keeps to it when it's for all s
       Unmeasured for 10 min: Pump in Shop.
       Plan: wears Bands during 06:00-18:00 (dose with it: at least 14%). Unmeasured time may need more.
         06:00-18:00  Shop  12 h  at least 144%
-
     """)
 }
 
-fn expect_mistake(input: Str, message: Str) {
-  with_tool(() => {
-    expect run_command("- --text", input)
-      == CommandResult { exit_code: 1, stderr: "noisedose: {message}\n" }
-  })
-}
-
 test "an Arabic task's name doesn't turn around the times that overlap" with scenarios {
-  input = """
-    limit 85 dB for 8 h
-    exchange 3 dB
+  input = file_with("""
     area Yard
     crew A
       shift 07:00-15:00
       07:00-11:00 in Yard: قطع
       10:00-12:00 in Yard
-    """
+    """)
   expect_mistake(input, "line 7: 10:00-12:00 overlaps `قطع\u{200e}`, 07:00-11:00")
 }
 
 test "an Arabic protector's name doesn't turn around the times that overlap" with scenarios {
-  input = """
-    limit 85 dB for 8 h
-    exchange 3 dB
+  input = file_with("""
     area Yard
     protector سدادات
       cuts 10 dB
@@ -925,7 +745,7 @@ test "an Arabic protector's name doesn't turn around the times that overlap" wit
       07:00-15:00 in Yard
       wears سدادات during 07:00-11:00
       wears سدادات during 10:00-12:00
-    """
+    """)
   expect_mistake(
     input,
     "line 10: 10:00-12:00 overlaps the wearing of `سدادات\u{200e}`, 07:00-11:00",
@@ -964,15 +784,15 @@ test "whichever line is left out or repeated, no name in the message moves a fig
 
 test "the name of an area that's too loud is set apart from its level" with scenarios {
   expect_mistake(
-    saw_site("13:00-14:00").replace("Yard", "חצר 2").replace("105", "190"),
+    Yard { level: "190 dB" }.file().replace("Yard", "חצר 2"),
     "line 3: the sources in `חצר 2\u{200e}` add up to 190.0 dB, which halves the allowed time more "
       + "than 32 times: check them, the limit and the exchange rate",
   )
 }
 
 test "a direction mark that comes from the file is still shown escaped" with scenarios {
-  with_tool(() => {
-    expect run_command("-", input: kettle_site.replace("Kettle", "a\u{200e}b\u{202e}"))
-      == stray_line(11, `#machine a\xe2\x80\x8eb\xe2\x80\xae`)
-  })
+  expect_mistake(
+    kettle_site.replace("Kettle", "a\u{200e}b\u{202e}"),
+    stray_line(11, `#machine a\xe2\x80\x8eb\xe2\x80\xae`),
+  )
 }

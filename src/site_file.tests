@@ -58,7 +58,7 @@ test "a comment or a name can't swallow the next line, whatever ends it" {
   line_end = each("\r", "\u{b}", "\u{c}", "\u{85}", "\u{2028}", "\u{2029}")
   expect parse(sample.replace("machine Saw", "# Hired{line_end}machine Saw")) == parse(sample)
   expect parse(sample.replace("\n", line_end)) == parse(sample)
-  expect_mistake("machine Saw #2\n", "\r\nmachine Saw #2{line_end}run\n", 8, "expected a line")
+  expect_bad_edit("machine Saw #2\n", "\r\nmachine Saw #2{line_end}run\n", 8, "expected a line")
 }
 
 test "every control character but a tab either ends a line or is refused in a name" {
@@ -68,7 +68,7 @@ test "every control character but a tab either ends a line or is refused in a na
     if c.is_space() {
       expect parse("# A comment\n{sample}".replace("\n", "{c}")) == parse(sample)
     } else {
-      expect_mistake("Mill Lane", "Mill{c}Lane", 1, "control character")
+      expect_bad_edit("Mill Lane", "Mill{c}Lane", 1, "control character")
     }
   }
 }
@@ -78,7 +78,8 @@ test "a machine is unmeasured wherever nothing is said, and idle only if that's 
   expect parse(sample.replace("23:00-23:30, 01:00-02:00", "never")).machines[0].runs.is_empty()
 }
 
-fn expect_mistake(before: Str, after: Str, line_number: Int?, words: Str) {
+// Checks that the sample is refused once `before` is changed to `after`.
+fn expect_bad_edit(before: Str, after: Str, line_number: Int?, words: Str) {
   expect_refused(sample.replace(before, after), line_number, words)
 }
 
@@ -93,43 +94,43 @@ fn expect_refused(file: Str, line_number: Int?, words: Str) {
 }
 
 test "a missing line is refused" {
-  expect_mistake("limit 85 dB for 8 h", "", none, "such as `limit")
-  expect_mistake("exchange 3 dB", "", none, "such as `exchange")
-  expect_mistake("runs 23:00-23:30, 01:00-02:00", "", 6, "such as `runs")
-  expect_mistake("shift 22:00-06:00", "", 10, "such as `shift")
+  expect_bad_edit("limit 85 dB for 8 h", "", none, "such as `limit")
+  expect_bad_edit("exchange 3 dB", "", none, "such as `exchange")
+  expect_bad_edit("runs 23:00-23:30, 01:00-02:00", "", 6, "such as `runs")
+  expect_bad_edit("shift 22:00-06:00", "", 10, "such as `shift")
   expect parse("limit 85 for 8 h\nexchange 3") fails Mistake { line_number: none, .. }
 }
 
 test "a number that's out of range is refused" {
-  expect_mistake("100.5", each("194.01", "-1", "NaN", "90.125"), 8, "isn't a level")
-  expect_mistake("8 h", each("0 h", "24 h 1 min", "999999999999999999 h", "8"), 2, "1 min to 24 h")
-  expect_mistake("exchange 3", "exchange 0", 3, "more than 0 dB")
-  expect_mistake("exchange 3", "exchange 0.3", 4, "more than 32 times")
-  expect_mistake("23:00-23:30", "23:00-23:00", 7, "two different times")
+  expect_bad_edit("100.5", each("194.01", "-1", "NaN", "90.125"), 8, "isn't a level")
+  expect_bad_edit("8 h", each("0 h", "24 h 1 min", "999999999999999999 h", "8"), 2, "1 min to 24 h")
+  expect_bad_edit("exchange 3", "exchange 0", 3, "more than 0 dB")
+  expect_bad_edit("exchange 3", "exchange 0.3", 4, "more than 32 times")
+  expect_bad_edit("23:00-23:30", "23:00-23:00", 7, "two different times")
 }
 
 test "anything that's given twice is refused" {
-  expect_mistake("area Pit", "area Yard", 16, "area `Yard` is listed twice")
-  expect_mistake("site Mill Lane", "exchange 5", 3, "`exchange` is given twice")
-  expect_mistake("70 dB", "70 dB\nbackground 60", 6, "`background` is given twice")
-  expect_mistake("not heard elsewhere", "not heard in Yard", 9, "`in Yard` is given twice")
-  expect_mistake("dB in Yard", "dB elsewhere", 9, "`elsewhere` is given twice")
+  expect_bad_edit("area Pit", "area Yard", 16, "area `Yard` is listed twice")
+  expect_bad_edit("site Mill Lane", "exchange 5", 3, "`exchange` is given twice")
+  expect_bad_edit("70 dB", "70 dB\nbackground 60", 6, "`background` is given twice")
+  expect_bad_edit("not heard elsewhere", "not heard in Yard", 9, "`in Yard` is given twice")
+  expect_bad_edit("dB in Yard", "dB elsewhere", 9, "`elsewhere` is given twice")
 }
 
 test "a crew is in one known area at a time, during its shift" {
-  expect_mistake("in Pit", "in Pot", 12, "no area is named `Pot`")
-  expect_mistake("02:00-06:00", "02:00-06:01", 12, "isn't inside the shift")
-  expect_mistake("02:00-06:00", "01:59-06:00", 13, "overlaps `Pit`, 01:59-06:00")
+  expect_bad_edit("in Pit", "in Pot", 12, "no area is named `Pot`")
+  expect_bad_edit("02:00-06:00", "02:00-06:01", 12, "isn't inside the shift")
+  expect_bad_edit("02:00-06:00", "01:59-06:00", 13, "overlaps `Pit`, 01:59-06:00")
 }
 
 test "a protector is listed once, and cuts more than 0 and at most 40 dB" {
   expect parse(sample.replace("20.25", "0.01")).protectors[0].cut == 0.01
   expect parse(sample.replace("20.25", "40")).protectors[0].cut == 40
-  expect_mistake("20.25", each("0", "-1", "40.01", "20.125", "lots"), 18, "at most 40 dB")
-  expect_mistake("cuts 20.25 dB", "", 17, "`Ear muffs` needs a line such as `cuts")
-  expect_mistake("cuts 20.25 dB", "cuts 20 dB\ncuts 20 dB", 19, "`cuts` is given twice")
-  expect_mistake("cuts 20.25 dB", "cut 20 dB", 18, "expected a line such as `cuts")
-  expect_mistake("20.25 dB", "20 dB\nprotector Ear muffs", 19, "`Ear muffs` is listed twice")
+  expect_bad_edit("20.25", each("0", "-1", "40.01", "20.125", "lots"), 18, "at most 40 dB")
+  expect_bad_edit("cuts 20.25 dB", "", 17, "`Ear muffs` needs a line such as `cuts")
+  expect_bad_edit("cuts 20.25 dB", "cuts 20 dB\ncuts 20 dB", 19, "`cuts` is given twice")
+  expect_bad_edit("cuts 20.25 dB", "cut 20 dB", 18, "expected a line such as `cuts")
+  expect_bad_edit("20.25 dB", "20 dB\nprotector Ear muffs", 19, "`Ear muffs` is listed twice")
 }
 
 // The sample, with these lines from line 12 on, straight after the crew's shift.
@@ -174,17 +175,17 @@ test "a crew wears one known protector at a time, during its shift" {
     expect_refused(wearing_sample(lines), line_number, words)
   }
 
-  expect_mistake("shift 22", "wears Ear muffs during 22:00-23:00\nshift 22", 10, "such as `shift")
+  expect_bad_edit("shift 22", "wears Ear muffs during 22:00-23:00\nshift 22", 10, "such as `shift")
 }
 
 test "a line that isn't understood is never skipped" {
-  expect_mistake("site Mill", "sight Mill", 1, "expected `site`")
-  expect_mistake("machine Saw", "machin Saw", 6, "expected a line")
-  expect_mistake("crew Nights", "Crew Nights", 10, "expected a line")
-  expect_mistake("crew Nights", "crew", 10, "nothing follows")
-  expect_mistake("in Pit", "at Pit", 12, "expected a line")
-  expect_mistake("area Pit", "area Pit: east", 16, "colon")
-  expect_mistake("Mill", "\u{1b}[2J", 1, "control character")
+  expect_bad_edit("site Mill", "sight Mill", 1, "expected `site`")
+  expect_bad_edit("machine Saw", "machin Saw", 6, "expected a line")
+  expect_bad_edit("crew Nights", "Crew Nights", 10, "expected a line")
+  expect_bad_edit("crew Nights", "crew", 10, "nothing follows")
+  expect_bad_edit("in Pit", "at Pit", 12, "expected a line")
+  expect_bad_edit("area Pit", "area Pit: east", 16, "colon")
+  expect_bad_edit("Mill", "\u{1b}[2J", 1, "control character")
 }
 
 test "a file is read only if every time in it has both digits of its hour" (sketch: Sketch) {
@@ -249,8 +250,8 @@ test "any heading may follow a commented-out one, and nothing else, however far 
     expect parse(sample.replace("{keyword} ", "# crew\n{keyword} ")) == parse(sample)
   }
 
-  expect_mistake("not heard", "# crew\n\n# A note\nnot heard", 12, "`# crew`")
-  expect_mistake("not heard", "# crew A\n# area B\nnot heard", 11, "`# area B`")
-  expect_mistake("area Yard", "#area Yard", 5, "`#area Yard`")
-  expect_mistake("cuts", "# protector Helmet\ncuts", 19, "`# protector Helmet`")
+  expect_bad_edit("not heard", "# crew\n\n# A note\nnot heard", 12, "`# crew`")
+  expect_bad_edit("not heard", "# crew A\n# area B\nnot heard", 11, "`# area B`")
+  expect_bad_edit("area Yard", "#area Yard", 5, "`#area Yard`")
+  expect_bad_edit("cuts", "# protector Helmet\ncuts", 19, "`# protector Helmet`")
 }
