@@ -2,7 +2,9 @@
 import server/scenarios { CommandResult, run_command }
 import ./main
 
-pub fn with_tool(scene: fn()) { scenarios.run(main.main, autostart: false, scene: scene) }
+pub fn with_tool(files: [(Str, [u8])] = [], scene: fn()) {
+  scenarios.run(main.main, autostart: false, files: files, scene)
+}
 
 const usual_heading =
   "Daily noise dose\n100% is 85 dB for 8 h. Every extra 3 dB halves the allowed time."

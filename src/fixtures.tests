@@ -75,3 +75,14 @@ pub fn cutters_wearing(wearing: Str) -> Text {
     """
   Yard { protectors, day: "07:00-15:00 in Yard\n{wearing}" }.file()
 }
+
+// Returns the file of a crew that spends its shift in a yard with no machine.
+pub fn empty_yard(background: Str) -> Text {
+  file_with("""
+    area Yard
+      background {background}
+    crew Cutters
+      shift 07:00-15:00
+      07:00-15:00 in Yard
+    """)
+}

@@ -1,6 +1,7 @@
 // Tests the command's files and options, and the stored examples.
 import server/scenarios { CommandResult, read_file, run_command, write_file }
 import ./command { with_tool }
+import ./fixtures { empty_yard }
 
 const example: Str = embed "../examples/mill-lane.txt"
 const example_report: Str = embed "../examples/mill-lane-report.txt"
@@ -9,13 +10,7 @@ const protected_example: Str = embed "../examples/old-dairy.txt"
 const protected_report: Str = embed "../examples/old-dairy-report.txt"
 const protected_chart: Str = embed "../examples/old-dairy.svg"
 
-// Runs `scene` with the example in a file that's named "site".
-fn with_example(scene: fn()) {
-  with_tool(() => {
-    write_file("site", example)
-    scene()
-  })
-}
+fn with_example(scene: fn()) { with_tool([("site", example)], scene) }
 
 test "the report is printed or saved, from a file or standard input" with scenarios {
   with_example(() => {
@@ -59,6 +54,15 @@ test "a missing file is reported, and the site file is never overwritten" with s
       == CommandResult { exit_code: 2, stderr: "noisedose: \"x\": no such file or folder\n" }
     expect run_command("site -o ./site").exit_code == 2
     expect read_file("site") == example
+  })
+}
+
+test "the site file under another spelling is refused as --out, and left as it was" with scenarios {
+  input = empty_yard("70 dB")
+  with_tool([("site.txt", input)], () => {
+    expect run_command("site.txt -o ./site.txt")
+      == CommandResult { exit_code: 2, stderr: "noisedose: --out is the site file (see --help)\n" }
+    expect read_file("site.txt") == input
   })
 }
 

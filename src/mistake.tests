@@ -1,7 +1,7 @@
 // Tests the messages for mistakes in the site file, as the command prints them.
 import server/scenarios
 import ./command { expect_mistake, expect_report }
-import ./fixtures { Yard, cutters_wearing, file_with }
+import ./fixtures { Yard, cutters_wearing, empty_yard, file_with }
 
 test "an afternoon that's written as 1:00 is refused, and as 13:00 is counted" with scenarios {
   advice = "needs two digits for each hour, on the 24-hour clock: 1 pm is `13:00`, and 1 am `01:00`"
@@ -19,6 +19,14 @@ test "an afternoon that's written as 1:00 is refused, and as 13:00 is counted" w
       Best to silence for this crew: Saw (dose without it: 3%).
         07:00-15:00  Yard  8 h  1,273%
     """)
+}
+
+test "a background that's just too loud to count is refused" with scenarios {
+  expect_mistake(
+    empty_yard("181.01 dB"),
+    "line 3: the sources in `Yard` add up to 181.0 dB, which halves the allowed time more than 32 "
+      + "times: check them, the limit and the exchange rate",
+  )
 }
 
 const kettle_site = file_with("""

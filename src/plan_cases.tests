@@ -180,6 +180,41 @@ test "a plan's quarter hours may cross midnight" with scenarios {
     """)
 }
 
+test "a plan stops at the shift's own ends, even in the same quarter hour" with scenarios {
+  input = file_with("""
+    area Yard
+      background 70 dB
+    machine Saw
+      runs 07:02-07:04, 07:12-07:20, 15:17-15:18
+      108 dB in Yard
+    protector Ear muffs
+      cuts 20 dB
+    crew Days
+      shift 07:10-15:20
+      07:10-15:20 in Yard
+    crew Long watch
+      shift 07:10-07:05
+      07:10-07:05 in Yard
+    """)
+  expect_report(input, """
+    Silence first: Saw
+      Days: 384% → 3%
+      Long watch: 475% → 9%
+
+    Days, 07:10-15:20: Over the limit
+      Dose: 384%. The allowance runs out at 07:14.
+      Best to silence for this crew: Saw (dose without it: 3%).
+      Plan: wears Ear muffs during 07:10-07:30, 15:15-15:20 (dose with it: 7%).
+        07:10-15:20  Yard  8 h 10 min  384%
+
+    Long watch, 07:10-07:05: Over the limit
+      Dose: 475%. The allowance runs out at 07:14.
+      Best to silence for this crew: Saw (dose without it: 9%).
+      Plan: wears Ear muffs during 07:10-07:30, 15:15-15:30, 07:00-07:05 (dose with it: 14%).
+        07:10-07:05  Yard  23 h 55 min  475%
+    """)
+}
+
 // --- Unmeasured time ---
 
 test "a plan covers unmeasured time, and no protector makes it look safe" with scenarios {
