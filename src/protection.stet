@@ -18,9 +18,26 @@ pub fn plan(site: Site, crew: Crew, today: Exposure) -> Plan? {
   proved require timeline.covers(today.blocks, crew.shift.length)
   claim (result is none) == (site.protectors.is_empty() or today.verdict is not :over(_))
 
+  // The rule. The times are the loud quarter hours if some protector is enough for them, or else
+  // all shift. The protector is the weakest that's enough then, and keeps what's worn in unmeasured
+  // time.
+  claim if result is some(chosen) {
+    loud = loud_periods(today.blocks, crew.shift, site.limit)
+    times = if has_enough(site, crew, loud) { loud } else { [crew.shift] }
+    match chosen {
+      :wear(proposal) =>
+        is_weakest(proposal, site, crew, times, cut_to_keep(today.blocks), site.protectors)
+      :needs(cut) =>
+        not has_enough(site, crew, times) and cut == least_cut(today.blocks, site.limit)
+    }
+  }
+
+  // The next two claims follow from the rule. They're kept since they name the harm that must never
+  // happen, which a slip in the rule itself could let through.
+
   // A crew that follows the plan gets the promised dose, and isn't over the limit.
   claim if result is some(:wear(proposal)) {
-    are_apart_in(proposal.periods, crew.shift) and site.protectors.has(proposal.protector) and {
+    are_apart_in(proposal.periods, crew.shift) and {
       followed = exposure.assess(
         site.machines,
         crew.wearing_only(proposal.protector, proposal.periods),
@@ -30,56 +47,28 @@ pub fn plan(site: Site, crew: Crew, today: Exposure) -> Plan? {
     }
   }
 
-  // No plan leaves a loud minute unprotected.
+  // No loud minute is left unprotected, and only a plan for all shift hides alarms in a quarter
+  // hour that has none.
   claim if result is some(:wear(proposal)) {
     every block in today.blocks {
       every minute in block.start..block.end {
-        if block.scene.is_loud(site.limit) { are_on(proposal.periods, crew.shift, minute) }
+        if are_on(proposal.periods, crew.shift, minute) {
+          proposal.periods == [crew.shift]
+            or is_in_loud_quarter(minute, today.blocks, crew.shift, site.limit)
+        } else {
+          not block.scene.is_loud(site.limit)
+        }
       }
     }
-  }
-
-  // Only a plan for all shift hides alarms in a quarter hour that has no loud minute.
-  claim if result is some(:wear(proposal)) and proposal.periods != [crew.shift] {
-    every minute in 0..crew.shift.length {
-      if are_on(proposal.periods, crew.shift, minute) {
-        is_in_loud_quarter(minute, today.blocks, crew.shift, site.limit)
-      }
-    }
-  }
-
-  // The loud quarter hours come first, then all shift, and only then is none said to be enough.
-  claim if result is some(chosen) {
-    for_loud = weakest(site, crew, loud_periods(today.blocks, crew.shift, site.limit))
-    match for_loud else weakest(site, crew, [crew.shift]) {
-      some(enough) => chosen is :wear(proposal) and proposal.periods == enough.periods
-      none => chosen == :needs(least_cut(today.blocks, site.limit))
-    }
-  }
-
-  // For those times, it's the weakest that's enough and keeps what's worn in unmeasured time.
-  claim if result is some(:wear(proposal)) {
-    proposal.protector.cut >= cut_to_keep(today.blocks)
-      and is_weakest(
-        proposal,
-        site,
-        crew,
-        proposal.periods,
-        cut_to_keep(today.blocks),
-        site.protectors,
-      )
   }
 
   if site.protectors.is_empty() or today.verdict is not :over(_) { return none }
-  loud = loud_periods(today.blocks, crew.shift, site.limit)
-  enough = weakest(site, crew, loud)
-    else weakest(site, crew, [crew.shift])
-    else return :needs(least_cut(today.blocks, site.limit))
   floor = cut_to_keep(today.blocks)
-  if enough.protector.cut >= floor { return :wear(enough) }
-  stronger = weakest(site, crew, enough.periods, floor)
-    else panic("what a crew wears is listed, and is enough if a weaker protector is")
-  :wear(stronger)
+  loud = loud_periods(today.blocks, crew.shift, site.limit)
+  proposal = weakest(site, crew, loud, floor)
+    else weakest(site, crew, [crew.shift], floor)
+    else return :needs(least_cut(today.blocks, site.limit))
+  :wear(proposal)
 }
 
 // The most that the crew's protectors cut in an unmeasured minute, or 0. No dose can show that less
@@ -214,6 +203,15 @@ spec fn is_enough(site: Site, crew: Crew, protector: Protector, periods: [Period
   propose(site, crew, protector, periods).dose <= site.limit.allowance()
 }
 
+// Some listed protector is enough, however weak it is.
+spec fn has_enough(site: Site, crew: Crew, periods: [Period]) -> Bool {
+  require are_apart_in(periods, crew.shift)
+
+  any protector in site.protectors { is_enough(site, crew, protector, periods) }
+}
+
+// Of the protectors `among` that cut at least `floor`, `found` has the weakest that's enough, and
+// the first of equals. It's none if none of them is enough.
 spec fn is_weakest(
   found: Proposal?,
   site: Site,
@@ -242,16 +240,10 @@ spec fn is_weakest(
 
 // Finds the weakest protector that cuts at least `floor`, and is enough if it's worn during
 // `periods`. Ties go to the first.
-fn weakest(site: Site, crew: Crew, periods: [Period], floor: Decibels = 0) -> Proposal? {
+fn weakest(site: Site, crew: Crew, periods: [Period], floor: Decibels) -> Proposal? {
   proved require are_apart_in(periods, crew.shift)
   claim is_weakest(result, site, crew, periods, floor, site.protectors)
-  claim if result is some(found) {
-    found == propose(site, crew, found.protector, periods)
-      and found.periods == periods
-      and found.dose <= site.limit.allowance()
-      and found.protector.cut >= floor
-      and site.protectors.has(found.protector)
-  }
+  claim (result is not none) == has_enough(site, crew, periods)
 
   var best: Proposal? = none
   for at, protector in site.protectors {
@@ -261,6 +253,18 @@ fn weakest(site: Site, crew: Crew, periods: [Period], floor: Decibels = 0) -> Pr
     if best is some(found) and found.protector.cut <= protector.cut { continue }
     proposal = propose(site, crew, protector, periods)
     if proposal.dose <= site.limit.allowance() { best = proposal }
+  }
+
+  // The second claim needs this step. A floor above 0 is a listed protector's cut, and more cut
+  // never gives more dose, so if nothing was found, nothing weaker is enough either. The proofs
+  // can't see into the decibel arithmetic, so that's checked before a plan gives up on these times.
+  if best is none {
+    for protector in site.protectors {
+      if protector.cut >= floor { continue }
+      if propose(site, crew, protector, periods).dose <= site.limit.allowance() {
+        panic("what a crew wears is listed, and is enough if a weaker protector is")
+      }
+    }
   }
 
   best
