@@ -1,12 +1,11 @@
 import cli
 import io
-import system
 import ./chart
+import ./mistake { Mistake }
 import ./report
 import ./site { Site }
 import ./site_file
 import ./survey { Survey }
-import ./wording
 
 // Draws each crew's daily noise dose as an SVG chart.
 data Options {
@@ -18,8 +17,7 @@ data Options {
 Options is cli.Cli { file as "SITE", out as "-o --out FILE" }
 
 fn parse_site(input: [u8]) -> Site {
-  text = input.utf8()
-    else fail site_file.Mistake { line_number: none, message: "the file isn't UTF-8 text" }
+  text = input.utf8() else fail Mistake { line_number: none, message: "the file isn't UTF-8 text" }
   site_file.parse(text)
 }
 
@@ -44,22 +42,14 @@ fn run(options: Options) -> u8 {
   0
 }
 
-// `io.report` would escape the marks that set names apart, so this escapes just the rest.
-fn report_mistake(mistake: site_file.Mistake) -> u8 {
-  place = if mistake.line_number is some(number) { "line {number}: " } else { "" }
-  pieces = mistake.message.split_text(wording.left_to_right_mark)
-    .map(piece => "{system.unquoted_line(piece)}")
-
-  // If this fails, there's nowhere left to say so.
-  _ = Stderr.write("noisedose: {place}{pieces.join(wording.left_to_right_mark)}\n")
-  1
-}
-
 fn main() -> u8 {
   options = cli.read<Options>("noisedose") catch e { return cli.report(e) }
   run(options) catch e {
     match e {
-      site_file.Mistake(mistake) => report_mistake(mistake)
+      Mistake(mistake) => {
+        mistake.print()
+        1
+      }
       io.Error(failure) => io.report(2, "noisedose: {failure}")
     }
   }

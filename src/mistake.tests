@@ -107,3 +107,24 @@ test "a mistake about a protector names its line" with scenarios {
     .replace("protector Helmet", "protector Bands\n# protector Helmet")
   expect_mistake(commented, stray_line(10, "# protector Helmet"))
 }
+
+test "whatever a message quotes, the only unsafe character that's printed is the name's mark" {
+  for code in 0..=0x10ffff {
+    c = Char.of(u32(code)) else continue
+
+    // A tab is kept, but the file's own are spaces by the time that a message quotes them.
+    if not c.is_unsafe_to_print() or c == '\t' { continue }
+    printed = Mistake { line_number: 1, message: "{c} `קו` 2{c}", name: "קו" }.safe_message()
+    expect printed.char_list().filter(shown => shown.is_unsafe_to_print()) == ['\u{200e}']
+    expect printed.contains("`קו\u{200e}` 2")
+  }
+}
+
+test "a character that a name may hold is printed as it is, so that the name is still found" {
+  for code in 0..=0x10ffff {
+    c = Char.of(u32(code)) else continue
+    if c.is_unsafe_to_print() { continue }
+    mistake = Mistake { line_number: 1, message: "`ק{c}` 2", name: "ק{c}" }
+    expect mistake.safe_message() == "`ק{c}\u{200e}` 2"
+  }
+}

@@ -1,13 +1,9 @@
 // Reads the site file, whose format is in README.md.
-import system
 import unicode
 import ./clock { Period }
+import ./mistake { Mistake }
 import ./site { Area, Crew, Machine, Protector, Reach, Site, Task, Wearing }
 import ./sound { Cut, Decibels, ExchangeRate, Level, Limit }
-import ./wording { set_apart }
-
-// A mistake in the file. It has no line if something is missing altogether.
-pub data Mistake { line_number: Int?, message: Text }
 
 data Line { number: Int, text: Text }
 
@@ -42,7 +38,10 @@ pub fn parse(text: Str) -> Site {
   Site { title, limit, machines, protectors, crews }
 }
 
-fn Line.mistake(self, message: Str) -> Mistake { Mistake { line_number: @number, message } }
+// `name` is one that the message quotes before a figure. See mistake.stet.
+fn Line.mistake(self, message: Str, name: Text? = none) -> Mistake {
+  Mistake { line_number: @number, message, name }
+}
 
 fn missing_line(example: Str) -> Mistake {
   Mistake { line_number: none, message: "the file needs a line such as `{example}`" }
@@ -101,10 +100,8 @@ fn split_sections(lines: [Text]) -> List<Section> {
       sections.push(Section { kind, heading: Line { number: line.number, text: value }, body: [] })
       ended_by = none
     } else if ended_by is some(comment) {
-      // A comment's own direction marks mustn't pass for those that set a name apart.
-      escaped = system.unquoted_line(comment.text)
       fail line.mistake(
-        "this line is under `{escaped}`, which reads as a commented-out heading: "
+        "this line is under `{comment.text}`, which reads as a commented-out heading: "
           + "comment out its lines too, or reword the comment"
       )
     } else if sections.last() is some(open) and open.kind.has_body {
@@ -243,7 +240,8 @@ fn parse_machine(section: Section, areas: [Area]) -> Machine {
   // A forgotten line mustn't pass for a machine that stays off.
   if not section.body.any(line => line.text.starts_with("runs ")) {
     fail section.heading.mistake(
-      "`{set_apart(name)}` needs a line such as `runs 07:00-09:30` or `runs never`"
+      "`{name}` needs a line such as `runs 07:00-09:30` or `runs never`",
+      name,
     )
   }
 
@@ -256,9 +254,10 @@ fn check_countable(heading: Line, area: Area, machines: [Machine], limit: Limit)
   if area.background is some(background) { levels.push(background) }
   if sound.combine(levels) is some(level) and not limit.can_count(level) {
     fail heading.mistake(
-      "the sources in `{set_apart(area.name)}` add up to {level.to_fixed(1)} dB, "
+      "the sources in `{area.name}` add up to {level.to_fixed(1)} dB, "
         + "which halves the allowed time more than {sound.max_halvings} times: "
-        + "check them, the limit and the exchange rate"
+        + "check them, the limit and the exchange rate",
+      area.name,
     )
   }
 }
@@ -278,7 +277,7 @@ fn parse_protector(section: Section) -> Protector {
     cut = parse_cut(line, figure)
   }
 
-  no_cut = section.heading.mistake("`{set_apart(name)}` needs a line such as `cuts 20 dB`")
+  no_cut = section.heading.mistake("`{name}` needs a line such as `cuts 20 dB`", name)
   Protector { name, cut: cut else fail no_cut }
 }
 
@@ -312,9 +311,10 @@ fn check_in_shift(line: Line, period: Period, shift: Period) {
 fn add_wearing(edit wearing: List<Wearing>, line: Line, worn: Wearing, shift: Period) {
   check_in_shift(line, worn.period, shift)
   if wearing.first_where(other => other.period.overlaps(worn.period)) is some(other) {
-    name = set_apart(other.protector.name)
+    name = other.protector.name
     fail line.mistake(
-      "{worn.period.text()} overlaps the wearing of `{name}`, {other.period.text()}"
+      "{worn.period.text()} overlaps the wearing of `{name}`, {other.period.text()}",
+      name,
     )
   }
 
@@ -324,7 +324,7 @@ fn add_wearing(edit wearing: List<Wearing>, line: Line, worn: Wearing, shift: Pe
 fn parse_crew(section: Section, areas: [Area], protectors: [Protector]) -> Crew {
   name = section.heading.text
   no_shift =
-    section.heading.mistake("`{set_apart(name)}` needs a first line such as `shift 07:00-15:30`")
+    section.heading.mistake("`{name}` needs a first line such as `shift 07:00-15:30`", name)
   first = section.body.first() else fail no_shift
   shift = parse_period(first, first.text.strip_prefix("shift ") else fail no_shift)
 
@@ -342,7 +342,8 @@ fn parse_crew(section: Section, areas: [Area], protectors: [Protector]) -> Crew 
     check_in_shift(line, task.period, shift)
     if tasks.first_where(other => other.period.overlaps(task.period)) is some(other) {
       fail line.mistake(
-        "{task.period.text()} overlaps `{set_apart(other.name)}`, {other.period.text()}"
+        "{task.period.text()} overlaps `{other.name}`, {other.period.text()}",
+        other.name,
       )
     }
 

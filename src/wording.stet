@@ -14,7 +14,7 @@ fn is_right_to_left(c: Char) -> Bool {
     | 0x1e800..=0x1efff
 }
 
-pub const left_to_right_mark = "\u{200e}"
+const left_to_right_mark = "\u{200e}"
 
 // For a name that a figure or another name follows. A viewer would run those from right to left
 // too, and show "200% → 50%" as "50% → 200%", so such a name ends with an invisible left-to-right
