@@ -6,9 +6,12 @@ import ./site { Machine, Site }
 // The day with one machine silenced. `doses` has one for each crew.
 pub data Trial { machine: Size, doses: List<Int>, harm: Harm }
 
-// The dose above the allowance and the whole dose, each added over the crews. The first decides,
-// so that a little help for an overexposed crew beats a lot for crews that are already safe.
-pub type Harm = (i128, i128)
+// The dose above the allowance and the whole dose, each added over the crews. The first field
+// decides, so that a little help for an overexposed crew beats a lot for crews that are already
+// safe.
+pub data Harm { above_limit: i128, in_all: i128 }
+
+Harm is Ordered
 
 // `trials` has one for each machine, with the most helpful first. Ties keep the site's order.
 pub data Advice { doses_today: List<Int>, harm_today: Harm, trials: List<Trial> }
@@ -33,11 +36,15 @@ fn doses_with(site: Site, machines: [Machine]) -> List<Int> {
 }
 
 fn harm_of(doses: [Int], allowance: Int) -> Harm {
-  claim result.0 == doses.sum(dose => if dose > allowance { dose - allowance } else { 0 })
-  claim result.1 == doses.sum()
-  claim result.0 >= 0 and (result.0 == 0) == doses.all(dose => dose <= allowance)
+  claim result.above_limit == doses.sum(dose => if dose > allowance { dose - allowance } else { 0 })
+  claim result.in_all == doses.sum()
+  claim result.above_limit >= 0
+    and (result.above_limit == 0) == doses.all(dose => dose <= allowance)
 
-  (doses.sum(dose => max(i128(dose) - allowance, 0)), doses.sum(dose => i128(dose)))
+  Harm {
+    above_limit: doses.sum(dose => max(i128(dose) - allowance, 0)),
+    in_all: doses.sum(dose => i128(dose)),
+  }
 }
 
 fn try_without(site: Site, machine: Size) -> Trial {

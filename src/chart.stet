@@ -9,6 +9,9 @@ import ./svg { Drawing, Font, Rect }
 import ./wording
 
 const style: Html = embed "style.svg"
+
+// This second sheet is added only if some crew wears a protector. That way, a site with none gets
+// the very same chart, byte for byte, that it got before protectors were counted.
 const protector_style: Html = embed "protector_style.svg"
 
 const page_width = 1280.0
@@ -79,7 +82,7 @@ fn legend(survey: Survey, scales: [Scale], top: F64) -> Drawing {
     entries.push(("overdose", "Time after the allowance runs out"))
   }
 
-  if survey.days.any(day => not day.exposure.is_measured()) {
+  if not survey.is_measured() {
     entries.push(("unmeasured", "Unmeasured time, which could hold any dose"))
   }
 
@@ -130,10 +133,10 @@ fn advice_card(survey: Survey, top: F64) -> Drawing {
 
 // Compares the most helpful machines, by the two figures that rank them.
 fn ranking_table(survey: Survey, top: F64) -> Drawing {
-  advice = survey.advice
-  if advice.recommended() is none { return Drawing { markup: "", bottom: top } }
+  savings = survey.best_savings(3)
+  if savings.is_empty() { return Drawing { markup: "", bottom: top } }
   excess_end = right - 76.0
-  heading = if survey.days.all(day => day.exposure.is_measured()) {
+  heading = if survey.is_measured() {
     "Dose removed, all crews added"
   } else {
     "Measured dose removed, all crews"
@@ -145,14 +148,11 @@ fn ranking_table(survey: Survey, top: F64) -> Drawing {
     Font.small.text("muted", excess_end, top + 12.0, "above limit", :end),
     Font.small.text("muted", right, top + 12.0, "in all", :end),
   ])
-  for rank, trial in advice.trials.first_items(3) {
-    if not advice.helps(trial) { break }
+  for rank, saving in savings {
     font: Font = if rank == 0 { :label } else { :small }
-    machine = survey.site.machines[trial.machine]
-    is_measured = not survey.site.crews.any(crew => machine.is_unmeasured_for(crew))
-    excess = wording.saving(advice.harm_today.0 - trial.harm.0, survey.site.limit, is_measured)
-    total = wording.saving(advice.harm_today.1 - trial.harm.1, survey.site.limit, is_measured)
-    name = font.fit(machine.name, 200.0)
+    excess = wording.saving(saving.above_limit, survey.site.limit, saving.is_measured)
+    total = wording.saving(saving.in_all, survey.site.limit, saving.is_measured)
+    name = font.fit(saving.machine_name, 200.0)
     markup.add(svg.line("grid", side_column, y, right, y))
     markup.add(font.text("ink", side_column, y + 16.0, name))
     markup.add(font.text("ink", excess_end, y + 16.0, excess, :end))

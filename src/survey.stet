@@ -84,6 +84,27 @@ pub fn Survey.new(site: Site) -> Survey {
   Survey { site, days: site.crews.map(crew => day_of(site, crew, silenced)), advice: advised }
 }
 
+// No crew has any unmeasured time.
+pub fn Survey.is_measured(self) -> Bool { @days.all(day => day.exposure.is_measured()) }
+
+// The measured dose that silencing a machine would remove, added over the crews. `is_measured` is
+// false if the machine itself is unmeasured for some crew, so that it may save far more.
+pub data Saving { machine_name: Text, above_limit: i128, in_all: i128, is_measured: Bool }
+
+// Returns the savings of the `count` most helpful machines, best first. A machine that saves no
+// measured dose is left out.
+pub fn Survey.best_savings(self, count: Size) -> List<Saving> {
+  @advice.trials.first_items(count).filter(trial => @advice.helps(trial)).map(trial => {
+    machine = @site.machines[trial.machine]
+    Saving {
+      machine_name: machine.name,
+      above_limit: @advice.harm_today.above_limit - trial.harm.above_limit,
+      in_all: @advice.harm_today.in_all - trial.harm.in_all,
+      is_measured: not @site.crews.any(crew => machine.is_unmeasured_for(crew)),
+    }
+  })
+}
+
 fn day_of(site: Site, crew: Crew, silenced: [Machine]) -> Day {
   claim result.crew == crew and result.exposure == exposure.assess(site.machines, crew, site.limit)
   claim result.plan == protection.plan(site, crew, result.exposure)

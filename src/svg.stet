@@ -1,4 +1,4 @@
-// Shapes and text for the chart. Their colors are in style.svg, by class.
+// Shapes and text for the chart. Their colors are in style.svg and protector_style.svg, by class.
 import markup
 import unicode
 import unicode/wrapping

@@ -241,7 +241,7 @@ pub fn advice_cautions(survey: Survey) -> List<Text> {
     }
   }
 
-  if survey.days.any(day => not day.exposure.is_measured()) {
+  if not survey.is_measured() {
     cautions.push("Some time is unmeasured, and measuring it could change this advice.")
   }
 
