@@ -3,6 +3,7 @@ import server/scenarios { CommandResult, read_file, run_command, write_file }
 import ./command { with_tool }
 import ./fixtures { empty_yard }
 
+const readme: Str = embed "../README.md"
 const example: Str = embed "../examples/mill-lane.txt"
 const example_report: Str = embed "../examples/mill-lane-report.txt"
 const example_chart: Str = embed "../examples/mill-lane.svg"
@@ -24,6 +25,14 @@ test "the report is printed or saved, from a file or standard input" with scenar
 test "the example's chart is the one in the README" with scenarios {
   with_example(() => {
     expect run_command("site") == CommandResult { stdout: example_chart }
+  })
+}
+
+test "the README's first run goes as it's shown" with scenarios {
+  [_, site, _, commands, _, stdout, ..] = readme.split_text("```\n").list()
+    else panic("the README shows a site file, its commands and its report")
+  with_tool([("site.txt", site)], () => {
+    expect run_command(commands.lines()[1].trim_prefix("tmp/main ")) == CommandResult { stdout }
   })
 }
 
