@@ -1,5 +1,5 @@
 // What the chart and the report should say about a sketch, worked out a minute at a time from the
-// rules in NOTES.md. It counts in whole numbers, so that texts can be compared exactly.
+// rules in README.md and NOTES.md. It counts in whole numbers, so that texts compare exactly.
 import ./model { Sketch, Sample, Team }
 import ./sound { Decibels, Level, Limit }
 
